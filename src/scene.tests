@@ -1,0 +1,32 @@
+test "a drawing gives cells, chambers and the start" {
+  scene = parse("// A comment\r\n~@~~\r\n\r\n  s.=#  // Another\r\nm.ms\r\n")
+  expect scene.cells.width == 4 and scene.cells.height == 3
+  expect scene.cells.items[4..] == [:sand, :sand, :mud, :stone, :mud, :sand, :mud, :sand]
+  expect scene.start == Spot { x: 1, y: 0 }
+  expect scene.chambers
+    == [[Spot { x: 0, y: 1 }, Spot { x: 0, y: 2 }], [Spot { x: 2, y: 2 }, Spot { x: 3, y: 2 }]]
+}
+
+test "marks that only meet at a corner are two chambers" {
+  expect parse("@~\ns.\n.s").chambers.size == 2
+}
+
+test "each mistake is reported with its line" {
+  expect parse("// Nothing\n") fails Mistake { line: none, problem: :no_drawing }
+  expect parse("@~\n\n.é") fails Mistake { line: 3, problem: :unknown_symbol }
+  expect parse("@~\n...") fails Mistake { line: 2, problem: :uneven_row }
+  expect parse("@.\n..") fails Mistake { line: 1, problem: :solid_top }
+  expect parse("~~\n..") fails Mistake { line: none, problem: :no_shrimp }
+  expect parse("@~\n~@") fails Mistake { line: 2, problem: :second_shrimp }
+  expect parse("~~\n=~\n@~") fails Mistake { line: 3, problem: :buried_shrimp }
+}
+
+const sample = "// A tank\n~~@~\n.s.#\n=mm=\n"
+
+test "a damaged scene is read or refused, without a panic" (position: u8, byte: u8?) {
+  var bytes = copy sample.bytes
+  index = Int(position) % bytes.size
+  if byte is some(other) { bytes[index] = other } else { bytes.truncate(index) }
+  scene = parse(bytes.utf8_lossy()) catch _ { return }
+  expect scene.cells.at(scene.start) == :water
+}
