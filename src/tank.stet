@@ -1,0 +1,149 @@
+// The ground and the shrimp's body. The rules are kept here, where no plan can get around them:
+// other modules may only propose a move, and the tank refuses one that would break a rule.
+import ./cell { Cell, Material }
+import ./grid { Direction, Grid, Spot }
+
+// The burrow is all that isn't outside. A cell stays `dug` even if sand falls back into it.
+pub type Zone = outside | undug | dug
+
+pub type Move =
+  | rest
+  | walk(Direction)
+  | dig(Direction)
+  | drop(Direction)
+  | wriggle(Direction)  // Digs a grain, takes its place and leaves the grain behind.
+
+pub type Tank {
+  pub readonly cells: Grid<Cell>,
+  pub readonly zones: Grid<Zone>,
+  pub readonly shrimp: Spot,
+  pub readonly load: List<Cell>,
+}
+  // The shrimp is always in an open cell.
+  claim @cells.get(@shrimp) == :water
+
+  // No grain appears or vanishes.
+  claim every method {
+    every material: Material { @grains(material) == (old self).grains(material) }
+  }
+
+  // No stone is dug or moved.
+  claim every method { has_same_stones(old @cells, @cells) }
+
+  // The shrimp never jumps.
+  claim every method { @shrimp.distance(old @shrimp) <= 1 }
+
+spec fn has_same_stones(before: Grid<Cell>, after: Grid<Cell>) -> Bool {
+  after.width == before.width
+    and after.items.size == before.items.size
+    and every i, cell in before.items { (after.items[i] == :stone) == (cell == :stone) }
+}
+
+pub fn Tank.new(cells: Grid<Cell>, shrimp: Spot) -> Tank {
+  require cells.get(shrimp) == :water
+  claim result.cells == cells and result.load.is_empty() and result.shrimp == shrimp
+
+  Tank { cells, zones: find_zones(cells), shrimp, load: [] }
+}
+
+fn find_zones(cells: Grid<Cell>) -> Grid<Zone> {
+  var zones = Grid.filled(cells.width, cells.height, Zone.undug)
+  for x in 0..cells.width {
+    var spot = Spot { x, y: 0 }
+    while cells.get(spot) == :water {
+      zones.set(spot, :outside)
+      spot.y += 1
+    }
+  }
+
+  zones
+}
+
+// How many grains of a material there are, counting those that the shrimp carries.
+pub fn Tank.grains(self, material: Material) -> Int {
+  @cells.items.count(cell => cell.material == material)
+    + @load.count(cell => cell.material == material)
+}
+
+pub fn Tank.is_open(self, spot: Spot) -> Bool { @cells.get(spot) == :water }
+
+pub fn Tank.is_outside(self, spot: Spot) -> Bool { @zones.get(spot) == :outside }
+
+// Whether a grain could go here.
+fn Tank.is_free(self, spot: Spot) -> Bool { @is_open(spot) and spot != @shrimp }
+
+// What a cell's grain becomes once it's dug, or none if it can't be.
+table loosened(cell: Cell) -> Cell? {
+  :sand or :packed_sand => :sand
+  :mud or :mud_pellet   => :mud_pellet
+  :water or :stone      => none
+}
+
+// Makes the move, or returns false and changes nothing.
+pub fn Tank.act(edit self, move: Move) -> Bool {
+  claim result or self == old self
+
+  match move {
+    :rest => true
+    :walk(direction) => @walk(@shrimp.toward(direction))
+    :dig(direction) => @dig(@shrimp.toward(direction))
+    :drop(direction) => @drop(@shrimp.toward(direction))
+    :wriggle(direction) => @wriggle(@shrimp.toward(direction))
+  }
+}
+
+fn Tank.walk(edit self, to: Spot) -> Bool {
+  proved require to.distance(@shrimp) == 1
+
+  if not @is_open(to) { return false }
+  @shrimp = to
+  true
+}
+
+fn Tank.dig(edit self, spot: Spot) -> Bool {
+  grain = loosened(@cells.get(spot) else return false) else return false
+  @cells.set(spot, :water)
+  @load.push(grain)
+  @line_walls(spot)
+  true
+}
+
+// A load is only ever put down outside.
+fn Tank.drop(edit self, spot: Spot) -> Bool {
+  if not @is_free(spot) or not @is_outside(spot) { return false }
+  grain = @load.last() else return false
+  if not grain.is_loose { return false }
+  _ = @load.pop()
+  @cells.set(spot, grain)
+  true
+}
+
+fn Tank.wriggle(edit self, to: Spot) -> Bool {
+  proved require to.distance(@shrimp) == 1
+
+  grain = loosened(@cells.get(to) else return false) else return false
+  @cells.set(to, :water)
+  @cells.set(@shrimp, grain)
+  @shrimp = to
+  @line_walls(to)
+  true
+}
+
+// Makes a cell that has just been dug part of the burrow, and packs the sand around it.
+fn Tank.line_walls(edit self, spot: Spot) {
+  if @is_outside(spot) { return }
+  @zones.set(spot, :dug)
+  for dy in -1..2 {
+    for dx in -1..2 {
+      wall = spot.offset(dx, dy)
+      below = wall.toward(:down)
+      is_falling = below != spot and @is_free(below)
+      if not is_falling { @pack(wall) }
+    }
+  }
+}
+
+// Makes loose sand in a wall hold. Sand that's outside, or that lies in the burrow, stays loose.
+pub fn Tank.pack(edit self, spot: Spot) {
+  if @cells.get(spot) == :sand and @zones.at(spot) == :undug { @cells.set(spot, :packed_sand) }
+}
