@@ -1,5 +1,6 @@
 // The ground and the shrimp's body. The rules are kept here, where no plan can get around them:
 // other modules may only propose a move, and the tank refuses one that would break a rule.
+import random
 import ./cell { Cell, Material }
 import ./grid { Direction, Grid, Spot }
 
@@ -146,4 +147,59 @@ fn Tank.line_walls(edit self, spot: Spot) {
 // Makes loose sand in a wall hold. Sand that's outside, or that lies in the burrow, stays loose.
 pub fn Tank.pack(edit self, spot: Spot) {
   if @cells.get(spot) == :sand and @zones.at(spot) == :undug { @cells.set(spot, :packed_sand) }
+}
+
+// Lets packed sand slide again.
+pub fn Tank.unpack(edit self, spot: Spot) {
+  if @cells.get(spot) == :packed_sand { @cells.set(spot, :sand) }
+}
+
+pub data Slide { from: Spot, to: Spot }
+
+// Where a loose grain would go: straight down, or else down a slope, trying the given side first.
+// It can't squeeze between two cells that meet at a corner, and it rests on the shrimp.
+pub fn Tank.slide_target(self, from: Spot, first_side: Direction) -> Spot? {
+  claim if result is some(to) { @is_free(to) and to.y == from.y + 1 }
+
+  if @is_free(from.toward(:down)) { return from.toward(:down) }
+  if @has_slope(from, first_side.dx) { return from.offset(first_side.dx, 1) }
+  if @has_slope(from, -first_side.dx) { return from.offset(-first_side.dx, 1) }
+  none
+}
+
+fn Tank.has_slope(self, from: Spot, dx: Int) -> Bool {
+  @is_free(from.offset(dx, 0)) and @is_free(from.offset(dx, 1))
+}
+
+// Moves each unsupported grain by one cell. The lowest go first, so that none moves twice.
+pub fn Tank.slide(edit self, edit rng: random.Rng) -> List<Slide> {
+  claim @shrimp == old @shrimp
+
+  var slides = List<Slide>()
+  for y in reverse 0..@cells.height {
+    side: Direction = if rng.chance(0.5) { :left } else { :right }
+    for step in 0..@cells.width {
+      from = Spot { x: if side == :left { step } else { @cells.width - 1 - step }, y }
+      if @cells.at(from) == :packed_sand and @is_adrift(from) { @unpack(from) }
+      if @cells.at(from).is_loose and @slide_target(from, side) is some(to) {
+        @move_grain(from, to)
+        slides.push(Slide { from, to })
+      }
+    }
+  }
+
+  slides
+}
+
+fn Tank.is_adrift(self, spot: Spot) -> Bool {
+  Direction.all.all(direction => @is_open(spot.toward(direction)))
+}
+
+fn Tank.move_grain(edit self, from: Spot, to: Spot) {
+  proved require @cells.get(from) is some(grain) and grain.is_loose and @is_free(to)
+
+  @cells.items.swap(@cells.index(from), @cells.index(to))
+
+  // The seabed sinks with its sand, since a hollow is no shelter.
+  if @zones.at(from) == :undug and @is_outside(from.toward(:up)) { @zones.set(from, :outside) }
 }

@@ -1,3 +1,4 @@
+import random
 import ./drawings { drawing_of, tank_of }
 
 test "digging packs the walls, and the load is dropped outside" {
@@ -26,4 +27,58 @@ test "stones and glass stop the shrimp" {
 test "the shrimp can't walk through sand" {
   var tank = tank_of("@ .")
   expect not tank.act(:walk(:down))
+}
+
+fn Tank.settle(edit self, seed: Int = 1) {
+  var rng = random.new(seed)
+  while not @slide(edit rng).is_empty() {}
+}
+
+fn settled(drawing: Str) -> Text {
+  var tank = tank_of(drawing)
+  tank.settle()
+  drawing_of(tank)
+}
+
+// A column slumps into a heap.
+expect settled("@~~~~ ~~.~~ ~~.~~ ~~.~~ ~~.~~") == "@~~~~ ~~~~~ ~~~~~ ~~.~~ ~...~"
+
+// Mud and stones stay where they're drawn.
+expect settled("@~~ ~=# ~~~") == "@~~ ~=# ~~~"
+
+// Sand doesn't leak through a corner.
+expect settled("@~ .= =~") == "@~ .= =~"
+
+test "a grain falls one cell at a time, and the seabed sinks with it" {
+  var tank = tank_of("@~~ =.= =~= =~="), rng = random.new(1)
+  hollow = Spot { x: 1, y: 1 }
+  expect not tank.is_outside(hollow)
+  expect tank.slide(edit rng) == [Slide { from: hollow, to: hollow.toward(:down) }]
+  expect tank.is_outside(hollow)
+}
+
+test "a packed wall holds until it's unpacked" {
+  var tank = tank_of("@~ .. ..")
+  expect tank.act(:dig(:down)) and tank.act(:walk(:down)) and tank.act(:dig(:down))
+  expect tank.act(:walk(:up))
+  tank.settle()
+  expect drawing_of(tank) == "@~ ~: ~:"
+  tank.unpack(Spot { x: 1, y: 1 })
+  tank.settle()
+  expect drawing_of(tank) == "@~ ~~ .:"
+}
+
+test "once the sand is at rest, every loose grain has something under it" (
+  items: [Cell; 30],
+  seed: u8,
+) {
+  var cells = Grid { width: 5, height: 6, items: copy items[..] }
+  start = Spot { x: 2, y: 2 }
+  cells.set(start, :water)
+  var tank = Tank.new(cells, start)
+  tank.settle(seed)
+  for spot in cells.spots() {
+    below = spot.toward(:down)
+    if tank.cells.at(spot).is_loose { expect below == start or tank.cells.get(below) != :water }
+  }
 }
