@@ -1,10 +1,14 @@
 // Helpers for tests that start from a drawing, and compare with one.
-import ./scene
+import ./scene { Scene }
 import ./tank { Tank }
 
 // The rows are separated by spaces.
+pub fn scene_of(drawing: Str) -> Scene {
+  scene.parse(drawing.replace(" ", "\n")) catch e { panic("a bad drawing: {e}") }
+}
+
 pub fn tank_of(drawing: Str) -> Tank {
-  drawn = scene.parse(drawing.replace(" ", "\n")) catch e { panic("a bad drawing: {e}") }
+  drawn = scene_of(drawing)
   Tank.new(drawn.cells, drawn.start)
 }
 

@@ -70,6 +70,15 @@ pub fn Tank.is_open(self, spot: Spot) -> Bool { @cells.get(spot) == :water }
 
 pub fn Tank.is_outside(self, spot: Spot) -> Bool { @zones.get(spot) == :outside }
 
+// How far below the seabed a spot is, counting no further than `limit`. Outside, it's 0.
+pub fn Tank.depth(self, spot: Spot, limit: Size) -> Size {
+  for depth in 0..limit {
+    if @is_outside(spot.offset(0, -depth)) { return depth }
+  }
+
+  limit
+}
+
 // Whether a grain could go here.
 fn Tank.is_free(self, spot: Spot) -> Bool { @is_open(spot) and spot != @shrimp }
 

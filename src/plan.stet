@@ -1,0 +1,94 @@
+// Chooses the next chamber and the tunnel that leads to it.
+import random
+import ./grid { Grid, Spot }
+import ./route
+import ./scene { Scene }
+import ./tank { Tank }
+
+pub type Plan {
+  pub readonly chambers: List<List<Spot>>,
+  pub readonly chamber: Size? = none,    // The one that's being dug.
+  pub readonly tunnel: List<Spot> = [],  // The cells on the way there that hadn't been dug.
+  pub readonly entrance: Spot,
+  start: Spot,
+  chamber_at: Grid<Size?>,
+  is_tunnel: Grid<Bool>,
+  reluctance: Grid<Size>,  // An extra cost for each cell. It's uneven, so that tunnels wander.
+}
+
+// A tunnel avoids the top rows of the ground, where it would be an open trench.
+const roof_thickness = 3
+
+pub fn Plan.new(scene: Scene, edit rng: random.Rng) -> Plan {
+  (width, height) = (scene.cells.width, scene.cells.height)
+  var chamber_at = Grid.filled<Size?>(width, height, none)
+  for index, chamber in scene.chambers {
+    for spot in chamber { chamber_at.set(spot, index) }
+  }
+
+  var reluctance = Grid.filled<Size>(width, height, 0)
+  for edit extra in reluctance.items { extra = rng.below(24) }
+
+  Plan {
+    chambers: scene.chambers,
+    entrance: scene.start,
+    start: scene.start,
+    chamber_at,
+    is_tunnel: Grid.filled(width, height, false),
+    reluctance,
+  }
+}
+
+// Whether the cell is to be dug now, if it's solid.
+pub fn Plan.is_next(self, spot: Spot) -> Bool {
+  @is_tunnel.at(spot) or (@chamber is not none and @chamber_at.at(spot) == @chamber)
+}
+
+// Whether the cell belongs to the tunnel or to any chamber.
+pub fn Plan.is_marked(self, spot: Spot) -> Bool {
+  @is_tunnel.at(spot) or @chamber_at.at(spot) is not none
+}
+
+pub fn Plan.is_dug(self, tank: Tank, chamber: Size) -> Bool {
+  @chambers[chamber].all(spot => tank.is_open(spot))
+}
+
+// Chooses a tunnel from the ground as it is now. It leads to the chamber that's being dug, or else
+// to the nearest unfinished one. Leaves `chamber` as none if there's none that can be reached.
+pub fn Plan.choose(edit self, tank: Tank) {
+  if @chamber is some(chamber) and @is_dug(tank, chamber) { @chamber = none }
+  found = route.cheapest(
+    tank.cells,
+    @start,
+    (_, to) => @tunnel_cost(tank, to),
+    spot => {
+      chamber = try @chamber_at.at(spot)
+      if tank.is_open(spot) or chamber != (@chamber else chamber) { none } else { 0 }
+    },
+  )
+
+  for spot in @tunnel { @is_tunnel.set(spot, false) }
+  @tunnel.clear()
+  spots = found else return
+  @chamber = @chamber_at.at(spots.last() else @start)
+  if spots.first_where(spot => not tank.is_outside(spot)) is some(spot) { @entrance = spot }
+  @tunnel = spots.filter(spot => tank.zones.at(spot) == :undug and @chamber_at.at(spot) is none)
+  for spot in @tunnel { @is_tunnel.set(spot, true) }
+}
+
+// Crossing the seabed costs more than digging, so that the entrance is near the start, and new
+// tunnels branch from old ones.
+fn Plan.tunnel_cost(self, tank: Tank, spot: Spot) -> Size? {
+  if tank.is_outside(spot) { return 60 }
+  if tank.zones.at(spot) == :dug { return 1 }
+  effort = match tank.cells.at(spot) {
+    :water => 4
+    :mud => 10  // The shrimp prefers mud, whose roof never falls in.
+    :sand | :mud_pellet => 20
+    :packed_sand => 30
+    :stone => return none
+  }
+
+  trench = if tank.depth(spot, roof_thickness + 1) <= roof_thickness { 60 } else { 0 }
+  effort + trench + @reluctance.at(spot)
+}
