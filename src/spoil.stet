@@ -1,0 +1,42 @@
+// Decides where a load may be tipped.
+import ./grid { Spot }
+import ./plan { Plan }
+import ./tank { Tank }
+
+// An open spot on the seabed or on a heap. The top row is kept clear, so that no heap can wall the
+// shrimp off from the rest of the tank.
+pub fn is_tip(tank: Tank, spot: Spot) -> Bool {
+  spot.y > 0
+    and tank.is_outside(spot)
+    and tank.is_open(spot)
+    and not tank.is_open(spot.toward(:down))
+}
+
+// Whether a grain that's put here might roll into the burrow, whichever way it goes. Cells that the
+// shrimp has still to clear count as open, or it would pile its spoil on a blocked entrance.
+pub fn could_roll_in(tank: Tank, plan: Plan, tip: Spot) -> Bool {
+  var row: List<Spot> = [tip]
+  while not row.is_empty() {
+    if row.any(spot => not tank.is_outside(spot) or plan.is_marked(spot)) { return true }
+    var next_row = List<Spot>()
+    for spot in row {
+      for dx in -1..=1 {
+        if could_slide(tank, plan, spot, dx) { next_row.push_unique(spot.offset(dx, 1)) }
+      }
+    }
+
+    row = next_row
+  }
+
+  false
+}
+
+fn could_slide(tank: Tank, plan: Plan, from: Spot, dx: Int) -> Bool {
+  if will_be_open(tank, plan, from.toward(:down)) { return dx == 0 }
+  will_be_open(tank, plan, from.offset(dx, 0)) and will_be_open(tank, plan, from.offset(dx, 1))
+}
+
+fn will_be_open(tank: Tank, plan: Plan, spot: Spot) -> Bool {
+  tank.cells.has(spot)
+    and (tank.is_open(spot) or tank.zones.at(spot) == :dug or plan.is_marked(spot))
+}
