@@ -1,0 +1,137 @@
+// The shrimp's mind. It only reads the tank, and proposes one move at a time.
+import random
+import ./grid { Direction, Spot }
+import ./plan { Plan }
+import ./route
+import ./spoil
+import ./tank { Move, Tank }
+
+pub const full_load = 3
+
+pub type Errand = dig | haul | go_home
+
+// One step of a route, and whether its cell was open when the route was chosen.
+type Leg { spot: Spot, is_open: Bool }
+
+pub type Digger {
+  pub readonly errand: Errand = :dig,
+  pub readonly is_idle: Bool = false,  // It has nothing to do until something changes.
+  legs: Deque<Leg> = Deque(),
+  tip_column: Int = 0,  // Where it would like to tip this load.
+  loads: Size = 0,
+  rng: random.Rng,
+}
+
+pub fn Digger.new(take rng: random.Rng) -> Digger { Digger { rng } }
+
+// Makes it drop its route, and think again.
+pub fn Digger.interrupt(edit self) {
+  @legs.clear()
+  @is_idle = false
+}
+
+pub fn Digger.next_move(edit self, tank: Tank, plan: Plan) -> Move {
+  if @legs.first() is some(next) and tank.is_open(next.spot) != next.is_open { @interrupt() }
+  if @legs.is_empty() and not @is_idle { @set_out(tank, plan) }
+  leg = @legs.pop_front() else return :rest
+  direction = Direction.all.first_where(way => tank.shrimp.toward(way) == leg.spot)
+    else panic("a route's next cell is always beside the shrimp")
+
+  match @errand {
+    :dig if not leg.is_open => {
+      @legs.clear()
+      :dig(direction)
+    }
+    :haul if @legs.is_empty() => :drop(direction)
+    :dig | :haul | :go_home => if leg.is_open { :walk(direction) } else { :wriggle(direction) }
+  }
+}
+
+// Chooses an errand and its route.
+fn Digger.set_out(edit self, tank: Tank, plan: Plan) {
+  is_unloading = @errand == :haul and not tank.load.is_empty()
+  has_room = tank.load.size < full_load and not is_unloading
+  if has_room and route_to_work(tank, plan) is some(spots) {
+    @follow(tank, :dig, spots)
+  } else if not tank.load.is_empty() {
+    if not is_unloading { @choose_tip_column(plan) }
+    @follow(tank, :haul, route_to_tip(tank, plan, @tip_column) else [])
+  } else {
+    @follow(tank, :go_home, route_home(tank, plan) else [])
+  }
+}
+
+fn Digger.follow(edit self, tank: Tank, errand: Errand, spots: [Spot]) {
+  @errand = errand
+  @is_idle = spots.is_empty()
+  for spot in spots { @legs.push_back(Leg { spot, is_open: tank.is_open(spot) }) }
+}
+
+// The heaps spread as they grow, on both sides of the entrance.
+fn Digger.choose_tip_column(edit self, plan: Plan) {
+  @loads += 1
+  spread = 2 + (@loads * full_load).isqrt()
+  distance = 3 + @rng.below(spread)
+  @tip_column = plan.entrance.x + if @rng.chance(0.5) { distance } else { -distance }
+}
+
+// The shrimp would rather walk than swim, and only digs off its plan to save a very long way.
+fn step_cost(tank: Tank, plan: Plan, to: Spot) -> Size? {
+  if tank.is_open(to) {
+    return if is_in_midwater(tank, to) { 3 } else { 1 }
+  }
+
+  if tank.cells.at(to) == :stone { return none }
+  if is_work(tank, plan, to) { 8 } else if tank.is_outside(to) { 40 } else { 200 }
+}
+
+fn is_in_midwater(tank: Tank, spot: Spot) -> Bool {
+  [-1, 0, 1].all(dx => tank.is_open(spot.offset(dx, 1)))
+}
+
+fn is_work(tank: Tank, plan: Plan, spot: Spot) -> Bool {
+  not tank.is_open(spot) and (tank.zones.at(spot) == :dug or plan.is_next(spot))
+}
+
+fn route_to_work(tank: Tank, plan: Plan) -> List<Spot>? {
+  route.cheapest(
+    tank.cells,
+    tank.shrimp,
+    (_, to) => step_cost(tank, plan, to),
+    spot => if is_work(tank, plan, spot) { 0 } else { none },
+  )
+}
+
+// The route's last spot is where the grain goes.
+fn route_to_tip(tank: Tank, plan: Plan, column: Int) -> List<Spot>? {
+  route.cheapest(
+    tank.cells,
+    tank.shrimp,
+    (_, to) => step_cost(tank, plan, to),
+    spot => {
+      if spot == tank.shrimp or not spoil.is_tip(tank, spot) { return none }
+      if spoil.could_roll_in(tank, plan, spot) { return none }
+      3 * (spot.x - column).abs()
+    },
+  )
+}
+
+// Home is as near as it can walk to the middle of the largest chamber.
+fn route_home(tank: Tank, plan: Plan) -> List<Spot>? {
+  chamber = try plan.chambers.max_by(spots => spots.size)
+  middle = Spot {
+    x: chamber.sum(spot => spot.x) / chamber.size,
+    y: chamber.sum(spot => spot.y).ceil_div(chamber.size),
+  }
+
+  route.cheapest(
+    tank.cells,
+    tank.shrimp,
+    (_, to) => if tank.is_open(to) { 1 } else { none },
+    spot => if tank.is_outside(spot) {
+      none
+    } else {
+      tank.cells.items.size * spot.distance(middle)
+    },
+  )
+}
