@@ -1,0 +1,71 @@
+// What can happen in a story, and how the diary words it.
+import ./cell { Material }
+import ./grid { Spot }
+import ./tank { Tank }
+
+// Chambers are held by their index, and shown by a number that counts from 1.
+pub type Event =
+  | planned(chamber: Size, tunnel_cells: Size)
+  | broke_ground(Spot)
+  | first_load_out
+  | reached_chamber(Size)
+  | dug_chamber(Size)
+  | ended(Ending)
+
+pub type Ending = finished | walled_in(chambers: List<Size>) | no_room | worn_out
+
+pub data Entry { time: Size, event: Event }
+
+// Seconds as 4:05, or 1:04:05.
+pub fn clock(time: Size) -> Text {
+  (hours, minutes, seconds) = (time / 3600, time / 60 % 60, (time % 60).zero_pad(2))
+  if hours == 0 { "{minutes}:{seconds}" } else { "{hours}:{minutes.zero_pad(2)}:{seconds}" }
+}
+
+fn place(spot: Spot) -> Text { "column {spot.x + 1}, row {spot.y + 1}" }
+
+fn counted(count: Int, noun: Str) -> Text { count.with_noun(noun, "{noun}s") }
+
+pub fn Event.sentence(self) -> Text {
+  match self {
+    :planned(chamber, 0) => "The shrimp turns to chamber {chamber + 1}, which needs no new tunnel."
+    :planned(chamber, cells) =>
+      "The shrimp plans a tunnel of {counted(cells, "cell")} to chamber {chamber + 1}."
+    :broke_ground(spot) => "It breaks ground at {place(spot)}."
+    :first_load_out => "The first load is tipped on the seabed."
+    :reached_chamber(chamber) => "It breaks through into chamber {chamber + 1}."
+    :dug_chamber(chamber) => "Chamber {chamber + 1} is dug."
+    :ended(ending) => ending.sentence()
+  }
+}
+
+pub fn Ending.sentence(self) -> Text {
+  match self {
+    :finished => "The burrow is finished."
+    :walled_in(chambers) => {
+      numbers = chambers.map(chamber => "{chamber + 1}").join(", ")
+      noun = if chambers.size == 1 { "chamber" } else { "chambers" }
+      "The shrimp has dug all that it can. Stones block every way to {noun} {numbers}."
+    }
+    :no_room => "The shrimp stops, since there's no room outside for more spoil."
+    :worn_out => "The shrimp gives up, since the sand runs back in as fast as it's carried out."
+  }
+}
+
+// The entries, and then a count of the grains before and after.
+pub fn write(entries: [Entry], first: Tank, last: Tank) -> Text {
+  var text = "Burrow Behind Glass: the diary\n\n"
+  for entry in entries {
+    text.add("{clock(entry.time).pad_start(7)}  {entry.event.sentence()}\n")
+  }
+
+  text.add("\nGrains   drawn  at the end\n")
+  for material in Material.all {
+    (before, after) = ("{first.grains(material)}", "{last.grains(material)}")
+    text.add("{material.name.pad_end(6)}{before.pad_start(8)}{after.pad_start(12)}\n")
+  }
+
+  text
+}
+
+expect clock(0) == "0:00" and clock(3599) == "59:59" and clock(3665) == "1:01:05"

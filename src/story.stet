@@ -1,0 +1,108 @@
+// Runs a scene one second at a time, and keeps its diary.
+import random
+import ./diary { Ending, Entry, Event }
+import ./digger { Digger }
+import ./grid { Spot }
+import ./plan { Plan }
+import ./scene { Scene }
+import ./tank { Move, Slide, Tank }
+
+pub type Story {
+  pub readonly tank: Tank,
+  pub readonly plan: Plan,
+  pub readonly digger: Digger,
+  pub readonly time: Size = 0,
+  pub readonly move: Move = :rest,        // What the shrimp did in the last second.
+  pub readonly slides: List<Slide> = [],  // What the sand did.
+  pub readonly entries: List<Entry> = [],
+  pub readonly ending: Ending? = none,
+  fruitless_digs: Size = 0,  // Grains dug since the burrow last grew.
+  rng: random.Rng,
+}
+
+pub fn Story.new(scene: Scene, seed: Int) -> Story {
+  var rng = random.stream(seed, 0)
+  plan = Plan.new(scene, edit rng)
+  digger = Digger.new(random.stream(seed, 1))
+  Story { tank: Tank.new(scene.cells, scene.start), plan, digger, rng }
+}
+
+// Runs a scene to its end.
+pub fn tell(scene: Scene, seed: Int) -> Story {
+  var story = Story.new(scene, seed)
+  while story.ending is none { story.tick() }
+  story
+}
+
+pub fn Story.tick(edit self) {
+  if @time == 0 { @choose_chamber() }
+  @time += 1
+  @move_shrimp()
+  @slides = @tank.slide(edit @rng)
+  if not @slides.is_empty() and @digger.is_idle { @digger.interrupt() }
+  @review_chamber()
+  @consider_ending()
+}
+
+fn Story.note(edit self, take event: Event) { @entries.push(Entry { time: @time, event }) }
+
+fn Story.note_once(edit self, take event: Event) {
+  if not @entries.any(entry => entry.event == event) { @note(event) }
+}
+
+fn Story.move_shrimp(edit self) {
+  @move = @digger.next_move(@tank, @plan)
+  match @move {
+    :dig(direction) | :wriggle(direction) => @note_digging(@tank.shrimp.toward(direction))
+    :drop(_) => @note_once(:first_load_out)
+    :rest | :walk(_) => {}
+  }
+
+  if not @tank.act(@move) { panic("the digger proposed a move that breaks a rule") }
+}
+
+fn Story.note_digging(edit self, spot: Spot) {
+  if @tank.zones.at(spot) != :undug {
+    @fruitless_digs += 1
+    return
+  }
+
+  @fruitless_digs = 0
+  if not @tank.zones.items.has(:dug) { @note(:broke_ground(spot)) }
+  if @plan.chamber is some(chamber) and @plan.chambers[chamber].has(spot) {
+    @note_once(:reached_chamber(chamber))
+  }
+}
+
+fn Story.review_chamber(edit self) {
+  if @plan.chamber is some(chamber) and @plan.is_dug(@tank, chamber) {
+    @note_once(:dug_chamber(chamber))
+    @choose_chamber()
+  }
+}
+
+fn Story.choose_chamber(edit self) {
+  @plan.choose(@tank)
+  @digger.interrupt()
+  if @plan.chamber is some(chamber) { @note(:planned(chamber, @plan.tunnel.size)) }
+}
+
+fn Story.consider_ending(edit self) {
+  // Only digging keeps a story going, so this ends one that would go around in circles.
+  if @fruitless_digs > @tank.cells.items.size { return @end(:worn_out) }
+  if not @digger.is_idle or not @slides.is_empty() { return }
+  if not @tank.load.is_empty() { return @end(:no_room) }
+
+  // Sand may have run into a chamber since the last one was chosen.
+  @choose_chamber()
+  if @plan.chamber is not none { return }
+
+  undug = List.filled_by<Size>(@plan.chambers.size, index => index)
+    .filter(chamber => not @plan.is_dug(@tank, chamber))
+  @end(if undug.is_empty() { :finished } else { :walled_in(undug) })
+}
+
+fn Story.end(edit self, ending: Ending) {
+  @ending = ending
+  @note(:ended(ending))
+}

@@ -1,0 +1,112 @@
+import ./cell { Material }
+import ./drawings { scene_of }
+import ./scene
+
+const lagoon: [u8] = embed "../scenes/lagoon.txt"
+
+fn read_scene(bytes: [u8]) -> Scene { scene.parse(bytes.utf8_lossy()) }
+
+// Runs a scene, and checks the rules from outside the tank after every second.
+fn watch(drawn: Scene, seed: Int) -> Story {
+  var story = Story.new(drawn, seed)
+  while story.ending is none {
+    before = story.tank
+    story.tick()
+    after = story.tank
+    expect after.cells.at(after.shrimp) == :water and after.shrimp.distance(before.shrimp) <= 1
+  }
+
+  last = story.tank
+  for material in Material.all {
+    expect drawn.cells.items.count(cell => cell.material == material)
+      == (last.cells.items + last.load).count(cell => cell.material == material)
+  }
+
+  if story.ending == :finished {
+    expect last.load.is_empty()
+    expect drawn.chambers.all(chamber => chamber.all(spot => last.is_open(spot)))
+    expect last.cells.spots().all(spot => last.zones.at(spot) != :dug or last.is_open(spot))
+  }
+
+  story
+}
+
+fn events(story: Story) -> List<Event> { story.entries.map(entry => entry.event) }
+
+test "the lagoon's burrow is finished, with the shrimp at home" {
+  story = watch(read_scene(lagoon), each(1..4))
+  expect story.ending == :finished
+  expect story.plan.chambers[2].has(story.tank.shrimp)
+  expect [0, 1, 2].all(chamber => events(story).has(:dug_chamber(chamber)))
+}
+
+test "a seed decides the story" {
+  drawn = read_scene(lagoon)
+  expect tell(drawn, 1).entries == tell(drawn, 1).entries
+  expect tell(drawn, 1).entries != tell(drawn, 2).entries
+}
+
+test "a story that can't be finished says why" {
+  expect watch(scene_of("@~~~~~ ~~~~~~ ##==== m#=m=="), 1).ending == :walled_in([0])
+  expect watch(scene_of("@ = m"), 1).ending == :no_room
+}
+
+test "with no chambers, there's nothing to do" {
+  expect events(watch(scene_of(each("@", "@~ ..")), 1)) == [:ended(:finished)]
+}
+
+// Ground for generated scenes, with more of the common kinds.
+table Ground    | symbol: Str {
+  sand          | "."
+  more_sand     | "."
+  yet_more_sand | "."
+  mud           | "="
+  stone         | "#"
+  cave          | "~"
+  marked_sand   | "s"
+  marked_mud    | "m"
+}
+
+// Twelve columns and six rows of jumbled ground, beside `shelf` columns of plain stone.
+fn jumble(seed: Int, depth: Int, shelf: Size) -> Text {
+  var rng = random.new(seed), rows: List<Text> = ["~~~~~@~~~~~~" + "~".repeat(shelf)]
+  for _ in 1..depth { rows.push("~".repeat(12 + shelf)) }
+  for _ in 0..6 {
+    var row = ""
+    for _ in 0..12 { row.add(Ground.all[rng.below(Ground.all.size)].symbol) }
+    rows.push(row + "#".repeat(shelf))
+  }
+
+  rows.join(" ")
+}
+
+// The spots that aren't cut off from the start by stones.
+fn reachable(drawn: Scene) -> Set<Spot> {
+  var found = Set.of([drawn.start]), pending: List<Spot> = [drawn.start]
+  while pending.pop() is some(spot) {
+    for next in [spot.offset(0, 1), spot.offset(0, -1), spot.offset(1, 0), spot.offset(-1, 0)] {
+      if drawn.cells.get(next) is some(cell) and cell != :stone and not found.has(next) {
+        found.add(next)
+        pending.push(next)
+      }
+    }
+  }
+
+  found
+}
+
+test "with room for the spoil, every chamber that stones don't wall in is dug" (seed: u32) {
+  drawn = scene_of(jumble(seed, 12, 12))
+  story = watch(drawn, seed)
+  expect story.ending is some(:finished | :walled_in(_))
+  within_reach = reachable(drawn)
+  for chamber in drawn.chambers {
+    expect chamber.all(spot => story.tank.is_open(spot) or not within_reach.has(spot))
+  }
+}
+
+type Depth = Int where 1 <= it <= 16
+
+test "in a cramped tank, the rules hold and the story ends" (seed: u32, depth: Depth) {
+  _ = watch(scene_of(jumble(seed, depth, 0)), seed)
+}
