@@ -1,0 +1,53 @@
+// These tests run the real main on a simulated machine.
+import server/scenarios { CommandResult, read_file, run_command, write_file }
+
+const pit = "~~~~~~~~\n@~~~~~~~\n=#######\nm#######\n"
+
+fn with_tool(steps: fn()) {
+  scenarios.run(main, autostart: false, files: [("pit", pit)], steps)
+}
+
+test "the diary is saved" with scenarios {
+  with_tool(() => {
+    expect run_command("pit out") == CommandResult { stdout: "0:17 The burrow is finished.\n" }
+    expect read_file("out/diary.txt") == """
+      Burrow Behind Glass: the diary
+
+         0:00  The shrimp plans a tunnel of 1 cell to chamber 1.
+         0:01  It breaks ground at column 1, row 3.
+         0:03  It breaks through into chamber 1.
+         0:03  Chamber 1 is dug.
+         0:06  The first load is tipped on the seabed.
+         0:17  The burrow is finished.
+
+      Grains   drawn  at the end
+      sand         0           0
+      mud          2           2
+      stone       14          14
+
+      """
+  })
+}
+
+test "each failure has its exit code" with scenarios {
+  with_tool(() => {
+    write_file("uneven", "@~\n.")
+    expect run_command("uneven out") == CommandResult {
+      exit_code: 1,
+      stderr: "burrow: line 2: this row isn't as wide as the first one\n",
+    }
+
+    expect run_command("missing out")
+      == CommandResult { exit_code: 2, stderr: "burrow: \"missing\": no such file or folder\n" }
+    expect run_command("pit").exit_code == 2
+    expect run_command("pit uneven").exit_code == 3
+  })
+}
+
+test "the scene is never overwritten" with scenarios {
+  with_tool(() => {
+    write_file("out/diary.txt", pit)
+    expect run_command("out/diary.txt out").exit_code == 3
+    expect read_file("out/diary.txt") == pit
+  })
+}
