@@ -10,7 +10,15 @@ pub type Event =
   | first_load_out
   | reached_chamber(Size)
   | dug_chamber(Size)
+  | gave_way(Spot)
+  | fell_in(grains: Size)
+  | shut_in
+  | replanned(Route)
+  | repaired(grains: Size)
   | ended(Ending)
+
+// What came of planning the rest of a tunnel again.
+pub type Route = same | changed(tunnel_cells: Size)
 
 pub type Ending = finished | walled_in(chambers: List<Size>) | no_room | worn_out
 
@@ -35,6 +43,13 @@ pub fn Event.sentence(self) -> Text {
     :first_load_out => "The first load is tipped on the seabed."
     :reached_chamber(chamber) => "It breaks through into chamber {chamber + 1}."
     :dug_chamber(chamber) => "Chamber {chamber + 1} is dug."
+    :gave_way(spot) => "Collapse! The packed sand gives way at {place(spot)}."
+    :fell_in(grains) => "The fall leaves {counted(grains, "grain")} in the burrow."
+    :shut_in => "The way is blocked, so the shrimp wriggles through, passing grains behind it."
+    :replanned(:same) => "The shrimp plans again, and keeps to its route."
+    :replanned(:changed(cells)) =>
+      "The shrimp plans again, and takes a new route of {counted(cells, "cell")}."
+    :repaired(grains) => "Repairs are done, with {counted(grains, "grain")} carried back out."
     :ended(ending) => ending.sentence()
   }
 }

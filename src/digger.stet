@@ -90,15 +90,21 @@ fn is_in_midwater(tank: Tank, spot: Spot) -> Bool {
 }
 
 fn is_work(tank: Tank, plan: Plan, spot: Spot) -> Bool {
-  not tank.is_open(spot) and (tank.zones.at(spot) == :dug or plan.is_next(spot))
+  tank.is_debris(spot) or (plan.is_next(spot) and not tank.is_open(spot))
 }
 
+// Repairs come before any new digging.
 fn route_to_work(tank: Tank, plan: Plan) -> List<Spot>? {
+  needs_repair = tank.has_debris()
   route.cheapest(
     tank.cells,
     tank.shrimp,
     (_, to) => step_cost(tank, plan, to),
-    spot => if is_work(tank, plan, spot) { 0 } else { none },
+    spot => if is_work(tank, plan, spot) and tank.is_debris(spot) == needs_repair {
+      0
+    } else {
+      none
+    },
   )
 }
 

@@ -53,6 +53,13 @@ pub fn Plan.is_dug(self, tank: Tank, chamber: Size) -> Bool {
   @chambers[chamber].all(spot => tank.is_open(spot))
 }
 
+// Makes later tunnels keep away from a spot where the ground has given way.
+pub fn Plan.distrust(edit self, weak: Spot) {
+  for spot in @reluctance.spots() {
+    if spot.distance(weak) <= 4 { @reluctance.set(spot, @reluctance.at(spot) + 40) }
+  }
+}
+
 // Chooses a tunnel from the ground as it is now. It leads to the chamber that's being dug, or else
 // to the nearest unfinished one. Leaves `chamber` as none if there's none that can be reached.
 pub fn Plan.choose(edit self, tank: Tank) {

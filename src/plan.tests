@@ -23,3 +23,12 @@ test "a chamber that's walled in by stones is passed over" {
   expect plan_for("@~~ ### =m=").chamber is none
   expect plan_for("@~~~ ##== m#=m").chamber == 1
 }
+
+test "a tunnel keeps away from a collapse" {
+  drawing = "~~~~~~@~~~~~~ ============= =###########= =###########= ======m======"
+  var plan = plan_for(drawing)
+  first_way = plan.tunnel.first_where(spot => spot.y == 3) else panic("there's no tunnel")
+  plan.distrust(first_way)
+  plan.choose(tank_of(drawing))
+  expect not plan.tunnel.has(first_way) and not plan.is_next(first_way) and plan.chamber == 0
+}

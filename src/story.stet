@@ -1,5 +1,7 @@
 // Runs a scene one second at a time, and keeps its diary.
 import random
+import ./collapse { Walls }
+import ./damage { Damage }
 import ./diary { Ending, Entry, Event }
 import ./digger { Digger }
 import ./grid { Spot }
@@ -17,6 +19,8 @@ pub type Story {
   pub readonly entries: List<Entry> = [],
   pub readonly ending: Ending? = none,
   fruitless_digs: Size = 0,  // Grains dug since the burrow last grew.
+  walls: Walls,
+  damage: Damage = Damage.new(),
   rng: random.Rng,
 }
 
@@ -24,7 +28,8 @@ pub fn Story.new(scene: Scene, seed: Int) -> Story {
   var rng = random.stream(seed, 0)
   plan = Plan.new(scene, edit rng)
   digger = Digger.new(random.stream(seed, 1))
-  Story { tank: Tank.new(scene.cells, scene.start), plan, digger, rng }
+  walls = Walls.new(random.stream(seed, 2))
+  Story { tank: Tank.new(scene.cells, scene.start), plan, digger, walls, rng }
 }
 
 // Runs a scene to its end.
@@ -38,8 +43,8 @@ pub fn Story.tick(edit self) {
   if @time == 0 { @choose_chamber() }
   @time += 1
   @move_shrimp()
-  @slides = @tank.slide(edit @rng)
-  if not @slides.is_empty() and @digger.is_idle { @digger.interrupt() }
+  @move_sand()
+  @review_damage()
   @review_chamber()
   @consider_ending()
 }
@@ -61,13 +66,51 @@ fn Story.move_shrimp(edit self) {
   if not @tank.act(@move) { panic("the digger proposed a move that breaks a rule") }
 }
 
+fn Story.move_sand(edit self) {
+  if @walls.give_way(edit @tank, @time) is some(spot) {
+    @note(:gave_way(spot))
+    @damage.expect_fall()
+    @plan.distrust(spot)
+  }
+
+  @slides = @tank.slide(edit @rng)
+  if not @slides.is_empty() and @digger.is_idle { @digger.interrupt() }
+  fallen = @slides.count(slide => enters_burrow(@tank, slide))
+  @walls.jam(edit @tank, fallen)
+  @damage.add_fallen(fallen, @time)
+}
+
+fn enters_burrow(tank: Tank, slide: Slide) -> Bool {
+  tank.zones.at(slide.to) == :dug and tank.zones.at(slide.from) != :dug
+}
+
+fn Story.review_damage(edit self) {
+  event = @damage.news(@tank, @move, @time) else return
+  @note(event)
+  if event is :fell_in(_) { @replan() }
+}
+
+// The diary only mentions it if some of the tunnel was still to be dug.
+fn Story.replan(edit self) {
+  remaining = @plan.tunnel.filter(spot => @tank.zones.at(spot) == :undug)
+  @plan.choose(@tank)
+  @digger.interrupt()
+  if @plan.tunnel != remaining {
+    @note(:replanned(:changed(@plan.tunnel.size)))
+  } else if not remaining.is_empty() {
+    @note(:replanned(:same))
+  }
+}
+
 fn Story.note_digging(edit self, spot: Spot) {
+  if @move is :dig(_) and @tank.is_debris(spot) { @damage.add_cleared() }
   if @tank.zones.at(spot) != :undug {
     @fruitless_digs += 1
     return
   }
 
   @fruitless_digs = 0
+  if @tank.cells.at(spot).material == :sand { @walls.strain(@time) }
   if not @tank.zones.items.has(:dug) { @note(:broke_ground(spot)) }
   if @plan.chamber is some(chamber) and @plan.chambers[chamber].has(spot) {
     @note_once(:reached_chamber(chamber))
@@ -91,6 +134,7 @@ fn Story.consider_ending(edit self) {
   // Only digging keeps a story going, so this ends one that would go around in circles.
   if @fruitless_digs > @tank.cells.items.size { return @end(:worn_out) }
   if not @digger.is_idle or not @slides.is_empty() { return }
+  if @walls.is_cracking() or @damage.is_falling() { return }
   if not @tank.load.is_empty() { return @end(:no_room) }
 
   // Sand may have run into a chamber since the last one was chosen.

@@ -40,6 +40,13 @@ test "the lagoon's burrow is finished, with the shrimp at home" {
   expect [0, 1, 2].all(chamber => events(story).has(:dug_chamber(chamber)))
 }
 
+test "every collapse is repaired" {
+  told = events(tell(read_scene(lagoon), each(1..4)))
+  last_fall = told.find_last_where(event => event is :fell_in(_)) else panic("nothing fell in")
+  expect told[..last_fall].any(event => event is :gave_way(_))
+  expect told[last_fall..].any(event => event is :repaired(_))
+}
+
 test "a seed decides the story" {
   drawn = read_scene(lagoon)
   expect tell(drawn, 1).entries == tell(drawn, 1).entries

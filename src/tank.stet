@@ -79,6 +79,17 @@ pub fn Tank.depth(self, spot: Spot, limit: Size) -> Size {
   limit
 }
 
+// Whether a grain lies in a cell that the shrimp had dug.
+pub fn Tank.is_debris(self, spot: Spot) -> Bool { @zones.at(spot) == :dug and not @is_open(spot) }
+
+pub fn Tank.has_debris(self) -> Bool {
+  for index, zone in @zones.items {
+    if zone == :dug and @cells.items[index] != :water { return true }
+  }
+
+  false
+}
+
 // Whether a grain could go here.
 fn Tank.is_free(self, spot: Spot) -> Bool { @is_open(spot) and spot != @shrimp }
 

@@ -1,0 +1,57 @@
+// Decides when and where a packed wall gives way, and when the hole jams again.
+import random
+import ./grid { Spot }
+import ./tank { Tank }
+
+pub type Walls {
+  due: Size? = none,          // When the next one gives way.
+  failed: Set<Spot> = Set(),  // A wall only fails once, since it's packed harder afterward.
+  breach: List<Spot> = [],
+  flow_left: Int = 0,  // How many more grains get through the breach before it jams.
+  rng: random.Rng,
+}
+
+pub fn Walls.new(take rng: random.Rng) -> Walls { Walls { rng } }
+
+pub fn Walls.is_cracking(self) -> Bool { @due is not none }
+
+// Digging new sand sometimes starts a crack, which opens within a minute.
+pub fn Walls.strain(edit self, time: Size) {
+  if @due is none and @rng.chance(0.07) { @due = time + 5 + @rng.below(55) }
+}
+
+// Returns the spot that gave way, if one did.
+pub fn Walls.give_way(edit self, edit tank: Tank, time: Size) -> Spot? {
+  if time < (try @due) { return none }
+  @due = none
+  weak_spots = tank.cells.spots().filter(spot => is_weak(tank, spot) and not @failed.has(spot))
+  spot = try @rng.choice(weak_spots)
+  @failed.add(spot)
+  @flow_left = 4 + @rng.below(7)
+
+  // The lining above it goes too, or the loose sand behind a wall would have no way in.
+  for above in [spot, spot.offset(0, -1), spot.offset(0, -2)] {
+    if tank.cells.get(above) == :packed_sand {
+      tank.unpack(above)
+      @breach.push(above)
+    }
+  }
+
+  spot
+}
+
+// Packed sand that would slide into the burrow if it were loose.
+fn is_weak(tank: Tank, spot: Spot) -> Bool {
+  tank.cells.at(spot) == :packed_sand
+    and tank.slide_target(spot, :left) is some(to)
+    and tank.zones.at(to) == :dug
+}
+
+// Sand that pours through a narrow hole soon locks into an arch. `fallen` is how many grains have
+// entered the burrow since the last call.
+pub fn Walls.jam(edit self, edit tank: Tank, fallen: Size) {
+  @flow_left -= fallen
+  if @flow_left > 0 { return }
+  for spot in @breach { tank.pack(spot) }
+  @breach.retain(spot => tank.is_open(spot))
+}

@@ -1,0 +1,48 @@
+// Gathers single grains into the falls and repairs that the diary tells of.
+import ./diary { Event }
+import ./tank { Move, Tank }
+
+// A fall is over once no grain has come in for this many seconds.
+const lull = 8
+
+type Fall { grains: Size, last_time: Size }
+
+pub type Damage {
+  fall: Fall? = none,
+  is_told: Bool = false,  // What trickles in during repairs belongs to the fall before them.
+  cleared: Size = 0,
+  has_wriggled: Bool = false,
+}
+
+pub fn Damage.new() -> Damage { Damage {} }
+
+pub fn Damage.is_falling(self) -> Bool { @fall is not none }
+
+// Makes the next fall news, even if the last one hasn't been repaired.
+pub fn Damage.expect_fall(edit self) { @is_told = false }
+
+pub fn Damage.add_fallen(edit self, grains: Size, time: Size) {
+  if grains == 0 or @is_told { return }
+  @fall = Fall { grains: (@fall?.grains else 0) + grains, last_time: time }
+}
+
+pub fn Damage.add_cleared(edit self) { @cleared += 1 }
+
+// What there is to tell after the shrimp's latest move, if anything.
+pub fn Damage.news(edit self, tank: Tank, move: Move, time: Size) -> Event? {
+  if move is :wriggle(_) and not @has_wriggled {
+    @has_wriggled = true
+    return :shut_in
+  }
+
+  if @fall is some(fall) {
+    if time < fall.last_time + lull { return none }
+    @fall = none
+    @is_told = true
+    return :fell_in(fall.grains)
+  }
+
+  if @cleared == 0 or not tank.load.is_empty() or tank.has_debris() { return none }
+  Damage { cleared, .. } = replace(edit self, Damage {})
+  :repaired(cleared)
+}

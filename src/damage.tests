@@ -1,0 +1,22 @@
+import ./drawings { tank_of }
+
+test "grains that fall close together are one fall, and a later trickle isn't news" {
+  tank = tank_of("@ =")
+  var damage = Damage.new()
+  damage.add_fallen(2, 10)
+  damage.add_fallen(1, 15)
+  expect damage.news(tank, :rest, 22) is none
+  expect damage.news(tank, :rest, 23) == :fell_in(3)
+  damage.add_fallen(1, 30)
+  expect not damage.is_falling()
+}
+
+test "repairs aren't done until the last load is outside" {
+  var damage = Damage.new(), tank = tank_of("~~ @~ ==")
+  expect tank.act(:dig(:down))
+  damage.add_cleared()
+  expect damage.news(tank, :dig(:down), 1) is none
+  expect tank.act(:drop(:right))
+  expect damage.news(tank, :drop(:right), 2) == :repaired(1)
+  expect damage.news(tank, :rest, 3) is none
+}
