@@ -5,7 +5,7 @@ import ./tank { Move, Tank }
 // A fall is over once no grain has come in for this many seconds.
 const lull = 8
 
-type Fall { grains: Size, last_time: Size }
+type Fall { grains: Size, last_time: Size, is_from_outside: Bool }
 
 pub type Damage {
   fall: Fall? = none,
@@ -21,9 +21,12 @@ pub fn Damage.is_falling(self) -> Bool { @fall is not none }
 // Makes the next fall news, even if the last one hasn't been repaired.
 pub fn Damage.expect_fall(edit self) { @is_told = false }
 
-pub fn Damage.add_fallen(edit self, grains: Size, time: Size) {
-  if grains == 0 or @is_told { return }
-  @fall = Fall { grains: (@fall?.grains else 0) + grains, last_time: time }
+pub fn Damage.add_fallen(edit self, is_from_outside: Bool, time: Size) {
+  if @is_told { return }
+  var fall = @fall else Fall { grains: 0, last_time: time, is_from_outside }
+  fall.grains += 1
+  fall.last_time = time
+  @fall = fall
 }
 
 pub fn Damage.add_cleared(edit self) { @cleared += 1 }
@@ -39,7 +42,7 @@ pub fn Damage.news(edit self, tank: Tank, move: Move, time: Size) -> Event? {
     if time < fall.last_time + lull { return none }
     @fall = none
     @is_told = true
-    return :fell_in(fall.grains)
+    return if fall.is_from_outside { :slid_back(fall.grains) } else { :fell_in(fall.grains) }
   }
 
   if @cleared == 0 or not tank.load.is_empty() or tank.has_debris() { return none }

@@ -3,11 +3,12 @@ import ./drawings { tank_of }
 test "grains that fall close together are one fall, and a later trickle isn't news" {
   tank = tank_of("@ =")
   var damage = Damage.new()
-  damage.add_fallen(2, 10)
-  damage.add_fallen(1, 15)
+  damage.add_fallen(false, 10)
+  damage.add_fallen(false, 10)
+  damage.add_fallen(true, 15)
   expect damage.news(tank, :rest, 22) is none
   expect damage.news(tank, :rest, 23) == :fell_in(3)
-  damage.add_fallen(1, 30)
+  damage.add_fallen(false, 30)
   expect not damage.is_falling()
 }
 

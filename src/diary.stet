@@ -12,6 +12,7 @@ pub type Event =
   | dug_chamber(Size)
   | gave_way(Spot)
   | fell_in(grains: Size)
+  | slid_back(grains: Size)
   | shut_in
   | replanned(Route)
   | repaired(grains: Size)
@@ -45,6 +46,7 @@ pub fn Event.sentence(self) -> Text {
     :dug_chamber(chamber) => "Chamber {chamber + 1} is dug."
     :gave_way(spot) => "Collapse! The packed sand gives way at {place(spot)}."
     :fell_in(grains) => "The fall leaves {counted(grains, "grain")} in the burrow."
+    :slid_back(grains) => "Spoil slides back down the entrance: {counted(grains, "grain")}."
     :shut_in => "The way is blocked, so the shrimp wriggles through, passing grains behind it."
     :replanned(:same) => "The shrimp plans again, and keeps to its route."
     :replanned(:changed(cells)) =>

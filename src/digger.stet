@@ -17,7 +17,9 @@ pub type Digger {
   pub readonly errand: Errand = :dig,
   pub readonly is_idle: Bool = false,  // It has nothing to do until something changes.
   legs: Deque<Leg> = Deque(),
-  tip_column: Int = 0,  // Where it would like to tip this load.
+  tip_column: Int = 0,     // Where it would like to tip this load.
+  is_hasty: Bool = false,  // It won't check whether this load can roll back in.
+  wary_until: Size = 2,    // It won't be hasty until it has carried this many loads.
   loads: Size = 0,
   rng: random.Rng,
 }
@@ -28,6 +30,12 @@ pub fn Digger.new(take rng: random.Rng) -> Digger { Digger { rng } }
 pub fn Digger.interrupt(edit self) {
   @legs.clear()
   @is_idle = false
+}
+
+// After spoil has slid back in, it takes care for a while.
+pub fn Digger.grow_wary(edit self) {
+  @is_hasty = false
+  @wary_until = @loads + 10
 }
 
 pub fn Digger.next_move(edit self, tank: Tank, plan: Plan) -> Move {
@@ -55,7 +63,7 @@ fn Digger.set_out(edit self, tank: Tank, plan: Plan) {
     @follow(tank, :dig, spots)
   } else if not tank.load.is_empty() {
     if not is_unloading { @choose_tip_column(plan) }
-    @follow(tank, :haul, route_to_tip(tank, plan, @tip_column) else [])
+    @follow(tank, :haul, @route_to_tip(tank, plan) else [])
   } else {
     @follow(tank, :go_home, route_home(tank, plan) else [])
   }
@@ -67,11 +75,12 @@ fn Digger.follow(edit self, tank: Tank, errand: Errand, spots: [Spot]) {
   for spot in spots { @legs.push_back(Leg { spot, is_open: tank.is_open(spot) }) }
 }
 
-// The heaps spread as they grow, on both sides of the entrance.
+// The heaps spread as they grow, on both sides of the entrance. A hasty load is tipped at its lip.
 fn Digger.choose_tip_column(edit self, plan: Plan) {
   @loads += 1
   spread = 2 + (@loads * full_load).isqrt()
-  distance = 3 + @rng.below(spread)
+  @is_hasty = @loads > @wary_until and @rng.chance(0.12)
+  distance = if @is_hasty { 1 } else { 3 + @rng.below(spread) }
   @tip_column = plan.entrance.x + if @rng.chance(0.5) { distance } else { -distance }
 }
 
@@ -109,15 +118,15 @@ fn route_to_work(tank: Tank, plan: Plan) -> List<Spot>? {
 }
 
 // The route's last spot is where the grain goes.
-fn route_to_tip(tank: Tank, plan: Plan, column: Int) -> List<Spot>? {
+fn Digger.route_to_tip(self, tank: Tank, plan: Plan) -> List<Spot>? {
   route.cheapest(
     tank.cells,
     tank.shrimp,
     (_, to) => step_cost(tank, plan, to),
     spot => {
       if spot == tank.shrimp or not spoil.is_tip(tank, spot) { return none }
-      if spoil.could_roll_in(tank, plan, spot) { return none }
-      3 * (spot.x - column).abs()
+      if not @is_hasty and spoil.could_roll_in(tank, plan, spot) { return none }
+      3 * (spot.x - @tip_column).abs()
     },
   )
 }

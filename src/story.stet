@@ -75,9 +75,13 @@ fn Story.move_sand(edit self) {
 
   @slides = @tank.slide(edit @rng)
   if not @slides.is_empty() and @digger.is_idle { @digger.interrupt() }
-  fallen = @slides.count(slide => enters_burrow(@tank, slide))
-  @walls.jam(edit @tank, fallen)
-  @damage.add_fallen(fallen, @time)
+  fallen = @slides.filter(slide => enters_burrow(@tank, slide))
+  @walls.jam(edit @tank, fallen.size)
+  for slide in fallen {
+    is_from_outside = @tank.is_outside(slide.from)
+    @damage.add_fallen(is_from_outside, @time)
+    if is_from_outside { @digger.grow_wary() }
+  }
 }
 
 fn enters_burrow(tank: Tank, slide: Slide) -> Bool {
@@ -87,7 +91,7 @@ fn enters_burrow(tank: Tank, slide: Slide) -> Bool {
 fn Story.review_damage(edit self) {
   event = @damage.news(@tank, @move, @time) else return
   @note(event)
-  if event is :fell_in(_) { @replan() }
+  if event is :fell_in(_) | :slid_back(_) { @replan() }
 }
 
 // The diary only mentions it if some of the tunnel was still to be dug.

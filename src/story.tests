@@ -47,6 +47,10 @@ test "every collapse is repaired" {
   expect told[last_fall..].any(event => event is :repaired(_))
 }
 
+test "spoil sometimes slides back down the entrance" {
+  expect events(tell(read_scene(lagoon), each(1..4))).any(event => event is :slid_back(_))
+}
+
 test "a seed decides the story" {
   drawn = read_scene(lagoon)
   expect tell(drawn, 1).entries == tell(drawn, 1).entries
