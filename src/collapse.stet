@@ -1,7 +1,7 @@
 // Decides when and where a packed wall gives way, and when the hole jams again.
 import random
 import ./grid { Spot }
-import ./tank { Tank }
+import ./tank { Slide, Tank }
 
 pub type Walls {
   due: Size? = none,          // When the next one gives way.
@@ -47,10 +47,12 @@ fn is_weak(tank: Tank, spot: Spot) -> Bool {
     and tank.zones.at(to) == :dug
 }
 
-// Sand that pours through a narrow hole soon locks into an arch. `fallen` is how many grains have
-// entered the burrow since the last call.
-pub fn Walls.jam(edit self, edit tank: Tank, fallen: Size) {
-  @flow_left -= fallen
+// Sand that pours through a narrow hole soon locks into an arch. `fallen` has the grains that have
+// entered the burrow since the last call. Wherever one came from is a breach too, since a fall can
+// leave a hollow with no lining, which would otherwise drain the whole layer.
+pub fn Walls.jam(edit self, edit tank: Tank, fallen: [Slide]) {
+  for slide in fallen { @breach.push_unique(slide.from) }
+  @flow_left -= fallen.size
   if @flow_left > 0 { return }
   for spot in @breach { tank.pack(spot) }
   @breach.retain(spot => tank.is_open(spot))

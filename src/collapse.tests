@@ -23,8 +23,9 @@ test "a roof gives way when it's due, and only once" {
 test "a breach jams once enough has fallen" {
   var tank = tank_with_passage(), walls = Walls { due: 0, rng: random.new(1) }
   roof = walls.give_way(edit tank, 0) else panic("the roof held")
-  walls.jam(edit tank, 1)
+  grain = Slide { from: roof, to: roof.toward(:down) }
+  walls.jam(edit tank, [grain])
   expect tank.cells.at(roof) == :sand
-  walls.jam(edit tank, 10)
+  walls.jam(edit tank, [grain; 10])
   expect tank.cells.at(roof) == :packed_sand
 }

@@ -76,7 +76,7 @@ fn Story.move_sand(edit self) {
   @slides = @tank.slide(edit @rng)
   if not @slides.is_empty() and @digger.is_idle { @digger.interrupt() }
   fallen = @slides.filter(slide => enters_burrow(@tank, slide))
-  @walls.jam(edit @tank, fallen.size)
+  @walls.jam(edit @tank, fallen)
   for slide in fallen {
     is_from_outside = @tank.is_outside(slide.from)
     @damage.add_fallen(is_from_outside, @time)

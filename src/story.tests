@@ -47,6 +47,12 @@ test "every collapse is repaired" {
   expect told[last_fall..].any(event => event is :repaired(_))
 }
 
+test "no collapse drains a whole layer into the burrow" {
+  for event in events(tell(read_scene(lagoon), each(1..20))) {
+    if event is :repaired(grains) { expect grains < 60 }
+  }
+}
+
 test "spoil sometimes slides back down the entrance" {
   expect events(tell(read_scene(lagoon), each(1..4))).any(event => event is :slid_back(_))
 }

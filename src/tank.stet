@@ -220,6 +220,10 @@ fn Tank.move_grain(edit self, from: Spot, to: Spot) {
 
   @cells.items.swap(@cells.index(from), @cells.index(to))
 
-  // The seabed sinks with its sand, since a hollow is no shelter.
-  if @zones.at(from) == :undug and @is_outside(from.toward(:up)) { @zones.set(from, :outside) }
+  // The seabed sinks with its sand, since a hollow is no shelter. Under a heap it stays where it
+  // is, or a draining column would carry the outside down to the burrow's roof.
+  above = from.toward(:up)
+  if @zones.at(from) == :undug and @is_outside(above) and @is_open(above) {
+    @zones.set(from, :outside)
+  }
 }
