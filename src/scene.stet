@@ -1,11 +1,13 @@
 // Reads the educator's scene file. README.md describes the format.
 import ./cell { Cell }
 import ./grid { Direction, Grid, Spot }
+import ./lookout { Predator, Seconds, Visit }
 
 pub data Scene {
   cells: Grid<Cell>,
   chambers: List<List<Spot>>,  // Each is a group of marked cells that touch, in reading order.
   start: Spot,
+  visits: List<Visit>,
 }
 
 pub table Problem | message: Str {
@@ -16,6 +18,10 @@ pub table Problem | message: Str {
   no_shrimp       | "the drawing needs an @, where the shrimp starts"
   second_shrimp   | "there's more than one @"
   buried_shrimp   | "the @ needs open water all the way above it"
+  bad_visit       | "expected a line like: predator shark at 8:00 for 0:40 from left"
+  bad_predator    | "a predator is a shark, a grouper or a barracuda"
+  bad_time        | "a time is written as 8:00 or 1:08:00, and is under 24 hours"
+  brief_visit     | "a predator needs at least a second to pass"
 }
 
 // `line` is none if the mistake is in the scene as a whole.
@@ -32,14 +38,46 @@ table cell_for(symbol: u8) -> Cell? {
 }
 
 pub fn parse(text: Str) -> Scene {
-  var rows = List<Row>()
+  var rows = List<Row>(), visits = List<Visit>()
   for index, whole_line in text.trim_prefix("\u{feff}").lines() {
     line = whole_line.cut_text("//").0.trim()
-    if not line.is_empty() { rows.push(Row { line: index + 1, symbols: line }) }
+    if line.starts_with("predator") {
+      visits.push(read_visit(line) catch problem { fail Mistake { line: index + 1, problem } })
+    } else if not line.is_empty() {
+      rows.push(Row { line: index + 1, symbols: line })
+    }
   }
 
   cells = read_cells(rows)
-  Scene { cells, chambers: find_chambers(rows, cells), start: find_start(rows, cells) }
+  Scene { cells, chambers: find_chambers(rows, cells), start: find_start(rows, cells), visits }
+}
+
+fn read_visit(line: Str) -> Visit {
+  words = line.words().list()
+  ["predator", name, "at", arrives, "for", stays, "from", side] = words else fail Problem.bad_visit
+  if side is not "left" | "right" { fail Problem.bad_visit }
+  visit = Visit {
+    predator: Predator.from_name(name) else fail Problem.bad_predator,
+    arrives: read_time(arrives) else fail Problem.bad_time,
+    stays: read_time(stays) else fail Problem.bad_time,
+    is_from_left: side == "left",
+  }
+
+  if visit.stays == 0 { fail Problem.brief_visit }
+  visit
+}
+
+fn read_time(text: Str) -> Seconds? {
+  parts = text.split(':').list()
+  if parts.size is not 2 | 3 { return none }
+  var seconds = 0
+  for index, part in parts {
+    number = try Seconds.of(try part.parse_digits(10))
+    if index > 0 and (part.size != 2 or number >= 60) { return none }
+    seconds = seconds * 60 + number
+  }
+
+  Seconds.of(seconds)
 }
 
 fn read_cells(rows: [Row]) -> Grid<Cell> {

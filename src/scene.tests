@@ -21,7 +21,29 @@ test "each mistake is reported with its line" {
   expect parse("~~\n=~\n@~") fails Mistake { line: 3, problem: :buried_shrimp }
 }
 
-const sample = "// A tank\n~~@~\n.s.#\n=mm=\n"
+test "a script line gives a predator's visit" {
+  expect parse("predator grouper at 1:02:03 for 0:40 from right\n@").visits
+    == [Visit { predator: :grouper, arrives: 3723, stays: 40, is_from_left: false }]
+}
+
+fn problem_with(visit: Str) -> Problem? {
+  _ = parse("@\npredator {visit}") catch mistake { return mistake.problem }
+  none
+}
+
+expect problem_with("shark at 90:00 for 23:59:59 from left") is none
+expect problem_with("shark at 1:00") == :bad_visit
+expect problem_with("shark at 1:00 for 0:40 from above") == :bad_visit
+expect problem_with("cat at 1:00 for 0:40 from left") == :bad_predator
+expect problem_with("shark at 1:00 for 0:00 from left") == :brief_visit
+
+test "a time that isn't on a clock is refused" {
+  time =
+    each("60", "1:60", "1:5", "-1:00", ":00", "24:00:00", "0:00:00:01", "9999999999999999999:00")
+  expect problem_with("shark at {time} for 0:40 from left") == :bad_time
+}
+
+const sample = "predator shark at 1:00 for 0:40 from left\n// A tank\n~~@~\n.s.#\n=mm=\n"
 
 test "a damaged scene is read or refused, without a panic" (position: u8, byte: u8?) {
   var bytes = copy sample.bytes
