@@ -20,6 +20,11 @@ pub fn Walls.strain(edit self, time: Size) {
   if @due is none and @rng.chance(0.07) { @due = time + 5 + @rng.below(55) }
 }
 
+// A predator's wake often brings a wall down at once.
+pub fn Walls.shake(edit self, time: Size) {
+  if @rng.chance(0.5) { @due = time }
+}
+
 // Returns the spot that gave way, if one did.
 pub fn Walls.give_way(edit self, edit tank: Tank, time: Size) -> Spot? {
   if time < (try @due) { return none }

@@ -1,6 +1,7 @@
 // What can happen in a story, and how the diary words it.
 import ./cell { Material }
 import ./grid { Spot }
+import ./lookout { Predator }
 import ./tank { Tank }
 
 // Chambers are held by their index, and shown by a number that counts from 1.
@@ -16,6 +17,9 @@ pub type Event =
   | shut_in
   | replanned(Route)
   | repaired(grains: Size)
+  | warned(Predator, is_hidden: Bool)
+  | passed(Predator, is_hidden: Bool)
+  | all_clear
   | ended(Ending)
 
 // What came of planning the rest of a tunnel again.
@@ -52,6 +56,13 @@ pub fn Event.sentence(self) -> Text {
     :replanned(:changed(cells)) =>
       "The shrimp plans again, and takes a new route of {counted(cells, "cell")}."
     :repaired(grains) => "Repairs are done, with {counted(grains, "grain")} carried back out."
+    :warned(predator, true) =>
+      "Alarm! The lookout spots a {predator.name}. The shrimp stays inside."
+    :warned(predator, false) =>
+      "Alarm! The lookout spots a {predator.name}. The shrimp runs for cover."
+    :passed(predator, true) => "The {predator.name} passes overhead."
+    :passed(predator, false) => "The {predator.name} passes, with the shrimp still in the open."
+    :all_clear => "The lookout gives the all-clear."
     :ended(ending) => ending.sentence()
   }
 }

@@ -8,10 +8,17 @@ import ./tank { Move, Tank }
 
 pub const full_load = 3
 
-pub type Errand = dig | haul | go_home
+// How far below the seabed it likes to wait out a warning.
+const safe_depth = 4
+
+pub type Errand = dig | haul | hide | go_home
 
 // One step of a route, and whether its cell was open when the route was chosen.
 type Leg { spot: Spot, is_open: Bool }
+
+fn Leg.is_as_planned(self, tank: Tank) -> Bool {
+  tank.is_open(@spot) == @is_open and not tank.is_forbidden(tank.shrimp, @spot)
+}
 
 pub type Digger {
   pub readonly errand: Errand = :dig,
@@ -39,7 +46,7 @@ pub fn Digger.grow_wary(edit self) {
 }
 
 pub fn Digger.next_move(edit self, tank: Tank, plan: Plan) -> Move {
-  if @legs.first() is some(next) and tank.is_open(next.spot) != next.is_open { @interrupt() }
+  if @legs.first() is some(next) and not next.is_as_planned(tank) { @interrupt() }
   if @legs.is_empty() and not @is_idle { @set_out(tank, plan) }
   leg = @legs.pop_front() else return :rest
   direction = Direction.all.first_where(way => tank.shrimp.toward(way) == leg.spot)
@@ -51,12 +58,20 @@ pub fn Digger.next_move(edit self, tank: Tank, plan: Plan) -> Move {
       :dig(direction)
     }
     :haul if @legs.is_empty() => :drop(direction)
-    :dig | :haul | :go_home => if leg.is_open { :walk(direction) } else { :wriggle(direction) }
+    :dig | :haul | :hide | :go_home => if leg.is_open {
+      :walk(direction)
+    } else {
+      :wriggle(direction)
+    }
   }
 }
 
 // Chooses an errand and its route.
 fn Digger.set_out(edit self, tank: Tank, plan: Plan) {
+  if tank.is_warned {
+    return @follow(tank, :hide, route_to_shelter(tank, plan) else [])
+  }
+
   is_unloading = @errand == :haul and not tank.load.is_empty()
   has_room = tank.load.size < full_load and not is_unloading
   if has_room and route_to_work(tank, plan) is some(spots) {
@@ -127,6 +142,20 @@ fn Digger.route_to_tip(self, tank: Tank, plan: Plan) -> List<Spot>? {
       if spot == tank.shrimp or not spoil.is_tip(tank, spot) { return none }
       if not @is_hasty and spoil.could_roll_in(tank, plan, spot) { return none }
       3 * (spot.x - @tip_column).abs()
+    },
+  )
+}
+
+// If there's no burrow yet, or its entrance is blocked, this digs in.
+fn route_to_shelter(tank: Tank, plan: Plan) -> List<Spot>? {
+  route.cheapest(
+    tank.cells,
+    tank.shrimp,
+    (from, to) => if tank.is_forbidden(from, to) { none } else { step_cost(tank, plan, to) },
+    spot => if tank.is_outside(spot) {
+      none
+    } else {
+      6 * (safe_depth - tank.depth(spot, safe_depth))
     },
   )
 }

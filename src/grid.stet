@@ -16,7 +16,7 @@ pub fn Spot.toward(self, direction: Direction) -> Spot { @offset(direction.dx, d
 // The number of steps between two spots, with no diagonal ones.
 pub fn Spot.distance(self, other: Spot) -> Int { (@x - other.x).abs() + (@y - other.y).abs() }
 
-pub data Grid<T> { width: Size, height: Size, items: List<T> }
+pub data Grid<T> { width: Size, height: Size, items: List<T> } where items.size == width * height
 
 pub fn Grid.filled<T: Copy>(width: Size, height: Size, item: T) -> Grid<T> {
   Grid { width, height, items: List.filled(width * height, item) }

@@ -1,10 +1,12 @@
 // Runs a scene one second at a time, and keeps its diary.
 import random
+import ./cell { Material }
 import ./collapse { Walls }
 import ./damage { Damage }
 import ./diary { Ending, Entry, Event }
 import ./digger { Digger }
 import ./grid { Spot }
+import ./lookout { Visit }
 import ./plan { Plan }
 import ./scene { Scene }
 import ./tank { Move, Slide, Tank }
@@ -13,6 +15,7 @@ pub type Story {
   pub readonly tank: Tank,
   pub readonly plan: Plan,
   pub readonly digger: Digger,
+  pub readonly visits: List<Visit>,
   pub readonly time: Size = 0,
   pub readonly move: Move = :rest,        // What the shrimp did in the last second.
   pub readonly slides: List<Slide> = [],  // What the sand did.
@@ -29,7 +32,7 @@ pub fn Story.new(scene: Scene, seed: Int) -> Story {
   plan = Plan.new(scene, edit rng)
   digger = Digger.new(random.stream(seed, 1))
   walls = Walls.new(random.stream(seed, 2))
-  Story { tank: Tank.new(scene.cells, scene.start), plan, digger, walls, rng }
+  Story { tank: Tank.new(scene.cells, scene.start), plan, digger, visits: scene.visits, walls, rng }
 }
 
 // Runs a scene to its end.
@@ -40,8 +43,17 @@ pub fn tell(scene: Scene, seed: Int) -> Story {
 }
 
 pub fn Story.tick(edit self) {
+  // The tank's rules hold for a whole second, whatever the shrimp and the sand do in it.
+  claim every material: Material { @tank.grains(material) == (old @tank).grains(material) }
+  claim tank.has_same_stones(old @tank.cells, @tank.cells)
+  claim @tank.shrimp.distance(old @tank.shrimp) <= 1
+  claim if lookout.threat(@visits, @time) is not none and (old @tank).is_hidden() {
+    @tank.is_hidden()
+  }
+
   if @time == 0 { @choose_chamber() }
   @time += 1
+  @keep_lookout()
   @move_shrimp()
   @move_sand()
   @review_damage()
@@ -53,6 +65,24 @@ fn Story.note(edit self, take event: Event) { @entries.push(Entry { time: @time,
 
 fn Story.note_once(edit self, take event: Event) {
   if not @entries.any(entry => entry.event == event) { @note(event) }
+}
+
+fn Story.keep_lookout(edit self) {
+  threat = lookout.threat(@visits, @time)
+  was_warned = @tank.is_warned
+  @tank.set_warning(threat is not none)
+  if threat is some(predator) and not was_warned {
+    @note(:warned(predator, @tank.is_hidden()))
+    @digger.interrupt()
+  } else if threat is none and was_warned {
+    @note(:all_clear)
+    @replan()
+  }
+
+  for visit in @visits.filter(visit => visit.is_halfway(@time)) {
+    @note(:passed(visit.predator, @tank.is_hidden()))
+    @walls.shake(@time)
+  }
 }
 
 fn Story.move_shrimp(edit self) {
@@ -139,6 +169,7 @@ fn Story.consider_ending(edit self) {
   if @fruitless_digs > @tank.cells.items.size { return @end(:worn_out) }
   if not @digger.is_idle or not @slides.is_empty() { return }
   if @walls.is_cracking() or @damage.is_falling() { return }
+  if @visits.any(visit => @time <= visit.leaves()) { return }
   if not @tank.load.is_empty() { return @end(:no_room) }
 
   // Sand may have run into a chamber since the last one was chosen.

@@ -14,6 +14,9 @@ fn watch(drawn: Scene, seed: Int) -> Story {
     story.tick()
     after = story.tank
     expect after.cells.at(after.shrimp) == :water and after.shrimp.distance(before.shrimp) <= 1
+    is_passing = drawn.visits.any(visit => 0 <= story.time - visit.arrives <= visit.stays)
+    if is_passing { expect after.is_warned }
+    if after.is_warned and before.is_hidden() { expect after.is_hidden() }
   }
 
   last = story.tank
@@ -55,6 +58,26 @@ test "no collapse drains a whole layer into the burrow" {
 
 test "spoil sometimes slides back down the entrance" {
   expect events(tell(read_scene(lagoon), each(1..4))).any(event => event is :slid_back(_))
+}
+
+test "the shrimp is inside by the time each of the lagoon's predators is overhead" {
+  passes = events(tell(read_scene(lagoon), each(1..10))).filter(event => event is :passed(_, _))
+  expect passes == [:passed(:shark, true), :passed(:barracuda, true), :passed(:grouper, true)]
+}
+
+fn with_shark(take drawn: Scene, arrives: lookout.Seconds) -> Scene {
+  drawn.visits.push(Visit { predator: :shark, arrives, stays: 10, is_from_left: true })
+  drawn
+}
+
+test "with no burrow, the shrimp digs in, unless the floor is stone" {
+  expect events(watch(with_shark(scene_of("~~~~ @~~~ ===="), 0), 1)).has(:passed(:shark, true))
+  expect events(watch(with_shark(scene_of("~~~~ @~~~ ####"), 0), 1)).has(:passed(:shark, false))
+}
+
+test "the story waits for the last predator" {
+  story = tell(with_shark(scene_of("~~~~~~ @~~~~~ m====="), 86_399), 1)
+  expect events(story).has(:passed(:shark, true)) and story.ending == :finished
 }
 
 test "a seed decides the story" {
@@ -112,8 +135,11 @@ fn reachable(drawn: Scene) -> Set<Spot> {
   found
 }
 
-test "with room for the spoil, every chamber that stones don't wall in is dug" (seed: u32) {
-  drawn = scene_of(jumble(seed, 12, 12))
+test "with room for the spoil, every chamber that stones don't wall in is dug" (
+  seed: u32,
+  alarms: [u8; 2],
+) {
+  drawn = with_shark(with_shark(scene_of(jumble(seed, 12, 12)), alarms[0]), 4 * Int(alarms[1]))
   story = watch(drawn, seed)
   expect story.ending is some(:finished | :walled_in(_))
   within_reach = reachable(drawn)
@@ -124,6 +150,6 @@ test "with room for the spoil, every chamber that stones don't wall in is dug" (
 
 type Depth = Int where 1 <= it <= 16
 
-test "in a cramped tank, the rules hold and the story ends" (seed: u32, depth: Depth) {
-  _ = watch(scene_of(jumble(seed, depth, 0)), seed)
+test "in a cramped tank, the rules hold and the story ends" (seed: u32, depth: Depth, alarm: u8) {
+  _ = watch(with_shark(scene_of(jumble(seed, depth, 0)), alarm), seed)
 }

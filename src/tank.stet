@@ -19,7 +19,10 @@ pub type Tank {
   pub readonly zones: Grid<Zone>,
   pub readonly shrimp: Spot,
   pub readonly load: List<Cell>,
+  pub readonly is_warned: Bool = false,  // Whether the lookout's warning is on.
 }
+  claim @zones.width == @cells.width and @zones.height == @cells.height
+
   // The shrimp is always in an open cell.
   claim @cells.get(@shrimp) == :water
 
@@ -34,7 +37,12 @@ pub type Tank {
   // The shrimp never jumps.
   claim every method { @shrimp.distance(old @shrimp) <= 1 }
 
-spec fn has_same_stones(before: Grid<Cell>, after: Grid<Cell>) -> Bool {
+  // The shrimp never leaves the burrow while the warning is on.
+  claim every method {
+    if old @is_warned and (old self).is_hidden() { @is_hidden() }
+  }
+
+pub spec fn has_same_stones(before: Grid<Cell>, after: Grid<Cell>) -> Bool {
   after.width == before.width
     and after.items.size == before.items.size
     and every i, cell in before.items { (after.items[i] == :stone) == (cell == :stone) }
@@ -69,6 +77,15 @@ pub fn Tank.grains(self, material: Material) -> Int {
 pub fn Tank.is_open(self, spot: Spot) -> Bool { @cells.get(spot) == :water }
 
 pub fn Tank.is_outside(self, spot: Spot) -> Bool { @zones.get(spot) == :outside }
+
+pub fn Tank.is_hidden(self) -> Bool { not @is_outside(@shrimp) }
+
+pub fn Tank.set_warning(edit self, is_on: Bool) { @is_warned = is_on }
+
+// Whether the warning forbids a step.
+pub fn Tank.is_forbidden(self, from: Spot, to: Spot) -> Bool {
+  @is_warned and not @is_outside(from) and @is_outside(to)
+}
 
 // How far below the seabed a spot is, counting no further than `limit`. Outside, it's 0.
 pub fn Tank.depth(self, spot: Spot, limit: Size) -> Size {
@@ -116,7 +133,7 @@ pub fn Tank.act(edit self, move: Move) -> Bool {
 fn Tank.walk(edit self, to: Spot) -> Bool {
   proved require to.distance(@shrimp) == 1
 
-  if not @is_open(to) { return false }
+  if not @is_open(to) or @is_forbidden(@shrimp, to) { return false }
   @shrimp = to
   true
 }
@@ -142,6 +159,7 @@ fn Tank.drop(edit self, spot: Spot) -> Bool {
 fn Tank.wriggle(edit self, to: Spot) -> Bool {
   proved require to.distance(@shrimp) == 1
 
+  if @is_forbidden(@shrimp, to) { return false }
   grain = loosened(@cells.get(to) else return false) else return false
   @cells.set(to, :water)
   @cells.set(@shrimp, grain)
@@ -193,7 +211,7 @@ fn Tank.has_slope(self, from: Spot, dx: Int) -> Bool {
 
 // Moves each unsupported grain by one cell. The lowest go first, so that none moves twice.
 pub fn Tank.slide(edit self, edit rng: random.Rng) -> List<Slide> {
-  claim @shrimp == old @shrimp
+  claim @shrimp == old @shrimp and @is_hidden() == (old self).is_hidden()
 
   var slides = List<Slide>()
   for y in reverse 0..@cells.height {

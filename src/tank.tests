@@ -29,6 +29,16 @@ test "the shrimp can't walk through sand" {
   expect not tank.act(:walk(:down))
 }
 
+test "during a warning the shrimp may go in, but not out" {
+  var tank = tank_of("~ @ = =")
+  tank.set_warning(true)
+  expect tank.act(:wriggle(:down)) and tank.is_hidden()
+  expect not tank.act(:wriggle(:up))
+  expect tank.act(:dig(:up)) and not tank.act(:walk(:up))
+  tank.set_warning(false)
+  expect tank.act(:walk(:up)) and not tank.is_hidden()
+}
+
 fn Tank.settle(edit self, seed: Int = 1) {
   var rng = random.new(seed)
   while not @slide(edit rng).is_empty() {}
