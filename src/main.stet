@@ -5,8 +5,9 @@ import cli
 import io
 import system
 import ./diary
+import ./film
+import ./picture
 import ./scene { Scene }
-import ./story
 import ./tank { Tank }
 
 // Makes a cutaway time-lapse of a shrimp digging the burrow that's drawn in SCENE. It saves PPM
@@ -14,7 +15,9 @@ import ./tank { Tank }
 data Options {
   scene: cli.File,
   folder: cli.File,
-  seed: Int = 1,  // another number gives another story
+  frames: film.FrameCount = 360,  // how many frames to make
+  scale: picture.Scale = 16,      // how many pixels wide a cell is
+  seed: Int = 1,                  // another number gives another story
 }
 
 Options is cli.Cli { scene as "SCENE", folder as "FOLDER" }
@@ -29,16 +32,32 @@ fn read_scene(path: Path) -> Scene {
   }
 }
 
+// Whether a file has one of the names that this program saves.
+fn is_output(name: Str) -> Bool {
+  if name == "diary.txt" { return true }
+  number = name.strip_prefix("frame-")?.strip_suffix(".ppm") else return false
+  number.size == 5 and number.parse_digits(10) is not none
+}
+
 fn save_story(drawn: Scene, options: Options) {
   folder = options.folder.path()
-  diary_path: Path = "{folder}/diary.txt"
   io.make_folders(folder)
-  if io.is_same_file(options.scene.path(), diary_path) {
-    fail Failure.unsaved("the diary would overwrite the scene")
+  earlier = io.list_names(folder).filter(name => is_output(name))
+  if earlier.any(name => io.is_same_file(options.scene.path(), "{folder}/{name}")) {
+    fail Failure.unsaved("the output would overwrite the scene")
   }
 
-  told = story.tell(drawn, options.seed)
-  io.save(diary_path, diary.write(told.entries, Tank.new(drawn.cells, drawn.start), told.tank))
+  // A longer film's last frames would otherwise be played after this one. The diary is saved last,
+  // so a folder that has one has all of its frames.
+  for name in earlier { io.remove("{folder}/{name}", durable: false) }
+  told = film.shoot(drawn, options.seed, options.frames, options.scale, (number, frame) => {
+    io.save("{folder}/frame-{number.zero_pad(5)}.ppm", frame.to_ppm(), durable: false)
+  })
+
+  io.save(
+    "{folder}/diary.txt",
+    diary.write(told.entries, Tank.new(drawn.cells, drawn.start), told.tank),
+  )
   if told.ending is some(ending) {
     Console.print("{diary.clock(told.time)} {ending.sentence()}")
   }

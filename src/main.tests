@@ -1,5 +1,5 @@
 // These tests run the real main on a simulated machine.
-import server/scenarios { CommandResult, read_file, run_command, write_file }
+import server/scenarios { CommandResult, read_file, read_file_bytes, run_command, write_file }
 
 const pit = "~~~~~~~~\n@~~~~~~~\n=#######\nm#######\n"
 
@@ -9,7 +9,8 @@ fn with_tool(steps: fn()) {
 
 test "the diary is saved" with scenarios {
   with_tool(() => {
-    expect run_command("pit out") == CommandResult { stdout: "0:17 The burrow is finished.\n" }
+    expect run_command("pit out --frames 1")
+      == CommandResult { stdout: "0:17 The burrow is finished.\n" }
     expect read_file("out/diary.txt") == """
       Burrow Behind Glass: the diary
 
@@ -39,6 +40,8 @@ test "each failure has its exit code" with scenarios {
 
     expect run_command("missing out")
       == CommandResult { exit_code: 2, stderr: "burrow: \"missing\": no such file or folder\n" }
+    expect run_command("pit out --frames 0").exit_code == 2
+    expect run_command("pit out --scale 0").exit_code == 2
     expect run_command("pit").exit_code == 2
     expect run_command("pit uneven").exit_code == 3
   })
@@ -49,5 +52,19 @@ test "the scene is never overwritten" with scenarios {
     write_file("out/diary.txt", pit)
     expect run_command("out/diary.txt out").exit_code == 3
     expect read_file("out/diary.txt") == pit
+  })
+}
+
+test "a film replaces a longer one, and leaves other files alone" with scenarios {
+  with_tool(() => {
+    expect run_command("pit out --frames 3 --scale 2").exit_code == 0
+    write_file("out/frame-best.ppm", "mine")
+    last = read_file_bytes("out/frame-00003.ppm") else panic("there's no last frame")
+    expect last.starts_with("P6\n16 ") and read_file_bytes("out/frame-00001.ppm") != last
+
+    expect run_command("pit out --frames 2 --scale 2").exit_code == 0
+    expect read_file_bytes("out/frame-00002.ppm") is not none
+    expect read_file_bytes("out/frame-00003.ppm") is none
+    expect read_file("out/frame-best.ppm") == "mine"
   })
 }

@@ -44,10 +44,12 @@ pub fn Plan.is_next(self, spot: Spot) -> Bool {
   @is_tunnel.at(spot) or (@chamber is not none and @chamber_at.at(spot) == @chamber)
 }
 
-// Whether the cell belongs to the tunnel or to any chamber.
-pub fn Plan.is_marked(self, spot: Spot) -> Bool {
-  @is_tunnel.at(spot) or @chamber_at.at(spot) is not none
+pub fn Plan.is_in_chamber(self, spot: Spot) -> Bool {
+  @chamber_at.has(spot) and @chamber_at.at(spot) is not none
 }
+
+// Whether the cell belongs to the tunnel or to any chamber.
+pub fn Plan.is_marked(self, spot: Spot) -> Bool { @is_tunnel.at(spot) or @is_in_chamber(spot) }
 
 pub fn Plan.is_dug(self, tank: Tank, chamber: Size) -> Bool {
   @chambers[chamber].all(spot => tank.is_open(spot))
@@ -79,7 +81,7 @@ pub fn Plan.choose(edit self, tank: Tank) {
   spots = found else return
   @chamber = @chamber_at.at(spots.last() else @start)
   if spots.first_where(spot => not tank.is_outside(spot)) is some(spot) { @entrance = spot }
-  @tunnel = spots.filter(spot => tank.zones.at(spot) == :undug and @chamber_at.at(spot) is none)
+  @tunnel = spots.filter(spot => tank.zones.at(spot) == :undug and not @is_in_chamber(spot))
   for spot in @tunnel { @is_tunnel.set(spot, true) }
 }
 

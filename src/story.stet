@@ -35,12 +35,7 @@ pub fn Story.new(scene: Scene, seed: Int) -> Story {
   Story { tank: Tank.new(scene.cells, scene.start), plan, digger, visits: scene.visits, walls, rng }
 }
 
-// Runs a scene to its end.
-pub fn tell(scene: Scene, seed: Int) -> Story {
-  var story = Story.new(scene, seed)
-  while story.ending is none { story.tick() }
-  story
-}
+pub fn Story.is_collapsing(self) -> Bool { @damage.is_falling() }
 
 pub fn Story.tick(edit self) {
   // The tank's rules hold for a whole second, whatever the shrimp and the sand do in it.

@@ -6,6 +6,13 @@ const lagoon: [u8] = embed "../scenes/lagoon.txt"
 
 fn read_scene(bytes: [u8]) -> Scene { scene.parse(bytes.utf8_lossy()) }
 
+// Runs a scene to its end.
+fn tell(drawn: Scene, seed: Int) -> Story {
+  var story = Story.new(drawn, seed)
+  while story.ending is none { story.tick() }
+  story
+}
+
 // Runs a scene, and checks the rules from outside the tank after every second.
 fn watch(drawn: Scene, seed: Int) -> Story {
   var story = Story.new(drawn, seed)

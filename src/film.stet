@@ -1,0 +1,61 @@
+// Chooses the seconds that become frames, and plays a story through them.
+import ./canvas { Canvas }
+import ./picture { Camera }
+import ./scene { Scene }
+import ./story { Story }
+
+pub type FrameCount = Int where 1 <= it <= 99_999, "must be from 1 to 99999"
+
+// How much of the film the last second deserves. The film slows down for drama, and skips waiting.
+fn interest(story: Story) -> Size {
+  if story.visits.any(visit => visit.is_in_view(story.time)) { return 12 }
+  if story.is_collapsing() { return 16 }
+  if story.move == :rest and story.slides.is_empty() { return 0 }
+  if story.tank.is_warned or story.time <= 30 { 8 } else { 1 }
+}
+
+// For each second from 0, the interest so far.
+fn running_interest(scene: Scene, seed: Int) -> List<Int> {
+  var story = Story.new(scene, seed), totals: List<Int> = [0]
+  while story.ending is none {
+    story.tick()
+    totals.push(totals[totals.size - 1] + interest(story))
+  }
+
+  totals
+}
+
+// Spreads the frames evenly over the interest. The last one is always the story's end.
+fn frame_times(totals: [Int], count: FrameCount) -> List<Int> {
+  end = totals.size - 1
+  List.filled_by(count, frame => {
+    if frame == count - 1 { return end }
+    share = totals[end] * frame / (count - 1)
+    totals.partition_point(total => total < share)
+  })
+}
+
+// Passes each frame to `show` with its number, which counts from 1, and returns the ended story.
+// The story is run twice, since its pace can't be set until its length is known.
+pub fn shoot<E>(
+  scene: Scene,
+  seed: Int,
+  count: FrameCount,
+  scale: picture.Scale,
+  show: fn(Int, Canvas) fails E,
+) -> Story {
+  var story = Story.new(scene, seed), camera = Camera.new(scale)
+  for index, time in frame_times(running_interest(scene, seed), count) {
+    while story.time < time { story.tick() }
+    show(index + 1, camera.shoot(story))
+  }
+
+  story
+}
+
+expect frame_times([0, 1, 2, 3, 4], 3) == [0, 2, 4]
+expect frame_times([0, 1, 2, 3, 4], 1) == [4]
+expect frame_times([0, 2], 3) == [0, 1, 1]
+
+// Seconds 2 to 4 are a wait, and second 5 is worth two frames.
+expect frame_times([0, 1, 1, 1, 1, 3, 4], 5) == [0, 1, 5, 5, 6]
