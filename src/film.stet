@@ -46,7 +46,11 @@ pub fn shoot<E>(
 ) -> Story {
   var story = Story.new(scene, seed), camera = Camera.new(scale)
   for index, time in frame_times(running_interest(scene, seed), count) {
-    while story.time < time { story.tick() }
+    while story.time < time {
+      story.tick()
+      camera.follow(story)
+    }
+
     show(index + 1, camera.shoot(story))
   }
 

@@ -1,18 +1,51 @@
 // Puts one frame together.
-import shading { Vec2, vec2 }
+import shading { Rgba, Vec2, sin, vec2 }
+import ./animals
 import ./canvas { Canvas, Pose, color }
 import ./grid { Direction, Spot }
+import ./lookout { Visit }
 import ./story { Story }
+import ./tank { Tank }
 import ./terrain
 
 // Pixels to a cell.
 pub type Scale = Int where 1 <= it <= 256, "must be from 1 to 256"
 
-const chalk = color(0xffffff).with_alpha(0.6)
+const silt = color(0xf4e3b8)
 
-pub type Camera { scale: Scale, frames: Size = 0 }
+// A frame stands for many seconds, so the camera remembers what has moved since the last one.
+pub type Camera {
+  scale: Scale,
+  frames: Size = 0,
+  heading: Vec2 = vec2(1.0, 0.0),
+  is_facing_left: Bool = false,
+  trail: List<Spot> = [],
+  dust: Set<Spot> = Set(),
+}
 
 pub fn Camera.new(scale: Scale) -> Camera { Camera { scale } }
+
+// Call this after each second of the story.
+pub fn Camera.follow(edit self, story: Story) {
+  for slide in story.slides { @dust.add(slide.from) }
+  match story.move {
+    :rest => {
+      ahead: Direction = if @is_facing_left { :left } else { :right }
+      if story.tank.is_open(story.tank.shrimp.toward(ahead)) { @turn(ahead) }
+    }
+    :dig(direction) | :drop(direction) => @turn(direction)
+    :walk(direction) | :wriggle(direction) => {
+      @turn(direction)
+      @trail.push(story.tank.shrimp)
+    }
+  }
+}
+
+// The body turns part of the way at each step, so it lies along a stepped slope.
+fn Camera.turn(edit self, direction: Direction) {
+  @heading = (@heading * 0.75 + vector(direction)).normalize_or_zero()
+  if direction.dx != 0 { @is_facing_left = direction.dx < 0 }
+}
 
 pub fn Camera.shoot(edit self, story: Story) -> Canvas {
   cells = story.tank.cells
@@ -21,14 +54,99 @@ pub fn Camera.shoot(edit self, story: Story) -> Canvas {
   // The water moves with the film's time and not the story's, or it would flicker.
   phase = F32(@frames) * 0.02
   terrain.paint(edit canvas, story.tank, phase)
+  paint_weed(edit canvas, story.tank, phase)
   paint_plan(edit canvas, story)
+  @paint_motion(edit canvas)
+
+  beat = F32(@frames) * 0.9
+  for visit in story.visits.filter(visit => visit.is_in_view(story.time)) {
+    animals.predator(edit canvas, predator_pose(story, visit), visit.predator, beat)
+  }
+
+  paint_lookout(edit canvas, story, beat)
+  belly = @heading.perpendicular() * if @is_facing_left { -1.0 } else { 1.0 }
+  pose = Pose { origin: middle(story.tank.shrimp), across: @heading * 1.15, down: belly * 1.15 }
+  animals.shrimp(edit canvas, pose, story.tank.load, beat)
+
   @frames += 1
+  @trail.clear()
+  @dust.clear()
   canvas
+}
+
+// A fading streak where the shrimp has been, and a cloud where sand has slid.
+fn Camera.paint_motion(self, edit canvas: Canvas) {
+  trail = @trail.last_items(16)
+  for index in 1..trail.size {
+    streak = color(0xff9461).with_alpha(0.3 * F32(index) / F32(trail.size))
+    canvas.stroke(
+      Pose { origin: Vec2.zero() },
+      middle(trail[index - 1]),
+      middle(trail[index]),
+      0.1,
+      streak,
+    )
+  }
+
+  for spot in @dust {
+    canvas.dot(Pose { origin: middle(spot) }, Vec2.zero(), 0.6, silt.with_alpha(0.16))
+  }
+}
+
+// A predator crosses the upper water from edge to edge. In shallow water it's drawn smaller.
+fn predator_pose(story: Story, visit: Visit) -> Pose {
+  water = F32(story.plan.entrance.y + 1)
+  size = min(water / 12.0, 1.5)
+  progress = F32(story.time - visit.arrives) / F32(visit.stays)
+  way: F32 = if visit.is_from_left { 1.0 } else { -1.0 }
+  half_width = F32(story.tank.cells.width) / 2.0
+  x = half_width + way * (2.0 * progress - 1.0) * (half_width + size * animals.predator_reach)
+  y = water * (0.28 + 0.08 * sin(progress * 3.14))
+  Pose { origin: vec2(x, y), across: vec2(way * size, 0.0), down: vec2(0.0, size) }
+}
+
+// The lookout isn't in the grid. It hovers over the entrance, and ducks while it gives its warning.
+fn paint_lookout(edit canvas: Canvas, story: Story, beat: F32) {
+  Spot { x, y } = story.plan.entrance
+  is_alarmed = story.tank.is_warned
+  floor = min(y, min(surface(story.tank, x + 2), surface(story.tank, x + 3)))
+  height = if is_alarmed { 0.5 } else { 1.3 + 0.15 * sin(0.2 * beat) }
+  origin = vec2(F32(x) + 1.9, F32(floor) - height)
+  pose = Pose { origin, across: vec2(-0.98, -0.2), down: vec2(-0.2, 0.98) }
+  animals.goby(edit canvas, pose, is_alarmed, beat)
+  if is_alarmed {
+    animals.alarm(edit canvas, Pose { origin: origin + vec2(-0.9, -1.9) })
+  }
+}
+
+// The row of a column's highest grain. Past the glass, it's the tank's floor.
+fn surface(tank: Tank, x: Int) -> Int {
+  for y in 0..tank.cells.height {
+    if tank.cells.get(Spot { x, y }) is some(cell) and cell != :water { return y }
+  }
+
+  tank.cells.height
 }
 
 fn middle(spot: Spot) -> Vec2 { vec2(F32(spot.x) + 0.5, F32(spot.y) + 0.5) }
 
 fn vector(direction: Direction) -> Vec2 { vec2(F32(direction.dx), F32(direction.dy)) }
+
+// Weed grows on the stones that stand in open water.
+fn paint_weed(edit canvas: Canvas, tank: Tank, phase: F32) {
+  for x in 0..tank.cells.width {
+    root = Spot { x, y: surface(tank, x) }
+    if tank.cells.get(root) != :stone { continue }
+    luck = shading.random(x)
+    green = color(0x2e8b57).mix(color(0x7cc96b), luck).opaque()
+    var joint = middle(root) - vec2(0.0, 0.35)
+    for part in 0..(3.0 + 6.0 * luck).to_int_clamped() {
+      next = joint + vec2(0.16 * sin(6.0 * phase + 0.9 * F32(part) + 9.0 * luck), -0.42)
+      canvas.stroke(Pose { origin: Vec2.zero() }, joint, next, 0.15 - 0.012 * F32(part), green)
+      joint = next
+    }
+  }
+}
 
 // Dashes around what's left of each chamber, and dots along the rest of the tunnel.
 fn paint_plan(edit canvas: Canvas, story: Story) {
@@ -38,14 +156,19 @@ fn paint_plan(edit canvas: Canvas, story: Story) {
         if story.plan.is_in_chamber(spot.toward(direction)) { continue }
         pose = Pose { origin: middle(spot) + vector(direction) * 0.5 }
         dash = vector(direction).perpendicular() * 0.22
-        canvas.stroke(pose, -dash, dash, 0.05, chalk)
+        canvas.stroke(pose, -dash, dash, 0.06, chalk(story, spot))
       }
     }
   }
 
   for spot in story.plan.tunnel.filter(spot => is_untouched(story, spot)) {
-    canvas.dot(Pose { origin: middle(spot) }, Vec2.zero(), 0.12, chalk)
+    canvas.dot(Pose { origin: middle(spot) }, Vec2.zero(), 0.13, chalk(story, spot))
   }
+}
+
+fn chalk(story: Story, spot: Spot) -> Rgba {
+  color(if story.tank.cells.at(spot).material == :sand { 0x1d5f7a } else { 0xffffff })
+    .with_alpha(0.7)
 }
 
 fn is_untouched(story: Story, spot: Spot) -> Bool {
