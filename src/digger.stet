@@ -93,7 +93,7 @@ fn Digger.follow(edit self, tank: Tank, errand: Errand, spots: [Spot]) {
 // The heaps spread as they grow, on both sides of the entrance. A hasty load is tipped at its lip.
 fn Digger.choose_tip_column(edit self, plan: Plan) {
   @loads += 1
-  spread = 2 + (@loads * full_load).isqrt()
+  spread = 2 + (2 * @loads * full_load).isqrt()
   @is_hasty = @loads > @wary_until and @rng.chance(0.12)
   distance = if @is_hasty { 1 } else { 3 + @rng.below(spread) }
   @tip_column = plan.entrance.x + if @rng.chance(0.5) { distance } else { -distance }

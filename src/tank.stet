@@ -218,6 +218,7 @@ pub fn Tank.slide(edit self, edit rng: random.Rng) -> List<Slide> {
     side: Direction = if rng.chance(0.5) { :left } else { :right }
     for step in 0..@cells.width {
       from = Spot { x: if side == :left { step } else { @cells.width - 1 - step }, y }
+      if @is_laid_bare(from) { @zones.set(from, :outside) }
       if @cells.at(from) == :packed_sand and @is_adrift(from) { @unpack(from) }
       if @cells.at(from).is_loose and @slide_target(from, side) is some(to) {
         @move_grain(from, to)
@@ -228,6 +229,17 @@ pub fn Tank.slide(edit self, edit rng: random.Rng) -> List<Slide> {
 
   slides
 }
+
+// A cell of the burrow that has lost both its roof and a wall. The shrimp's own cell never counts,
+// so sand can't put the shrimp outside.
+fn Tank.is_laid_bare(self, spot: Spot) -> Bool {
+  @is_free(spot)
+    and not @is_outside(spot)
+    and @is_open_water(spot.toward(:up))
+    and (@is_open_water(spot.toward(:left)) or @is_open_water(spot.toward(:right)))
+}
+
+fn Tank.is_open_water(self, spot: Spot) -> Bool { @is_outside(spot) and @is_open(spot) }
 
 fn Tank.is_adrift(self, spot: Spot) -> Bool {
   Direction.all.all(direction => @is_open(spot.toward(direction)))
@@ -240,8 +252,5 @@ fn Tank.move_grain(edit self, from: Spot, to: Spot) {
 
   // The seabed sinks with its sand, since a hollow is no shelter. Under a heap it stays where it
   // is, or a draining column would carry the outside down to the burrow's roof.
-  above = from.toward(:up)
-  if @zones.at(from) == :undug and @is_outside(above) and @is_open(above) {
-    @zones.set(from, :outside)
-  }
+  if @zones.at(from) == :undug and @is_open_water(from.toward(:up)) { @zones.set(from, :outside) }
 }

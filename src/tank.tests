@@ -78,6 +78,16 @@ test "a packed wall holds until it's unpacked" {
   expect drawing_of(tank) == "@~ ~~ .:"
 }
 
+test "the top of a shaft becomes outside when its wall slides away" {
+  var tank = tank_of("@~ .. .. .=")
+  for _ in 0..2 { expect tank.act(:dig(:down)) and tank.act(:walk(:down)) }
+  expect tank.act(:dig(:down)) and tank.act(:walk(:down))
+  tank.unpack(Spot { x: 1, y: 1 })
+  tank.settle()
+  expect drawing_of(tank) == "~~ ~~ .: @="
+  expect tank.is_outside(Spot { x: 0, y: 1 }) and tank.is_debris(Spot { x: 0, y: 2 })
+}
+
 test "once the sand is at rest, every loose grain has something under it" (
   items: [Cell; 30],
   seed: u8,
