@@ -79,6 +79,14 @@ fn beside(point: Vec2, from: Vec2, to: Vec2) -> F32 {
   (point - from).cross(to - from) / (to - from).length()
 }
 
+// Adds another canvas under this one.
+pub fn Canvas.append(edit self, below: Canvas) {
+  require below.width == @width
+
+  @pixels.extend(below.pixels)
+  @height += below.height
+}
+
 pub fn Canvas.to_ppm(self) -> List<u8> {
   var bytes = concat(["P6\n{@width} {@height}\n255\n"])
   bytes.reserve(3 * @pixels.size)

@@ -2,6 +2,7 @@
 import shading { Rgba, Vec2, sin, vec2 }
 import ./animals
 import ./canvas { Canvas, Pose, color }
+import ./caption
 import ./grid { Direction, Spot }
 import ./lookout { Visit }
 import ./story { Story }
@@ -67,6 +68,7 @@ pub fn Camera.shoot(edit self, story: Story) -> Canvas {
   belly = @heading.perpendicular() * if @is_facing_left { -1.0 } else { 1.0 }
   pose = Pose { origin: middle(story.tank.shrimp), across: @heading * 1.15, down: belly * 1.15 }
   animals.shrimp(edit canvas, pose, story.tank.load, beat)
+  canvas.append(caption.strip(story, canvas.width))
 
   @frames += 1
   @trail.clear()
