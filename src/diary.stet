@@ -49,7 +49,7 @@ pub fn Event.sentence(self) -> Text {
     :reached_chamber(chamber) => "It breaks through into chamber {chamber + 1}."
     :dug_chamber(chamber) => "Chamber {chamber + 1} is dug."
     :gave_way(spot) => "Collapse! The packed sand gives way at {place(spot)}."
-    :fell_in(grains) => "The fall leaves {counted(grains, "grain")} in the burrow."
+    :fell_in(grains) => "Sand falls into the burrow: {counted(grains, "grain")}."
     :slid_back(grains) => "Spoil slides back down the entrance: {counted(grains, "grain")}."
     :shut_in => "The way is blocked, so the shrimp wriggles through, passing grains behind it."
     :replanned(:same) => "The shrimp plans again, and keeps to its route."

@@ -96,7 +96,7 @@ fn Digger.choose_tip_column(edit self, plan: Plan) {
   spread = 2 + (2 * @loads * full_load).isqrt()
   @is_hasty = @loads > @wary_until and @rng.chance(0.12)
   distance = if @is_hasty { 1 } else { 3 + @rng.below(spread) }
-  @tip_column = plan.entrance.x + if @rng.chance(0.5) { distance } else { -distance }
+  @tip_column = plan.entrance.x + if @loads % 2 == 0 { distance } else { -distance }
 }
 
 // The shrimp would rather walk than swim, and only digs off its plan to save a very long way.
@@ -132,7 +132,8 @@ fn route_to_work(tank: Tank, plan: Plan) -> List<Spot>? {
   )
 }
 
-// The route's last spot is where the grain goes.
+// The route's last spot is where the grain goes. Low spots are better, to keep the heaps from
+// growing up into the predators' path.
 fn Digger.route_to_tip(self, tank: Tank, plan: Plan) -> List<Spot>? {
   route.cheapest(
     tank.cells,
@@ -141,7 +142,8 @@ fn Digger.route_to_tip(self, tank: Tank, plan: Plan) -> List<Spot>? {
     spot => {
       if spot == tank.shrimp or not spoil.is_tip(tank, spot) { return none }
       if not @is_hasty and spoil.could_roll_in(tank, plan, spot) { return none }
-      3 * (spot.x - @tip_column).abs()
+      height = max(plan.entrance.y - spot.y, 0)
+      6 * (spot.x - @tip_column).abs() + 5 * height
     },
   )
 }

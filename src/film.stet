@@ -44,7 +44,7 @@ pub fn shoot<E>(
   scale: picture.Scale,
   show: fn(Int, Canvas) fails E,
 ) -> Story {
-  var story = Story.new(scene, seed), camera = Camera.new(scale)
+  var story = Story.new(scene, seed), camera = Camera.new(scale, story.tank)
   for index, time in frame_times(running_interest(scene, seed), count) {
     while story.time < time {
       story.tick()

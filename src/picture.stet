@@ -17,6 +17,7 @@ const silt = color(0xf4e3b8)
 // A frame stands for many seconds, so the camera remembers what has moved since the last one.
 pub type Camera {
   scale: Scale,
+  weed_roots: List<Spot>,
   frames: Size = 0,
   heading: Vec2 = vec2(1.0, 0.0),
   is_facing_left: Bool = false,
@@ -24,7 +25,11 @@ pub type Camera {
   dust: Set<Spot> = Set(),
 }
 
-pub fn Camera.new(scale: Scale) -> Camera { Camera { scale } }
+// Weed grows on the stones that stand in open water at the start.
+pub fn Camera.new(scale: Scale, tank: Tank) -> Camera {
+  tops = List.filled_by(tank.cells.width, x => Spot { x, y: surface(tank, x) })
+  Camera { scale, weed_roots: tops.filter(spot => tank.cells.get(spot) == :stone) }
+}
 
 // Call this after each second of the story.
 pub fn Camera.follow(edit self, story: Story) {
@@ -55,7 +60,7 @@ pub fn Camera.shoot(edit self, story: Story) -> Canvas {
   // The water moves with the film's time and not the story's, or it would flicker.
   phase = F32(@frames) * 0.02
   terrain.paint(edit canvas, story.tank, phase)
-  paint_weed(edit canvas, story.tank, phase)
+  @paint_weed(edit canvas, story.tank, phase)
   paint_plan(edit canvas, story)
   @paint_motion(edit canvas)
 
@@ -134,12 +139,10 @@ fn middle(spot: Spot) -> Vec2 { vec2(F32(spot.x) + 0.5, F32(spot.y) + 0.5) }
 
 fn vector(direction: Direction) -> Vec2 { vec2(F32(direction.dx), F32(direction.dy)) }
 
-// Weed grows on the stones that stand in open water.
-fn paint_weed(edit canvas: Canvas, tank: Tank, phase: F32) {
-  for x in 0..tank.cells.width {
-    root = Spot { x, y: surface(tank, x) }
-    if tank.cells.get(root) != :stone { continue }
-    luck = shading.random(x)
+fn Camera.paint_weed(self, edit canvas: Canvas, tank: Tank, phase: F32) {
+  for root in @weed_roots {
+    if not tank.is_open(root.toward(:up)) { continue }  // A heap has buried it.
+    luck = shading.random(root.x)
     green = color(0x2e8b57).mix(color(0x7cc96b), luck).opaque()
     var joint = middle(root) - vec2(0.0, 0.35)
     for part in 0..(3.0 + 6.0 * luck).to_int_clamped() {

@@ -10,7 +10,7 @@ fn color_at(canvas: Canvas, point: Vec2) -> Rgb {
 }
 
 test "every frame shows the shrimp where it is" {
-  var story = Story.new(scene_of(drawing), 1), camera = Camera.new(10)
+  var story = Story.new(scene_of(drawing), 1), camera = Camera.new(10, story.tank)
   while story.ending is none {
     story.tick()
     camera.follow(story)
@@ -23,7 +23,7 @@ test "a predator comes in from its own side" {
   var drawn = scene_of(drawing)
   is_from_left = each(true, false)
   drawn.visits.push(Visit { predator: :grouper, arrives: 0, stays: 10, is_from_left })
-  var story = Story.new(drawn, 1), camera = Camera.new(10)
+  var story = Story.new(drawn, 1), camera = Camera.new(10, story.tank)
   for _ in 0..3 { story.tick() }
   canvas = camera.shoot(story)
   (left, right) = (color_at(canvas, vec2(1.5, 2.0)), color_at(canvas, vec2(8.5, 2.0)))
