@@ -35,7 +35,7 @@ pub fn clock(time: Size) -> Text {
   if hours == 0 { "{minutes}:{seconds}" } else { "{hours}:{minutes.zero_pad(2)}:{seconds}" }
 }
 
-fn place(spot: Spot) -> Text { "column {spot.x + 1}, row {spot.y + 1}" }
+fn place(spot: Spot) -> Text { "column {i128(spot.x) + 1}, row {i128(spot.y) + 1}" }
 
 fn counted(count: Int, noun: Str) -> Text { count.with_noun(noun, "{noun}s") }
 
