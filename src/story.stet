@@ -92,13 +92,15 @@ fn Story.move_shrimp(edit self) {
 }
 
 fn Story.move_sand(edit self) {
-  if @walls.give_way(edit @tank, @time) is some(spot) {
+  breach = @walls.give_way(edit @tank, @time)
+  if breach is some(spot) {
     @note(:gave_way(spot))
     @damage.expect_fall()
     @plan.distrust(spot)
   }
 
-  @slides = @tank.slide(edit @rng)
+  // In most seconds the sand is at rest, and a large tank is slow to sweep.
+  if breach is not none or @could_sand_move() { @slides = @tank.slide(edit @rng) }
   if not @slides.is_empty() and @digger.is_idle { @digger.interrupt() }
   fallen = @slides.filter(slide => enters_burrow(@tank, slide))
   @walls.jam(edit @tank, fallen)
@@ -107,6 +109,18 @@ fn Story.move_sand(edit self) {
     @damage.add_fallen(is_from_outside, @time)
     if is_from_outside { @digger.grow_wary() }
   }
+}
+
+// Sand that was at rest can only be set off by what the shrimp has just done.
+fn Story.could_sand_move(self) -> Bool {
+  if @time == 1 or not @slides.is_empty() or @move is not :rest | :walk(_) { return true }
+  for dy in -2..=1 {
+    for dx in -2..=2 {
+      if @tank.can_slide(@tank.shrimp.offset(dx, dy)) { return true }
+    }
+  }
+
+  false
 }
 
 fn enters_burrow(tank: Tank, slide: Slide) -> Bool {

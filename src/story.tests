@@ -21,6 +21,10 @@ fn watch(drawn: Scene, seed: Int) -> Story {
     story.tick()
     after = story.tank
     expect after.cells.at(after.shrimp) == :water and after.shrimp.distance(before.shrimp) <= 1
+    if story.slides.is_empty() {
+      expect not after.cells.spots().any(spot => after.can_slide(spot))
+    }
+
     is_passing = drawn.visits.any(visit => 0 <= story.time - visit.arrives <= visit.stays)
     if is_passing { expect after.is_warned }
     if after.is_warned and before.is_hidden() { expect after.is_hidden() }

@@ -205,6 +205,10 @@ pub fn Tank.slide_target(self, from: Spot, first_side: Direction) -> Spot? {
   none
 }
 
+pub fn Tank.can_slide(self, spot: Spot) -> Bool {
+  @cells.get(spot) is some(cell) and cell.is_loose and @slide_target(spot, :left) is not none
+}
+
 fn Tank.has_slope(self, from: Spot, dx: Int) -> Bool {
   @is_free(from.offset(dx, 0)) and @is_free(from.offset(dx, 1))
 }
