@@ -31,7 +31,7 @@ pub fn strip(story: Story, width: Size) -> Canvas {
 
 fn status(story: Story) -> Text {
   counts = Material.all.map(material => "{material.name} {story.tank.grains(material)}").join("  ")
-  "{diary.clock(story.time).pad_end(8)}{counts}  carrying {story.tank.load.size}"
+  "{diary.clock(story.time).pad_end(7)} {counts}  carrying {story.tank.load.size}"
 }
 
 // All the entries from the last second that had any.

@@ -13,6 +13,7 @@ import ./terrain
 pub type Scale = Int where 1 <= it <= 256, "must be from 1 to 256"
 
 const silt = color(0xf4e3b8)
+const dust_seconds = 10
 
 // A frame stands for many seconds, so the camera remembers what has moved since the last one.
 pub type Camera {
@@ -22,7 +23,7 @@ pub type Camera {
   heading: Vec2 = vec2(1.0, 0.0),
   is_facing_left: Bool = false,
   trail: List<Spot> = [],
-  dust: Set<Spot> = Set(),
+  dust: Map<Spot, Size> = Map(),  // When sand last slid from each spot.
 }
 
 // Weed grows on the stones that stand in open water at the start.
@@ -33,7 +34,8 @@ pub fn Camera.new(scale: Scale, tank: Tank) -> Camera {
 
 // Call this after each second of the story.
 pub fn Camera.follow(edit self, story: Story) {
-  for slide in story.slides { @dust.add(slide.from) }
+  for slide in story.slides { @dust[slide.from] = story.time }
+  @dust.retain((_, time) => story.time - time < dust_seconds)
   match story.move {
     :rest => {
       ahead: Direction = if @is_facing_left { :left } else { :right }
@@ -95,7 +97,7 @@ fn Camera.paint_motion(self, edit canvas: Canvas) {
     )
   }
 
-  for spot in @dust {
+  for spot, _ in @dust {
     canvas.dot(Pose { origin: middle(spot) }, Vec2.zero(), 0.6, silt.with_alpha(0.16))
   }
 }
