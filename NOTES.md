@@ -3,7 +3,8 @@
 ## Open questions
 - **Where does the burrow end?** SPEC.md doesn't say. Here it's every cell below the seabed, which
   is the first solid cell of each column of the drawing. A hollow that sliding sand leaves in the
-  seabed becomes outside, and a heap of spoil is outside too.
+  seabed becomes outside, as does the top of a shaft that loses a wall. A heap of spoil is outside
+  too. A drawn cave, or the water under an overhang, counts as burrow.
 - **What does a shrimp do when a collapse shuts it in?** It can't carry a grain outside then. Here
   it wriggles out, passing grains behind it, and comes back to carry those out too.
 - **Do mud and stones fall?** SPEC.md only lets sand slide. Here they stay where they're drawn, as
@@ -16,6 +17,21 @@
 3. The shrimp is always in an open cell, and only ever moves to the next cell.
 4. The shrimp never leaves the burrow while the lookout's warning is on, and the warning is on
    whenever a predator is passing.
-5. When the diary calls the burrow finished, every chamber is open, and every grain that was dug
-   has been carried outside. If the shrimp can't finish, the diary says why.
-6. The same scene and seed always give the same frames and diary.
+5. When the diary calls the burrow finished, every chamber and tunnel is clear, and the shrimp has
+   put its last load down outside. If the shrimp can't finish, the diary says why.
+6. The same scene, options and seed always give the same frames and diary.
+
+## Other rules
+- A load is up to three grains. Repairs come before new digging, and the nearest chamber is dug
+  first. The diary numbers chambers, rows and columns from 1, in reading order.
+- Digging packs the sand around it. A packed wall may give way soon after new sand is dug, or as a
+  predator passes, but each spot starts only one collapse.
+- Now and then the shrimp tips a load at the lip of the entrance, and it slides back in.
+- After a collapse or an alarm it plans the rest of its tunnel again, away from walls that failed.
+- During a warning it does no work. With no burrow to run to, it digs in. It's never eaten.
+- It gives up after digging more grains than the tank has cells without making the burrow larger.
+- Unless it gives up, the story runs until the last predator has gone. A script's times are under
+  24 hours.
+- The film slows down for the first digging, for alarms and for falls of sand, and skips waiting.
+- There are 1 to 99,999 frames, and a cell is 1 to 256 pixels wide.
+- The diary is saved after the frames, so a run that's cut short leaves none.
