@@ -28,6 +28,9 @@ pub type Story {
 }
 
 pub fn Story.new(scene: Scene, seed: Int) -> Story {
+  claim result.tank.cells == scene.cells and result.tank.load.is_empty()
+  claim result.visits == scene.visits and result.time == 0
+
   var rng = random.stream(seed, 0)
   plan = Plan.new(scene, edit rng)
   digger = Digger.new(random.stream(seed, 1))
@@ -45,6 +48,10 @@ pub fn Story.tick(edit self) {
   claim if lookout.threat(@visits, @time) is not none and (old @tank).is_hidden() {
     @tank.is_hidden()
   }
+
+  // The warning follows the script, which doesn't change, and no second is skipped.
+  claim @tank.is_warned == (lookout.threat(@visits, @time) is not none)
+  claim @visits == old @visits and @time == old @time + 1
 
   if @time == 0 { @choose_chamber() }
   @time += 1
