@@ -88,6 +88,8 @@ fn Story.keep_lookout(edit self) {
 }
 
 fn Story.move_shrimp(edit self) {
+  claim every material: Material { @tank.grains(material) == (old @tank).grains(material) }
+
   @move = @digger.next_move(@tank, @plan)
   match @move {
     :dig(direction) | :wriggle(direction) => @note_digging(@tank.shrimp.toward(direction))
@@ -99,6 +101,8 @@ fn Story.move_shrimp(edit self) {
 }
 
 fn Story.move_sand(edit self) {
+  claim every material: Material { @tank.grains(material) == (old @tank).grains(material) }
+
   breach = @walls.give_way(edit @tank, @time)
   if breach is some(spot) {
     @note(:gave_way(spot))
