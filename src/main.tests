@@ -2,6 +2,7 @@
 import server/scenarios { CommandResult, read_file, read_file_bytes, run_command, write_file }
 
 const pit = "~~~~~~~~\n@~~~~~~~\n=#######\nm#######\n"
+const lagoon: [u8] = embed "../scenes/lagoon.txt"
 
 fn with_tool(steps: fn()) {
   scenarios.run(main, autostart: false, files: [("pit", pit)], steps)
@@ -67,4 +68,20 @@ test "a film replaces a longer one, and leaves other files alone" with scenarios
     expect read_file_bytes("out/frame-00003.ppm") is none
     expect read_file("out/frame-best.ppm") == "mine"
   })
+}
+
+// Checks when a scene's burrow is finished, and that its diary has these lines.
+fn check_diary(drawing: [u8], seed: Int, end: Str, lines: [Str]) {
+  with_tool(() => {
+    write_file("scene", drawing)
+    expect run_command("scene out --frames 1 --scale 1 --seed {seed}")
+      == CommandResult { stdout: "{end} The burrow is finished.\n" }
+    written = read_file("out/diary.txt") else panic("there's no diary")
+    for line in lines { expect written.contains(" {line}\n") }
+  })
+}
+
+test "a grain that rolls into the burrow twice is counted once" with scenarios {
+  check_diary(lagoon, 1, "51:49", ["13:30  Sand falls into the burrow: 2 grains."])
+  check_diary(lagoon, 12, "1:03:30", ["18:39  Sand falls into the burrow: 4 grains."])
 }
