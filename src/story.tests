@@ -164,3 +164,72 @@ type Depth = Int where 1 <= it <= 16
 test "in a cramped tank, the rules hold and the story ends" (seed: u32, depth: Depth, alarm: u8) {
   _ = watch(with_shark(scene_of(jumble(seed, depth, 0)), alarm), seed)
 }
+
+// Follows each grain as a visitor could, by the moves and slides alone. A grain is named for the
+// spot where it was drawn.
+type Onlooker { names: Map<Spot, Spot>, carried: List<Spot> = [] }
+
+fn Onlooker.new(drawn: Scene) -> Onlooker {
+  solid = drawn.cells.spots().filter(spot => drawn.cells.at(spot) != :water)
+  Onlooker { names: Map.of(solid, spot => (spot, spot)) }
+}
+
+fn Onlooker.lift(edit self, spot: Spot) -> Spot {
+  @names.swap_remove(spot) else panic("there's no grain there")
+}
+
+// Call this after each second, with where the shrimp was before it.
+fn Onlooker.follow(edit self, story: Story, shrimp: Spot) {
+  match story.move {
+    :rest | :walk(_) => {}
+    :dig(direction) => @carried.push(@lift(shrimp.toward(direction)))
+    :wriggle(direction) => @names[shrimp] = @lift(shrimp.toward(direction))
+    :drop(direction) => {
+      name = @carried.pop() else panic("the shrimp carries nothing")
+      @names[shrimp.toward(direction)] = name
+    }
+  }
+
+  for slide in story.slides { @names[slide.to] = @lift(slide.from) }
+}
+
+// One time that a grain slid into what the shrimp had dug.
+type Arrival { name: Spot, time: Size }
+
+// Runs a scene, and compares each entry for a fall with what an onlooker saw.
+fn check_falls(drawn: Scene, seed: Int) {
+  var story = Story.new(drawn, seed), onlooker = Onlooker.new(drawn), arrivals = List<Arrival>()
+  while story.ending is none {
+    (shrimp, entry_count) = (story.tank.shrimp, story.entries.size)
+    story.tick()
+    onlooker.follow(story, shrimp)
+    zones = story.tank.zones
+    for slide in story.slides {
+      if story.is_collapsing() and zones.at(slide.from) != :dug and zones.at(slide.to) == :dug {
+        arrivals.push(Arrival { name: onlooker.names[slide.to], time: story.time })
+      }
+    }
+
+    for entry in story.entries[entry_count..] {
+      if entry.event is :fell_in(grains) | :slid_back(grains) {
+        expect grains == Set.of(arrivals.map(arrival => arrival.name)).size
+        expect arrivals.last()?.time == entry.time - 8
+        arrivals.clear()
+      }
+    }
+  }
+}
+
+test "the lagoon's falls are told as they happened" {
+  check_falls(read_scene(lagoon), each(1..=20))
+}
+
+test "falls in any ground are told as they happened" (
+  seed: u32,
+  depth: Depth,
+  has_shelf: Bool,
+  alarm: u8,
+) {
+  drawing = jumble(seed, depth, if has_shelf { 12 } else { 0 })
+  check_falls(with_shark(scene_of(drawing), alarm), seed)
+}
