@@ -1,11 +1,12 @@
 // Gathers single grains into the falls and repairs that the diary tells of.
 import ./diary { Event }
-import ./tank { Move, Tank }
+import ./tank { GrainId, Move, Tank }
 
 // A fall is over once no grain has come in for this many seconds.
 const lull = 8
 
-type Fall { grains: Size, last_time: Size, is_from_outside: Bool }
+// A grain can roll in, out through a hollow and in again, so a fall keeps a set of them.
+type Fall { grains: Set<GrainId>, last_time: Size, is_from_outside: Bool }
 
 pub type Damage {
   fall: Fall? = none,
@@ -21,10 +22,10 @@ pub fn Damage.is_falling(self) -> Bool { @fall is not none }
 // Makes the next fall news, even if the last one hasn't been repaired.
 pub fn Damage.expect_fall(edit self) { @is_told = false }
 
-pub fn Damage.add_fallen(edit self, is_from_outside: Bool, time: Size) {
+pub fn Damage.add_fallen(edit self, grain: GrainId, is_from_outside: Bool, time: Size) {
   if @is_told { return }
-  var fall = @fall else Fall { grains: 0, last_time: time, is_from_outside }
-  fall.grains += 1
+  var fall = @fall.take() else Fall { grains: Set(), last_time: time, is_from_outside }
+  fall.grains.add(grain)
   fall.last_time = time
   @fall = fall
 }
@@ -40,9 +41,11 @@ pub fn Damage.news(edit self, tank: Tank, move: Move, time: Size) -> Event? {
 
   if @fall is some(fall) {
     if time < fall.last_time + lull { return none }
+    count = fall.grains.size
+    event: Event = if fall.is_from_outside { :slid_back(count) } else { :fell_in(count) }
     @fall = none
     @is_told = true
-    return if fall.is_from_outside { :slid_back(fall.grains) } else { :fell_in(fall.grains) }
+    return event
   }
 
   if @cleared == 0 or not tank.load.is_empty() or tank.has_debris() { return none }

@@ -83,5 +83,6 @@ fn check_diary(drawing: [u8], seed: Int, end: Str, lines: [Str]) {
 
 test "a grain that rolls into the burrow twice is counted once" with scenarios {
   check_diary(lagoon, 1, "51:49", ["13:30  Sand falls into the burrow: 2 grains."])
-  check_diary(lagoon, 12, "1:03:30", ["18:39  Sand falls into the burrow: 4 grains."])
+  check_diary(lagoon, 12, "1:03:30", ["16:18  Sand falls into the burrow: 2 grains."])
+  check_diary(lagoon, 7, "57:16", ["20:44  Sand falls into the burrow: 4 grains."])
 }

@@ -117,7 +117,7 @@ fn Story.move_sand(edit self) {
   @walls.jam(edit @tank, fallen)
   for slide in fallen {
     is_from_outside = @tank.is_outside(slide.from)
-    @damage.add_fallen(is_from_outside, @time)
+    @damage.add_fallen(@tank.id_at(slide.to), is_from_outside, @time)
     if is_from_outside { @digger.grow_wary() }
   }
 }

@@ -213,11 +213,18 @@ fn check_falls(drawn: Scene, seed: Int) {
     for entry in story.entries[entry_count..] {
       if entry.event is :fell_in(grains) | :slid_back(grains) {
         expect grains == Set.of(arrivals.map(arrival => arrival.name)).size
-        expect arrivals.last()?.time == entry.time - 8
+
+        // News that the shrimp is shut in goes first, and holds a fall's entry back by a second.
+        due = arrivals[arrivals.size - 1].time + 8
+        is_held_back = story.entries.has(Entry { time: due, event: :shut_in })
+        expect entry.time == if is_held_back { due + 1 } else { due }
         arrivals.clear()
       }
     }
   }
+
+  // Most grains never fall, so this checks that the tank has kept track of the others too.
+  for spot, name in onlooker.names { expect story.tank.id_at(spot).drawn_at == name }
 }
 
 test "the lagoon's falls are told as they happened" {

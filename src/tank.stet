@@ -14,12 +14,17 @@ pub type Move =
   | drop(Direction)
   | wriggle(Direction)  // Digs a grain, takes its place and leaves the grain behind.
 
+// Tells one grain from all the others, wherever it goes.
+pub data GrainId { drawn_at: Spot }
+
 pub type Tank {
   pub readonly cells: Grid<Cell>,
   pub readonly zones: Grid<Zone>,
   pub readonly shrimp: Spot,
   pub readonly load: List<Cell>,
   pub readonly is_warned: Bool = false,  // Whether the lookout's warning is on.
+  ids: Grid<GrainId?>,                   // Which grain is in each cell.
+  load_ids: List<GrainId> = [],          // In the same order as the load.
 }
   claim @zones.width == @cells.width and @zones.height == @cells.height
 
@@ -52,7 +57,16 @@ pub fn Tank.new(cells: Grid<Cell>, shrimp: Spot) -> Tank {
   require cells.get(shrimp) == :water
   claim result.cells == cells and result.load.is_empty() and result.shrimp == shrimp
 
-  Tank { cells, zones: find_zones(cells), shrimp, load: [] }
+  Tank { cells, zones: find_zones(cells), shrimp, load: [], ids: name_grains(cells) }
+}
+
+fn name_grains(cells: Grid<Cell>) -> Grid<GrainId?> {
+  var ids = Grid.filled<GrainId?>(cells.width, cells.height, none)
+  for spot in cells.spots() {
+    if cells.at(spot) != :water { ids.set(spot, GrainId { drawn_at: spot }) }
+  }
+
+  ids
 }
 
 fn find_zones(cells: Grid<Cell>) -> Grid<Zone> {
@@ -73,6 +87,8 @@ pub fn Tank.grains(self, material: Material) -> Int {
   @cells.items.count(cell => cell.material == material)
     + @load.count(cell => cell.material == material)
 }
+
+pub fn Tank.id_at(self, spot: Spot) -> GrainId { @ids.at(spot) else panic("the cell has no grain") }
 
 pub fn Tank.is_open(self, spot: Spot) -> Bool { @cells.get(spot) == :water }
 
@@ -142,6 +158,7 @@ fn Tank.dig(edit self, spot: Spot) -> Bool {
   grain = loosened(@cells.get(spot) else return false) else return false
   @cells.set(spot, :water)
   @load.push(grain)
+  @load_ids.push(@take_id(spot))
   @line_walls(spot)
   true
 }
@@ -153,6 +170,8 @@ fn Tank.drop(edit self, spot: Spot) -> Bool {
   if not grain.is_loose { return false }
   _ = @load.pop()
   @cells.set(spot, grain)
+  id = @load_ids.pop() else panic("each grain of the load has an id")
+  @ids.set(spot, id)
   true
 }
 
@@ -161,11 +180,18 @@ fn Tank.wriggle(edit self, to: Spot) -> Bool {
 
   if @is_forbidden(@shrimp, to) { return false }
   grain = loosened(@cells.get(to) else return false) else return false
+  @ids.set(@shrimp, @take_id(to))
   @cells.set(to, :water)
   @cells.set(@shrimp, grain)
   @shrimp = to
   @line_walls(to)
   true
+}
+
+fn Tank.take_id(edit self, spot: Spot) -> GrainId {
+  id = @id_at(spot)
+  @ids.set(spot, none)
+  id
 }
 
 // Makes a cell that has just been dug part of the burrow, and packs the sand around it.
@@ -253,6 +279,7 @@ fn Tank.move_grain(edit self, from: Spot, to: Spot) {
   proved require @cells.get(from) is some(grain) and grain.is_loose and @is_free(to)
 
   @cells.items.swap(@cells.index(from), @cells.index(to))
+  @ids.set(to, @take_id(from))
 
   // The seabed sinks with its sand, since a hollow is no shelter. Under a heap it stays where it
   // is, or a draining column would carry the outside down to the burrow's roof.
