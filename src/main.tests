@@ -86,3 +86,35 @@ test "a grain that rolls into the burrow twice is counted once" with scenarios {
   check_diary(lagoon, 12, "1:03:30", ["16:18  Sand falls into the burrow: 2 grains."])
   check_diary(lagoon, 7, "57:16", ["20:44  Sand falls into the burrow: 4 grains."])
 }
+
+const shallows = """
+  predator shark at 2:00 for 0:30 from left
+
+  ~~~~~~~~~~~~~~~~~~~~~~~~~~~~
+  ~~~~~~~~~~~~~~~~~~~~~~~~~~~~
+  ~~~~~~~~~~~~~~~~~~~~~~~~~~~~
+  ~~~~~~~~~~~~~~~~~~~~~~~~~~~~
+  ~~~~~~~~~~~~~~~~~~~~~~~~~~~~
+  ~~~~~~~~~~~~~@~~~~~~~~~~~~~~
+  ............................
+  ............###.............
+  ....ssss....................
+  ====mmmm=========mmmmm======
+  =================mmmmm======
+  ============================
+  """
+
+test "a fall with any sand that was never tipped is told as sand" with scenarios {
+  check_diary(lagoon, 12, "1:03:30", [
+    "3:09  Sand falls into the burrow: 1 grain.",
+    "15:19  Sand falls into the burrow: 3 grains.",
+    "18:39  Sand falls into the burrow: 4 grains.",
+  ])
+  check_diary(lagoon, 4, "57:59", ["20:28  Sand falls into the burrow: 7 grains."])
+  check_diary(shallows, 10, "9:05", ["2:23  Sand falls into the burrow: 1 grain."])
+}
+
+test "a load that slides back in is told as spoil" with scenarios {
+  check_diary(lagoon, 1, "51:49", ["36:28  Spoil slides back down the entrance: 3 grains."])
+  check_diary(shallows, 1, "8:59", ["2:51  Spoil slides back down the entrance: 3 grains."])
+}
