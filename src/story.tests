@@ -167,7 +167,7 @@ test "in a cramped tank, the rules hold and the story ends" (seed: u32, depth: D
 
 // Follows each grain as a visitor could, by the moves and slides alone. A grain is named for the
 // spot where it was drawn.
-type Onlooker { names: Map<Spot, Spot>, carried: List<Spot> = [] }
+type Onlooker { names: Map<Spot, Spot>, carried: List<Spot> = [], tipped: Set<Spot> = Set() }
 
 fn Onlooker.new(drawn: Scene) -> Onlooker {
   solid = drawn.cells.spots().filter(spot => drawn.cells.at(spot) != :water)
@@ -187,6 +187,7 @@ fn Onlooker.follow(edit self, story: Story, shrimp: Spot) {
     :drop(direction) => {
       name = @carried.pop() else panic("the shrimp carries nothing")
       @names[shrimp.toward(direction)] = name
+      @tipped.add(name)
     }
   }
 
@@ -194,7 +195,7 @@ fn Onlooker.follow(edit self, story: Story, shrimp: Spot) {
 }
 
 // One time that a grain slid into what the shrimp had dug.
-type Arrival { name: Spot, time: Size }
+type Arrival { name: Spot, time: Size, was_tipped: Bool, is_from_outside: Bool }
 
 // Runs a scene, and compares each entry for a fall with what an onlooker saw.
 fn check_falls(drawn: Scene, seed: Int) {
@@ -206,13 +207,21 @@ fn check_falls(drawn: Scene, seed: Int) {
     zones = story.tank.zones
     for slide in story.slides {
       if story.is_collapsing() and zones.at(slide.from) != :dug and zones.at(slide.to) == :dug {
-        arrivals.push(Arrival { name: onlooker.names[slide.to], time: story.time })
+        name = onlooker.names[slide.to]
+        arrivals.push(Arrival {
+          name,
+          time: story.time,
+          was_tipped: onlooker.tipped.has(name),
+          is_from_outside: zones.at(slide.from) == :outside,
+        })
       }
     }
 
     for entry in story.entries[entry_count..] {
       if entry.event is :fell_in(grains) | :slid_back(grains) {
         expect grains == Set.of(arrivals.map(arrival => arrival.name)).size
+        is_all_tipped = arrivals.all(arrival => arrival.was_tipped)
+        expect (entry.event is :slid_back(_)) == (is_all_tipped and arrivals[0].is_from_outside)
 
         // News that the shrimp is shut in goes first, and holds a fall's entry back by a second.
         due = arrivals[arrivals.size - 1].time + 8
