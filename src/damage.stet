@@ -5,8 +5,11 @@ import ./tank { GrainId, Move, Tank }
 // A fall is over once no grain has come in for this many seconds.
 const lull = 8
 
+// A grain as it slides into the burrow. The seabed's own sand can come from outside too.
+pub data Fallen { id: GrainId, was_tipped: Bool, is_from_outside: Bool }
+
 // A grain can roll in, out through a hollow and in again, so a fall keeps a set of them.
-type Fall { grains: Set<GrainId>, last_time: Size, is_from_outside: Bool }
+type Fall { grains: Set<GrainId>, last_time: Size, is_spoil: Bool }
 
 pub type Damage {
   fall: Fall? = none,
@@ -22,10 +25,13 @@ pub fn Damage.is_falling(self) -> Bool { @fall is not none }
 // Makes the next fall news, even if the last one hasn't been repaired.
 pub fn Damage.expect_fall(edit self) { @is_told = false }
 
-pub fn Damage.add_fallen(edit self, grain: GrainId, is_from_outside: Bool, time: Size) {
+// A fall is spoil if it starts from outside, and the shrimp had tipped each grain before it fell.
+pub fn Damage.add_fallen(edit self, grain: Fallen, time: Size) {
   if @is_told { return }
-  var fall = @fall.take() else Fall { grains: Set(), last_time: time, is_from_outside }
-  fall.grains.add(grain)
+  var fall = @fall.take()
+    else Fall { grains: Set(), last_time: time, is_spoil: grain.is_from_outside }
+  fall.grains.add(grain.id)
+  if not grain.was_tipped { fall.is_spoil = false }
   fall.last_time = time
   @fall = fall
 }
@@ -42,7 +48,7 @@ pub fn Damage.news(edit self, tank: Tank, move: Move, time: Size) -> Event? {
   if @fall is some(fall) {
     if time < fall.last_time + lull { return none }
     count = fall.grains.size
-    event: Event = if fall.is_from_outside { :slid_back(count) } else { :fell_in(count) }
+    event: Event = if fall.is_spoil { :slid_back(count) } else { :fell_in(count) }
     @fall = none
     @is_told = true
     return event

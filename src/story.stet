@@ -2,7 +2,7 @@
 import random
 import ./cell { Material }
 import ./collapse { Walls }
-import ./damage { Damage }
+import ./damage { Damage, Fallen }
 import ./diary { Ending, Entry, Event }
 import ./digger { Digger }
 import ./grid { Spot }
@@ -117,7 +117,8 @@ fn Story.move_sand(edit self) {
   @walls.jam(edit @tank, fallen)
   for slide in fallen {
     is_from_outside = @tank.is_outside(slide.from)
-    @damage.add_fallen(@tank.id_at(slide.to), is_from_outside, @time)
+    id = @tank.id_at(slide.to)
+    @damage.add_fallen(Fallen { id, was_tipped: @tank.tipped.has(id), is_from_outside }, @time)
     if is_from_outside { @digger.grow_wary() }
   }
 }

@@ -234,6 +234,7 @@ fn check_falls(drawn: Scene, seed: Int) {
 
   // Most grains never fall, so this checks that the tank has kept track of the others too.
   for spot, name in onlooker.names { expect story.tank.id_at(spot).drawn_at == name }
+  expect Set.of(story.tank.tipped.map(id => id.drawn_at)) == onlooker.tipped
 }
 
 test "the lagoon's falls are told as they happened" {

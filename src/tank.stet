@@ -22,9 +22,10 @@ pub type Tank {
   pub readonly zones: Grid<Zone>,
   pub readonly shrimp: Spot,
   pub readonly load: List<Cell>,
-  pub readonly is_warned: Bool = false,  // Whether the lookout's warning is on.
-  ids: Grid<GrainId?>,                   // Which grain is in each cell.
-  load_ids: List<GrainId> = [],          // In the same order as the load.
+  pub readonly is_warned: Bool = false,       // Whether the lookout's warning is on.
+  pub readonly tipped: Set<GrainId> = Set(),  // All that the shrimp has ever put down outside.
+  ids: Grid<GrainId?>,                        // Which grain is in each cell.
+  load_ids: List<GrainId> = [],               // In the same order as the load.
 }
   claim @zones.width == @cells.width and @zones.height == @cells.height
 
@@ -172,6 +173,7 @@ fn Tank.drop(edit self, spot: Spot) -> Bool {
   @cells.set(spot, grain)
   id = @load_ids.pop() else panic("each grain of the load has an id")
   @ids.set(spot, id)
+  @tipped.add(id)
   true
 }
 
