@@ -29,6 +29,11 @@ pub type Tank {
 }
   claim @zones.width == @cells.width and @zones.height == @cells.height
 
+  // Each grain has an id, and water has none.
+  claim @ids.width == @cells.width and @ids.height == @cells.height
+  claim every i, cell in @cells.items { (@ids.items[i] is none) == (cell == :water) }
+  claim @load_ids.size == @load.size
+
   // The shrimp is always in an open cell.
   claim @cells.get(@shrimp) == :water
 
@@ -62,12 +67,12 @@ pub fn Tank.new(cells: Grid<Cell>, shrimp: Spot) -> Tank {
 }
 
 fn name_grains(cells: Grid<Cell>) -> Grid<GrainId?> {
-  var ids = Grid.filled<GrainId?>(cells.width, cells.height, none)
-  for spot in cells.spots() {
-    if cells.at(spot) != :water { ids.set(spot, GrainId { drawn_at: spot }) }
-  }
+  spots = cells.spots()
+  items = List.filled_by<GrainId?>(spots.size, i => {
+    if cells.items[i] == :water { none } else { GrainId { drawn_at: spots[i] } }
+  })
 
-  ids
+  Grid { width: cells.width, height: cells.height, items }
 }
 
 fn find_zones(cells: Grid<Cell>) -> Grid<Zone> {
@@ -157,9 +162,10 @@ fn Tank.walk(edit self, to: Spot) -> Bool {
 
 fn Tank.dig(edit self, spot: Spot) -> Bool {
   grain = loosened(@cells.get(spot) else return false) else return false
+  @load_ids.push(@id_at(spot))
+  @ids.set(spot, none)
   @cells.set(spot, :water)
   @load.push(grain)
-  @load_ids.push(@take_id(spot))
   @line_walls(spot)
   true
 }
@@ -182,18 +188,12 @@ fn Tank.wriggle(edit self, to: Spot) -> Bool {
 
   if @is_forbidden(@shrimp, to) { return false }
   grain = loosened(@cells.get(to) else return false) else return false
-  @ids.set(@shrimp, @take_id(to))
+  @ids.items.swap(@ids.index(@shrimp), @ids.index(to))
   @cells.set(to, :water)
   @cells.set(@shrimp, grain)
   @shrimp = to
   @line_walls(to)
   true
-}
-
-fn Tank.take_id(edit self, spot: Spot) -> GrainId {
-  id = @id_at(spot)
-  @ids.set(spot, none)
-  id
 }
 
 // Makes a cell that has just been dug part of the burrow, and packs the sand around it.
@@ -281,7 +281,7 @@ fn Tank.move_grain(edit self, from: Spot, to: Spot) {
   proved require @cells.get(from) is some(grain) and grain.is_loose and @is_free(to)
 
   @cells.items.swap(@cells.index(from), @cells.index(to))
-  @ids.set(to, @take_id(from))
+  @ids.items.swap(@ids.index(from), @ids.index(to))
 
   // The seabed sinks with its sand, since a hollow is no shelter. Under a heap it stays where it
   // is, or a draining column would carry the outside down to the burrow's roof.
