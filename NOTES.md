@@ -1,32 +1,39 @@
 # Notes
 
-## Open questions
-- **Where does the burrow end?** SPEC.md doesn't say. Here it's every cell below the seabed, which
-  is the first solid cell of each column of the drawing. A hollow that sliding sand leaves in the
-  seabed becomes outside, as does the top of a shaft that loses a wall. A heap of spoil is outside
-  too. A drawn cave, or the water under an overhang, counts as burrow.
-- **What does a shrimp do when a collapse shuts it in?** It can't carry a grain outside then. Here
-  it wriggles out, passing grains behind it, and comes back to carry those out too.
-- **Do mud and stones fall?** SPEC.md only lets sand slide. Here they stay where they're drawn, as
-  if wedged between the panes. Mud that has been dug is a loose pellet, and slides as sand does.
-
 ## Rules that must always hold
 1. No grain appears or vanishes: there's always as much sand, mud and stone as was drawn, counting
    what the shrimp carries.
 2. A stone is never dug, and never moves.
-3. The shrimp is always in an open cell, and only ever moves to the next cell.
+3. The shrimp is always in an open cell, and only ever moves to the next cell. Digging a grain,
+   stepping into the cell that this opens and leaving the grain behind counts as such a move.
 4. The shrimp never leaves the burrow while the lookout's warning is on, and the warning is on
    whenever a predator is passing.
 5. When the diary calls the burrow finished, every chamber and tunnel is clear, and the shrimp has
    put its last load down outside. If the shrimp can't finish, the diary says why.
 6. The same scene, options and seed always give the same frames and diary.
+7. A fall's number is the number of different grains that fell, however they rolled.
+8. The diary calls a fall spoil only if the shrimp had tipped every grain in it outside before that
+   grain fell.
 
 ## Other rules
+- The burrow is every cell below the seabed, which is the first solid cell of each column of the
+  drawing. A hollow that sliding sand leaves in the seabed becomes outside, as does the top of a
+  shaft that loses a wall. A heap of spoil is outside too. A drawn cave, or the water under an
+  overhang, counts as burrow.
+- Mud and stones stay where they're drawn, as if wedged between the panes. Mud that has been dug is
+  a loose pellet, and slides as sand does.
+- A shrimp that's shut in wriggles out, passing grains behind it, and comes back to carry those out.
 - A load is up to three grains. Repairs come before new digging, and the nearest chamber is dug
   first. The diary numbers chambers, rows and columns from 1, in reading order.
 - Digging packs the sand around it. A packed wall may give way soon after new sand is dug, or as a
   predator passes, but each spot starts only one collapse.
 - Now and then the shrimp tips a load at the lip of the entrance, and it slides back in.
+- A fall is the grains that slide into cells that the shrimp has dug, until none has for 8 seconds.
+  It gets one entry, with its whole count. What trickles in during repairs gets none.
+- A fall is told as spoil if all of it had been tipped and its first grain slid in from outside.
+  Any other is told as sand, even if some spoil came with it.
+- The entry for repairs counts each time that the shrimp lifted a grain from a dug cell, so it
+  includes what trickled in, and can differ from the fall's number.
 - After a collapse or an alarm it plans the rest of its tunnel again, away from walls that failed.
 - During a warning it does no work. With no burrow to run to, it digs in. It's never eaten.
 - It gives up after digging more grains than the tank has cells without making the burrow larger.

@@ -64,6 +64,8 @@ only tested.
 
 ## What's only tested
 - Reading the scene, the sliding of sand, collapses and repairs, the diary's words and the pictures.
+- The diary counts each grain of a fall once, and only calls a fall spoil if the shrimp had tipped
+  all of it outside. The entries are compared with a slow model that follows every grain.
 - Routes are the cheapest, by comparison with a slow search.
 - On generated ground with room for the spoil, every chamber that stones don't wall in gets dug.
   When the diary says "finished", the chambers and tunnels are clear and the shrimp carries nothing.
