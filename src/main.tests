@@ -1,5 +1,8 @@
 // These tests run the real main on a simulated machine.
 import server/scenarios { CommandResult, read_file, read_file_bytes, run_command, write_file }
+import ./frames { Frame, Look }
+import ./grid { Spot }
+import ./story { Story }
 
 const pit = "~~~~~~~~\n@~~~~~~~\n=#######\nm#######\n"
 const lagoon: [u8] = embed "../scenes/lagoon.txt"
@@ -117,4 +120,48 @@ test "a fall with any sand that was never tipped is told as sand" with scenarios
 test "a load that slides back in is told as spoil" with scenarios {
   check_diary(lagoon, 1, "51:49", ["36:28  Spoil slides back down the entrance: 3 grains."])
   check_diary(shallows, 1, "8:59", ["2:51  Spoil slides back down the entrance: 3 grains."])
+}
+
+fn look_of(tank: Tank, spot: Spot) -> Look {
+  match tank.cells.at(spot) {
+    :water => if tank.is_outside(spot) { :sea } else { :hollow }
+    :sand | :packed_sand => :sand
+    :mud | :mud_pellet => :mud
+    :stone => :stone
+  }
+}
+
+// Whether the shrimp, the lookout or a predator may be drawn in front of a cell.
+fn is_behind_animal(story: Story, spot: Spot) -> Bool {
+  (shrimp, entrance) = (story.tank.shrimp, story.plan.entrance)
+  max((spot.x - shrimp.x).abs(), (spot.y - shrimp.y).abs()) <= 1
+    or (0 <= spot.x - entrance.x <= 3 and spot.y <= entrance.y and story.tank.is_outside(spot))
+    or (story.tank.is_warned and spot.y < 5)
+}
+
+test "each saved frame shows the ground, counts and news of the time on its clock" with scenarios {
+  with_tool(() => {
+    write_file("scene", shallows)
+    expect run_command("scene out --frames 12 --scale 12").stdout.starts_with("8:59 ")
+
+    var story = Story.new(scene.parse(shallows), 1), clocks = List<Text>()
+    for number in 1..=12 {
+      saved = read_file_bytes("out/frame-{number.zero_pad(5)}.ppm") else panic("a frame is missing")
+      frame = Frame.from_ppm(saved, 12)
+      caption = frame.caption(12)
+      clock = caption[0].cut(' ').0
+      while diary.clock(story.time) != clock and story.ending is none { story.tick() }
+      clocks.push(clock)
+
+      expect caption[0] == "{clock}    SAND 81  MUD 84  STONE 3  CARRYING {story.tank.load.size}"
+      if story.entries.last() is some(latest) {
+        expect caption[1..].join(" ").contains(latest.event.sentence().upper_ascii())
+      }
+
+      in_view = story.tank.cells.spots().filter(spot => not is_behind_animal(story, spot))
+      expect in_view.filter(spot => frame.look_at(spot) != look_of(story.tank, spot)) == []
+    }
+
+    expect clocks[0] == "0:00" and clocks[11] == "8:59" and Set.of(clocks).size == 12
+  })
 }

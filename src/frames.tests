@@ -1,0 +1,69 @@
+// Helpers for tests that look at a saved frame as a visitor would. They only have its bytes.
+import shading
+import ./canvas { Canvas }
+import ./font
+import ./grid { Grid, Spot }
+
+type Pixel { red: Int, green: Int, blue: Int }
+
+pub type Frame { pixels: Grid<Pixel>, scale: Size }
+
+pub fn Frame.from_ppm(bytes: [u8], scale: Size) -> Frame {
+  ["P6", across, down, "255", ..] =
+    bytes.first_items(24).utf8_lossy().words().list() else panic("it isn't a PPM")
+  (some(width), some(height)) = (across.to_int(), down.to_int()) else panic("it has no size")
+  levels = bytes["P6\n{width} {height}\n255\n".size..]
+  items = levels.chunks(3).map(rgb => Pixel { red: rgb[0], green: rgb[1], blue: rgb[2] })
+  Frame { pixels: Grid { width, height, items }, scale }
+}
+
+pub type Look = sea | hollow | sand | mud | stone
+
+// What most of a cell's middle looks like. Its corners are rounded off, and it may have a chalk
+// mark.
+pub fn Frame.look_at(self, spot: Spot) -> Look {
+  var votes = Map<Look, Int>()
+  corner = Spot { x: spot.x * @scale, y: spot.y * @scale }
+  for dy in @scale / 4..@scale * 3 / 4 {
+    for dx in @scale / 4..@scale * 3 / 4 {
+      votes.increment(@pixels.at(corner.offset(dx, dy)).look())
+    }
+  }
+
+  votes.keys().max_by(look => votes[look]) else panic("the cells are too small to look at")
+}
+
+fn Pixel.look(self) -> Look {
+  Pixel { red, green, blue } = self
+  if blue > red + 40 { return :sea }
+  if blue > red { return :stone }
+  is_yellowish = 100 * green > 79 * red  // Packed sand has 82%, and a dusty pellet 76%.
+  if is_yellowish and red > 140 { return :sand }
+  if not is_yellowish and red > 85 { :mud } else { :hollow }
+}
+
+// The dots of the letter that has its top left corner here.
+fn dots_at(corner: Spot, is_lit: fn(Spot) -> Bool) -> List<Bool> {
+  List.filled_by(35, dot => is_lit(corner.offset(dot % 5, dot / 5)))
+}
+
+fn dots_of(letter: Char) -> List<Bool> {
+  var page = Canvas(5, 7, 1.0)
+  font.write(edit page, "{letter}", 0, 0, 1, shading.white)
+  dots_at(Spot { x: 0, y: 0 }, spot => page.pixels[5 * spot.y + spot.x].r > 0.5)
+}
+
+// Reads the caption's three lines, which start below `rows` rows of cells.
+pub fn Frame.caption(self, rows: Size) -> List<Text> {
+  alphabet = "ABCDEFGHIJKLMNOPQRSTUVWXYZ0123456789.,:!-' ".char_list()
+  letters = Map.of(alphabet, letter => (dots_of(letter), letter))
+  List.filled_by(3, line => {
+    var text = ""
+    for column in 0..(@pixels.width - 8) / 6 {
+      corner = Spot { x: 4 + 6 * column, y: rows * @scale + 4 + 10 * line }
+      text.push_char(letters[dots_at(corner, spot => @pixels.at(spot).green > 100)])
+    }
+
+    text.trim()
+  })
+}
