@@ -1,9 +1,9 @@
 import ./drawings { drawing_of, tank_of }
 
-// A shaft in mud, and then a passage to the right under a roof of sand.
+// An open shaft, and then a passage to the right under a roof of sand.
 fn tank_with_passage() -> Tank {
-  var tank = tank_of("@~~~ ==.= ==.= ==.= ====")
-  for _ in 0..4 { expect tank.act(:dig(:down)) and tank.act(:walk(:down)) }
+  var tank = tank_of("@~~~ ~=.= ~=.= ~=.= ~===")
+  for _ in 0..4 { expect tank.act(:walk(:down)) }
   for _ in 0..3 { expect tank.act(:dig(:right)) and tank.act(:walk(:right)) }
   tank
 }

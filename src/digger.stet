@@ -4,9 +4,7 @@ import ./grid { Direction, Spot }
 import ./plan { Plan }
 import ./route
 import ./spoil
-import ./tank { Move, Tank }
-
-pub const full_load = 3
+import ./tank { Move, Tank, full_load }
 
 // How far below the seabed it likes to wait out a warning.
 const safe_depth = 4

@@ -37,7 +37,14 @@ pub fn Grid.get<T: Copy>(self, spot: Spot) -> T? {
   if @has(spot) { @at(spot) } else { none }
 }
 
-pub fn Grid.set(edit self, spot: Spot, take item: T) { @items[@index(spot)] = item }
+pub fn Grid.set<T: Copy>(edit self, spot: Spot, take item: T) {
+  claim @width == old @width and @height == old @height and @has(spot)
+  claim every other: Spot {
+    identical(@get(other), if other == spot { item } else { (old self).get(other) })
+  }
+
+  @items[@index(spot)] = item
+}
 
 // Every spot, in reading order.
 pub fn Grid.spots(self) -> List<Spot> {

@@ -49,6 +49,11 @@ pub fn Story.tick(edit self) {
     @tank.is_hidden()
   }
 
+  // The load only gets smaller when the shrimp puts a grain down outside.
+  claim if @tank.load.size < old @tank.load.size {
+    @move is :drop(way) and (old @tank).is_outside((old @tank).shrimp.toward(way))
+  }
+
   // The warning follows the script, which doesn't change, and no second is skipped.
   claim @tank.is_warned == (lookout.threat(@visits, @time) is not none)
   claim @visits == old @visits and @time == old @time + 1

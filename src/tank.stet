@@ -4,6 +4,8 @@ import random
 import ./cell { Cell, Material }
 import ./grid { Direction, Grid, Spot }
 
+pub const full_load = 3
+
 // The burrow is all that isn't outside. A cell stays `dug` even if sand falls back into it.
 pub type Zone = outside | undug | dug
 
@@ -36,6 +38,18 @@ pub type Tank {
 
   // The shrimp is always in an open cell.
   claim @cells.get(@shrimp) == :water
+
+  // A load is three grains at most, and each is loose.
+  claim @load.size <= 3 and every grain in @load { grain.is_loose }
+
+  // A load is only put down outside: when it gets smaller, nothing in the burrow changes.
+  claim every method {
+    if @load.size < old @load.size {
+      every spot: Spot {
+        @cells.get(spot) == (old @cells).get(spot) or (old self).is_outside(spot)
+      }
+    }
+  }
 
   // No grain appears or vanishes.
   claim every method {
@@ -139,8 +153,28 @@ table loosened(cell: Cell) -> Cell? {
   :water or :stone      => none
 }
 
+pub spec fn Tank.is_diggable(self, spot: Spot) -> Bool {
+  @cells.get(spot) is some(cell) and cell is not :water | :stone
+}
+
+// The moves that the rules allow.
+pub spec fn Tank.allows(self, move: Move) -> Bool {
+  match move {
+    :rest => true
+    :walk(way) => @is_open(@shrimp.toward(way)) and not @is_exposing(way)
+    :dig(way) => @is_diggable(@shrimp.toward(way)) and @load.size < 3
+    :drop(way) => @is_open_water(@shrimp.toward(way)) and @load.size > 0
+    :wriggle(way) => @is_diggable(@shrimp.toward(way)) and not @is_exposing(way)
+  }
+}
+
+spec fn Tank.is_exposing(self, way: Direction) -> Bool {
+  @is_warned and @is_hidden() and @is_outside(@shrimp.toward(way))
+}
+
 // Makes the move, or returns false and changes nothing.
 pub fn Tank.act(edit self, move: Move) -> Bool {
+  claim result == (old self).allows(move)
   claim result or self == old self
 
   match move {
@@ -161,6 +195,7 @@ fn Tank.walk(edit self, to: Spot) -> Bool {
 }
 
 fn Tank.dig(edit self, spot: Spot) -> Bool {
+  if @load.size == full_load { return false }
   grain = loosened(@cells.get(spot) else return false) else return false
   @load_ids.push(@id_at(spot))
   @ids.set(spot, none)
@@ -173,9 +208,7 @@ fn Tank.dig(edit self, spot: Spot) -> Bool {
 // A load is only ever put down outside.
 fn Tank.drop(edit self, spot: Spot) -> Bool {
   if not @is_free(spot) or not @is_outside(spot) { return false }
-  grain = @load.last() else return false
-  if not grain.is_loose { return false }
-  _ = @load.pop()
+  grain = @load.pop() else return false
   @cells.set(spot, grain)
   id = @load_ids.pop() else panic("each grain of the load has an id")
   @ids.set(spot, id)

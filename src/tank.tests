@@ -10,6 +10,14 @@ test "digging packs the walls, and the load is dropped outside" {
   expect drawing_of(tank) == "~@o~ :~:. :::." and tank.load.is_empty()
 }
 
+test "a fourth grain is refused until one has been put down" {
+  var tank = tank_of("~~~ ~@~ === === ===")
+  expect tank.act(:dig(:down)) and tank.act(:walk(:down))
+  expect tank.act(:dig(:left)) and tank.act(:dig(:right))
+  expect not tank.act(:dig(:down))
+  expect tank.act(:drop(:up)) and tank.act(:dig(:down))
+}
+
 test "wriggling leaves the grain behind" {
   var tank = tank_of("@ . =")
   expect tank.act(:wriggle(:down))
