@@ -46,6 +46,18 @@ pub fn Grid.set<T: Copy>(edit self, spot: Spot, take item: T) {
   @items[@index(spot)] = item
 }
 
+pub fn Grid.swap<T: Copy>(edit self, a: Spot, b: Spot) {
+  claim @width == old @width and @height == old @height and @has(a) and @has(b)
+  claim every other: Spot {
+    identical(
+      @get(other),
+      (old self).get(if other == a { b } else if other == b { a } else { other }),
+    )
+  }
+
+  @items.swap(@index(a), @index(b))
+}
+
 // Every spot, in reading order.
 pub fn Grid.spots(self) -> List<Spot> {
   List.filled_by(@items.size, i => Spot { x: i % @width, y: i / @width })

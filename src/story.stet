@@ -30,6 +30,9 @@ pub type Story {
 pub fn Story.new(scene: Scene, seed: Int) -> Story {
   claim result.tank.cells == scene.cells and result.tank.load.is_empty()
   claim result.visits == scene.visits and result.time == 0
+  claim every spot: Spot {
+    result.tank.is_outside(spot) == tank.is_above_seabed(scene.cells, spot)
+  }
 
   var rng = random.stream(seed, 0)
   plan = Plan.new(scene, edit rng)
@@ -48,6 +51,9 @@ pub fn Story.tick(edit self) {
   claim if lookout.threat(@visits, @time) is not none and (old @tank).is_hidden() {
     @tank.is_hidden()
   }
+
+  // The open water never comes to count as burrow.
+  claim tank.keeps_zones(old @tank.zones, @tank.zones)
 
   // The load only gets smaller when the shrimp puts a grain down outside.
   claim if @tank.load.size < old @tank.load.size {

@@ -1,5 +1,7 @@
 // The ground and the shrimp's body. The rules are kept here, where no plan can get around them:
 // other modules may only propose a move, and the tank refuses one that would break a rule.
+part proofs/sweep
+
 import random
 import ./cell { Cell, Material }
 import ./grid { Direction, Grid, Spot }
@@ -67,6 +69,27 @@ pub type Tank {
     if old @is_warned and (old self).is_hidden() { @is_hidden() }
   }
 
+  // No part of the outside ever becomes burrow, and only sliding sand makes any more of it.
+  claim every method { keeps_zones(old @zones, @zones) }
+  claim every method except [slide, slide_cell, move_grain] {
+    every spot: Spot { @is_outside(spot) == (old self).is_outside(spot) }
+  }
+
+// What was outside still is, and what was dug is still dug unless it's now outside.
+pub spec fn keeps_zones(before: Grid<Zone>, after: Grid<Zone>) -> Bool {
+  every spot: Spot {
+    if before.get(spot) == :outside { after.get(spot) == :outside }
+  }
+    and every spot: Spot {
+      if before.get(spot) == :dug { after.get(spot) is some(:dug | :outside) }
+    }
+}
+
+// The seabed is the first solid cell of each column.
+pub spec fn is_above_seabed(cells: Grid<Cell>, spot: Spot) -> Bool {
+  cells.has(spot) and every y in 0..spot.y + 1 { cells.get(Spot { x: spot.x, y }) == :water }
+}
+
 pub spec fn has_same_stones(before: Grid<Cell>, after: Grid<Cell>) -> Bool {
   after.width == before.width
     and after.items.size == before.items.size
@@ -76,6 +99,9 @@ pub spec fn has_same_stones(before: Grid<Cell>, after: Grid<Cell>) -> Bool {
 pub fn Tank.new(cells: Grid<Cell>, shrimp: Spot) -> Tank {
   require cells.get(shrimp) == :water
   claim result.cells == cells and result.load.is_empty() and result.shrimp == shrimp
+
+  // The outside is the water above the seabed, and all the rest is burrow.
+  claim every spot: Spot { result.is_outside(spot) == is_above_seabed(cells, spot) }
 
   Tank { cells, zones: find_zones(cells), shrimp, load: [], ids: name_grains(cells) }
 }
@@ -90,12 +116,42 @@ fn name_grains(cells: Grid<Cell>) -> Grid<GrainId?> {
 }
 
 fn find_zones(cells: Grid<Cell>) -> Grid<Zone> {
+  claim result.width == cells.width and result.height == cells.height
+  claim every spot: Spot {
+    (result.get(spot) == :outside) == is_above_seabed(cells, spot)
+  }
+
   var zones = Grid.filled(cells.width, cells.height, Zone.undug)
   for x in 0..cells.width {
+    invariant every other: Spot {
+      (zones.get(other) == :outside) == (other.x < x and is_above_seabed(cells, other))
+    }
+
     var spot = Spot { x, y: 0 }
     while cells.get(spot) == :water {
+      invariant spot.x == x and 0 <= spot.y
+      invariant every y in 0..spot.y { cells.get(Spot { x, y }) == :water }
+      invariant every other: Spot {
+        (zones.get(other) == :outside)
+          == (if other.x == x {
+            0 <= other.y < spot.y
+          } else {
+            other.x < x and is_above_seabed(cells, other)
+          })
+      }
+
       zones.set(spot, :outside)
       spot.y += 1
+    }
+
+    prove every other: Spot {
+      if other.x == x and other.y >= spot.y { not is_above_seabed(cells, other) }
+    } by {
+      prove cells.get(Spot { x: other.x, y: spot.y }) != :water
+    }
+
+    prove every other: Spot {
+      if other.x == x { is_above_seabed(cells, other) == (0 <= other.y < spot.y) }
     }
   }
 
@@ -114,7 +170,11 @@ pub fn Tank.is_open(self, spot: Spot) -> Bool { @cells.get(spot) == :water }
 
 pub fn Tank.is_outside(self, spot: Spot) -> Bool { @zones.get(spot) == :outside }
 
-pub fn Tank.is_hidden(self) -> Bool { not @is_outside(@shrimp) }
+pub fn Tank.is_hidden(self) -> Bool {
+  claim result == (@zones.at(@shrimp) != :outside)
+
+  not @is_outside(@shrimp)
+}
 
 pub fn Tank.set_warning(edit self, is_on: Bool) { @is_warned = is_on }
 
@@ -221,7 +281,7 @@ fn Tank.wriggle(edit self, to: Spot) -> Bool {
 
   if @is_forbidden(@shrimp, to) { return false }
   grain = loosened(@cells.get(to) else return false) else return false
-  @ids.items.swap(@ids.index(@shrimp), @ids.index(to))
+  @ids.swap(@shrimp, to)
   @cells.set(to, :water)
   @cells.set(@shrimp, grain)
   @shrimp = to
@@ -278,21 +338,72 @@ fn Tank.has_slope(self, from: Spot, dx: Int) -> Bool {
 pub fn Tank.slide(edit self, edit rng: random.Rng) -> List<Slide> {
   claim @shrimp == old @shrimp and @is_hidden() == (old self).is_hidden()
 
+  claim every spot: Spot { may_become(old self, spot, @zones.get(spot)) }
+
+  // A hollow that's left in the seabed becomes outside.
+  claim every slide in result {
+    if is_bare_seabed(old self, slide.from) { @is_outside(slide.from) }
+  }
+
   var slides = List<Slide>()
   for y in reverse 0..@cells.height {
+    invariant is_swept_to(old self, self, slides, y - 1, :left, 0)
+
     side: Direction = if rng.chance(0.5) { :left } else { :right }
     for step in 0..@cells.width {
+      invariant is_swept_to(old self, self, slides, y, side, step)
+
       from = Spot { x: if side == :left { step } else { @cells.width - 1 - step }, y }
-      if @is_laid_bare(from) { @zones.set(from, :outside) }
-      if @cells.at(from) == :packed_sand and @is_adrift(from) { @unpack(from) }
-      if @cells.at(from).is_loose and @slide_target(from, side) is some(to) {
-        @move_grain(from, to)
-        slides.push(Slide { from, to })
-      }
+      spec earlier = self
+      spec earlier_slides = slides
+      slid_to = @slide_cell(from, side)
+      if slid_to is some(to) { slides.push(Slide { from, to }) }
+      proof sweep_goes_on(
+        old self,
+        earlier,
+        self,
+        earlier_slides,
+        slides,
+        from,
+        slid_to,
+        side,
+        step,
+      )
     }
+
+    proof row_is_swept(old self, self, slides, y, side)
   }
 
   slides
+}
+
+// A grain of the seabed itself, with open water above it.
+pub spec fn is_bare_seabed(tank: Tank, spot: Spot) -> Bool {
+  tank.zones.get(spot) == :undug and tank.is_open_water(spot.toward(:up))
+}
+
+// What a cell's zone may be after a second of sliding. A cell that has lost its roof and a wall has
+// to become outside. Any other only may if it's just under open water, and holds neither the shrimp
+// nor anything firm.
+pub spec fn may_become(tank: Tank, spot: Spot, zone: Zone?) -> Bool {
+  if not tank.cells.has(spot) or spot == tank.shrimp { return zone == tank.zones.get(spot) }
+  has_roof = not tank.is_open_water(spot.toward(:up))
+  if has_roof or tank.cells.get(spot) is some(:mud | :stone) { return zone == tank.zones.get(spot) }
+  lacks_wall = tank.is_open_water(spot.toward(:left)) or tank.is_open_water(spot.toward(:right))
+  zone == :outside or (zone == tank.zones.get(spot) and not (tank.is_open(spot) and lacks_wall))
+}
+
+// Returns where the cell's grain went, if it slid.
+fn Tank.slide_cell(edit self, from: Spot, side: Direction) -> Spot? {
+  proved require @cells.has(from)
+  claim is_slid(old self, self, from, result)
+
+  if @is_laid_bare(from) { @zones.set(from, :outside) }
+  if @cells.at(from) == :packed_sand and @is_adrift(from) { @unpack(from) }
+  if not @cells.at(from).is_loose { return none }
+  to = try @slide_target(from, side)
+  @move_grain(from, to)
+  to
 }
 
 // A cell of the burrow that has lost both its roof and a wall. The shrimp's own cell never counts,
@@ -313,8 +424,8 @@ fn Tank.is_adrift(self, spot: Spot) -> Bool {
 fn Tank.move_grain(edit self, from: Spot, to: Spot) {
   proved require @cells.get(from) is some(grain) and grain.is_loose and @is_free(to)
 
-  @cells.items.swap(@cells.index(from), @cells.index(to))
-  @ids.items.swap(@ids.index(from), @ids.index(to))
+  @cells.swap(from, to)
+  @ids.swap(from, to)
 
   // The seabed sinks with its sand, since a hollow is no shelter. Under a heap it stays where it
   // is, or a draining column would carry the outside down to the burrow's roof.
