@@ -38,6 +38,28 @@ pub type Tank {
   claim every i, cell in @cells.items { (@ids.items[i] is none) == (cell == :water) }
   claim @load_ids.size == @load.size
 
+  // No two grains have the same id, whether they lie in the tank or are being carried.
+  claim every a: Spot {
+    every b: Spot {
+      a == b or @grain_at(a) is none or @grain_at(a) != @grain_at(b)
+    }
+  }
+  claim every id in @load_ids {
+    every spot: Spot { @grain_at(spot) != id }
+  }
+  claim every j in 0..@load_ids.size {
+    every i in 0..j { @load_ids[i] != @load_ids[j] }
+  }
+
+  // A grain counts as tipped from the moment that it leaves the load, and no sooner.
+  claim every method {
+    put_down = if @load.size < old @load.size { (old @load_ids).last() } else { none }
+    every id: GrainId { @tipped.has(id) == ((old @tipped).has(id) or put_down == id) }
+  }
+
+  // Only the shrimp's moves and the sweep change which grain is where.
+  claim every pub method except [act, slide] { @has_same_grains(old self) }
+
   // The shrimp is always in an open cell.
   claim @cells.get(@shrimp) == :water
 
@@ -75,6 +97,12 @@ pub type Tank {
     every spot: Spot { @is_outside(spot) == (old self).is_outside(spot) }
   }
 
+pub spec fn Tank.grain_at(self, spot: Spot) -> GrainId? { @ids.get(spot) else none }
+
+pub spec fn Tank.has_same_grains(self, other: Tank) -> Bool {
+  @ids == other.ids and @load_ids == other.load_ids and identical(@tipped, other.tipped)
+}
+
 // What was outside still is, and what was dug is still dug unless it's now outside.
 pub spec fn keeps_zones(before: Grid<Zone>, after: Grid<Zone>) -> Bool {
   every spot: Spot {
@@ -99,6 +127,7 @@ pub spec fn has_same_stones(before: Grid<Cell>, after: Grid<Cell>) -> Bool {
 pub fn Tank.new(cells: Grid<Cell>, shrimp: Spot) -> Tank {
   require cells.get(shrimp) == :water
   claim result.cells == cells and result.load.is_empty() and result.shrimp == shrimp
+  claim result.tipped.is_empty()
 
   // The outside is the water above the seabed, and all the rest is burrow.
   claim every spot: Spot { result.is_outside(spot) == is_above_seabed(cells, spot) }
@@ -107,6 +136,12 @@ pub fn Tank.new(cells: Grid<Cell>, shrimp: Spot) -> Tank {
 }
 
 fn name_grains(cells: Grid<Cell>) -> Grid<GrainId?> {
+  claim result.width == cells.width and result.height == cells.height
+  claim every i, cell in cells.items { (result.items[i] is none) == (cell == :water) }
+  claim every spot: Spot {
+    if result.get(spot) is some(some(id)) { id.drawn_at == spot }
+  }
+
   spots = cells.spots()
   items = List.filled_by<GrainId?>(spots.size, i => {
     if cells.items[i] == :water { none } else { GrainId { drawn_at: spots[i] } }
@@ -164,7 +199,11 @@ pub fn Tank.grains(self, material: Material) -> Int {
     + @load.count(cell => cell.material == material)
 }
 
-pub fn Tank.id_at(self, spot: Spot) -> GrainId { @ids.at(spot) else panic("the cell has no grain") }
+pub fn Tank.id_at(self, spot: Spot) -> GrainId {
+  claim @grain_at(spot) == result
+
+  @ids.at(spot) else panic("the cell has no grain")
+}
 
 pub fn Tank.is_open(self, spot: Spot) -> Bool { @cells.get(spot) == :water }
 
@@ -232,10 +271,34 @@ spec fn Tank.is_exposing(self, way: Direction) -> Bool {
   @is_warned and @is_hidden() and @is_outside(@shrimp.toward(way))
 }
 
+// Which grain a move leaves in a cell.
+spec fn Tank.grain_after(self, move: Move, spot: Spot) -> GrainId? {
+  match move {
+    :dig(way) | :wriggle(way) if spot == @shrimp.toward(way) => none
+    :wriggle(way) if spot == @shrimp => @grain_at(@shrimp.toward(way))
+    :drop(way) if spot == @shrimp.toward(way) => @load_ids.last()
+    else => @grain_at(spot)
+  }
+}
+
 // Makes the move, or returns false and changes nothing.
 pub fn Tank.act(edit self, move: Move) -> Bool {
   claim result == (old self).allows(move)
   claim result or self == old self
+
+  // Each id goes where its grain does.
+  claim if result {
+    every spot: Spot { @grain_at(spot) == (old self).grain_after(move, spot) }
+  }
+
+  claim if result {
+    match move {
+      :dig(way) =>
+        (old self).grain_at(@shrimp.toward(way)) is some(id) and @load_ids == old @load_ids + [id]
+      :drop(_) => @load_ids == (old @load_ids)[..old @load_ids.size - 1]
+      :rest | :walk(_) | :wriggle(_) => @load_ids == old @load_ids
+    }
+  }
 
   match move {
     :rest => true
@@ -291,6 +354,8 @@ fn Tank.wriggle(edit self, to: Spot) -> Bool {
 
 // Makes a cell that has just been dug part of the burrow, and packs the sand around it.
 fn Tank.line_walls(edit self, spot: Spot) {
+  claim @has_same_grains(old self)
+
   if @is_outside(spot) { return }
   @zones.set(spot, :dug)
   for dy in -1..2 {
@@ -345,13 +410,25 @@ pub fn Tank.slide(edit self, edit rng: random.Rng) -> List<Slide> {
     if is_bare_seabed(old self, slide.from) { @is_outside(slide.from) }
   }
 
+  // Each id goes where its grain does, and no grain moves without a slide to say so.
+  claim every slide in result {
+    (old self).grain_at(slide.from) is some(id) and @grain_at(slide.to) == id
+  }
+
+  claim every spot: Spot {
+    @grain_at(spot) == (old self).grain_at(spot)
+      or result.any(slide => slide.from == spot or slide.to == spot)
+  }
+
   var slides = List<Slide>()
   for y in reverse 0..@cells.height {
     invariant is_swept_to(old self, self, slides, y - 1, :left, 0)
+    invariant are_ids_swept_to(old self, self, slides, y - 1, :left, 0)
 
     side: Direction = if rng.chance(0.5) { :left } else { :right }
     for step in 0..@cells.width {
       invariant is_swept_to(old self, self, slides, y, side, step)
+      invariant are_ids_swept_to(old self, self, slides, y, side, step)
 
       from = Spot { x: if side == :left { step } else { @cells.width - 1 - step }, y }
       spec earlier = self
@@ -369,6 +446,7 @@ pub fn Tank.slide(edit self, edit rng: random.Rng) -> List<Slide> {
         side,
         step,
       )
+      proof ids_keep_up(old self, earlier, self, earlier_slides, slides, from, slid_to, side, step)
     }
 
     proof row_is_swept(old self, self, slides, y, side)
@@ -397,6 +475,7 @@ pub spec fn may_become(tank: Tank, spot: Spot, zone: Zone?) -> Bool {
 fn Tank.slide_cell(edit self, from: Spot, side: Direction) -> Spot? {
   proved require @cells.has(from)
   claim is_slid(old self, self, from, result)
+  claim is_id_slid(old self, self, from, result)
 
   if @is_laid_bare(from) { @zones.set(from, :outside) }
   if @cells.at(from) == :packed_sand and @is_adrift(from) { @unpack(from) }
@@ -423,6 +502,10 @@ fn Tank.is_adrift(self, spot: Spot) -> Bool {
 
 fn Tank.move_grain(edit self, from: Spot, to: Spot) {
   proved require @cells.get(from) is some(grain) and grain.is_loose and @is_free(to)
+  claim every spot: Spot {
+    @grain_at(spot)
+      == (old self).grain_at(if spot == from { to } else if spot == to { from } else { spot })
+  }
 
   @cells.swap(from, to)
   @ids.swap(from, to)

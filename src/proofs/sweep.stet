@@ -90,3 +90,67 @@ proof fn row_is_swept(first: Tank, now: Tank, slides: [Slide], y: Int, side: Dir
   require is_swept_to(first, now, slides, y, side, first.cells.width)
   claim is_swept_to(first, now, slides, y - 1, :left, 0)
 }
+
+// What sliding one cell does to the ids.
+spec fn is_id_slid(before: Tank, after: Tank, from: Spot, to: Spot?) -> Bool {
+  opaque
+  below = to else return every spot: Spot { after.grain_at(spot) == before.grain_at(spot) }
+  before.cells.has(from)
+    and below.y == from.y + 1
+    and before.grain_at(from) is not none
+    and before.grain_at(below) is none
+    and after.grain_at(below) == before.grain_at(from)
+    and every spot: Spot {
+      spot == from or spot == below or after.grain_at(spot) == before.grain_at(spot)
+    }
+}
+
+// A grain lands in a row that has been swept, so it stays there for the rest of the sweep.
+spec fn are_ids_swept_to(
+  first: Tank,
+  now: Tank,
+  slides: [Slide],
+  y: Int,
+  side: Direction,
+  step: Int,
+) -> Bool {
+  (every spot: Spot {
+    if is_ahead(spot, first.cells.width, y, side, step) {
+      now.grain_at(spot) == first.grain_at(spot)
+    }
+  })
+    and (every slide in slides {
+      slide.to.y > y
+        and first.grain_at(slide.from) is not none
+        and now.grain_at(slide.to) == first.grain_at(slide.from)
+    })
+    and every spot: Spot {
+      now.grain_at(spot) == first.grain_at(spot)
+        or slides.any(slide => slide.from == spot or slide.to == spot)
+    }
+}
+
+proof fn ids_keep_up(
+  first: Tank,
+  before: Tank,
+  after: Tank,
+  earlier: [Slide],
+  slides: [Slide],
+  from: Spot,
+  to: Spot?,
+  side: Direction,
+  step: Int,
+) {
+  require from.x == if side == :left { step } else { first.cells.width - 1 - step }
+  require are_ids_swept_to(first, before, earlier, from.y, side, step),
+    is_id_slid(before, after, from, to)
+  require if to is some(below) {
+    slides == earlier + [Slide { from, to: below }]
+  } else {
+    slides == earlier
+  }
+
+  claim are_ids_swept_to(first, after, slides, from.y, side, step + 1)
+
+  unfold is_id_slid(before, after, from, to)
+}
