@@ -27,6 +27,8 @@ pub fn Walls.shake(edit self, time: Size) {
 
 // Returns the spot that gave way, if one did.
 pub fn Walls.give_way(edit self, edit tank: Tank, time: Size) -> Spot? {
+  claim tank.has_same_grains(old tank)
+
   if time < (try @due) { return none }
   @due = none
   weak_spots = tank.cells.spots().filter(spot => is_weak(tank, spot) and not @failed.has(spot))
@@ -56,6 +58,8 @@ fn is_weak(tank: Tank, spot: Spot) -> Bool {
 // entered the burrow since the last call. Wherever one came from is a breach too, since a fall can
 // leave a hollow with no lining, which would otherwise drain the whole layer.
 pub fn Walls.jam(edit self, edit tank: Tank, fallen: [Slide]) {
+  claim tank.has_same_grains(old tank)
+
   for slide in fallen { @breach.push_unique(slide.from) }
   @flow_left -= fallen.size
   if @flow_left > 0 { return }

@@ -13,9 +13,46 @@ type Fall { grains: Set<GrainId>, last_time: Size, is_spoil: Bool }
 
 pub type Damage {
   fall: Fall? = none,
-  is_told: Bool = false,  // What trickles in during repairs belongs to the fall before them.
+
+  // What trickles in during repairs belongs to the fall before them.
+  pub readonly is_told: Bool = false,
   cleared: Size = 0,
   has_wriggled: Bool = false,
+
+  // Each time that a grain came in during the latest fall, which may be over.
+  pub readonly arrivals: ProofOnly<List<Fallen>> = proof_only([]),
+}
+  claim if @fall is some(fall) { sums_up(fall, @arrivals) }
+
+spec fn sums_up(fall: Fall, arrivals: [Fallen]) -> Bool {
+  arrivals.size > 0
+    and fall.grains.size == count_different(arrivals)
+    and fall.is_spoil == is_all_spoil(arrivals)
+    and every id: GrainId { fall.grains.has(id) == arrivals.any(grain => grain.id == id) }
+}
+
+pub spec fn count_different(arrivals: [Fallen]) -> Int {
+  latest = arrivals.last() else return 0
+  earlier = arrivals[..arrivals.size - 1]
+  count_different(earlier) + if earlier.any(grain => grain.id == latest.id) { 0 } else { 1 }
+}
+
+pub spec fn is_all_spoil(arrivals: [Fallen]) -> Bool {
+  arrivals.size > 0 and arrivals[0].is_from_outside and every grain in arrivals { grain.was_tipped }
+}
+
+// If an event tells of a fall, it has the number of different grains, and the right word for them.
+pub spec fn is_told_truly(event: Event, arrivals: [Fallen]) -> Bool {
+  match event {
+    :slid_back(grains) => grains == count_different(arrivals) and is_all_spoil(arrivals)
+    :fell_in(grains) => grains == count_different(arrivals) and not is_all_spoil(arrivals)
+    else => true
+  }
+}
+
+// The arrivals of the fall that's going on, if there is one.
+pub spec fn Damage.falling(self) -> [Fallen] {
+  if @fall is none { [] } else { @arrivals }
 }
 
 pub fn Damage.new() -> Damage { Damage {} }
@@ -27,7 +64,12 @@ pub fn Damage.expect_fall(edit self) { @is_told = false }
 
 // A fall is spoil if it starts from outside, and the shrimp had tipped each grain before it fell.
 pub fn Damage.add_fallen(edit self, grain: Fallen, time: Size) {
+  claim @is_told == old @is_told
+  claim @falling() == (old self).falling() + if @is_told { [] } else { [grain] }
+
   if @is_told { return }
+  spec arrivals = @falling() + [grain]
+  @arrivals = proof_only(arrivals)
   var fall = @fall.take()
     else Fall { grains: Set(), last_time: time, is_spoil: grain.is_from_outside }
   fall.grains.add(grain.id)
@@ -40,6 +82,12 @@ pub fn Damage.add_cleared(edit self) { @cleared += 1 }
 
 // What there is to tell after the shrimp's latest move, if anything.
 pub fn Damage.news(edit self, tank: Tank, move: Move, time: Size) -> Event? {
+  claim if result is some(event) { is_told_truly(event, @arrivals) }
+
+  // A fall only ends by being told, and is told only once.
+  claim (result is some(:fell_in(_) | :slid_back(_))) == (old @fall is not none and @fall is none)
+  claim if old @fall is none { @fall is none } else { @arrivals == old @arrivals }
+
   if move is :wriggle(_) and not @has_wriggled {
     @has_wriggled = true
     return :shut_in

@@ -9,7 +9,7 @@ import ./grid { Spot }
 import ./lookout { Visit }
 import ./plan { Plan }
 import ./scene { Scene }
-import ./tank { Move, Slide, Tank }
+import ./tank { GrainId, Move, Slide, Tank }
 
 pub type Story {
   pub readonly tank: Tank,
@@ -74,9 +74,20 @@ pub fn Story.tick(edit self) {
   @consider_ending()
 }
 
-fn Story.note(edit self, take event: Event) { @entries.push(Entry { time: @time, event }) }
+// Every entry is written here, so every caller has to prove that what it says is so.
+fn Story.note(edit self, take event: Event) {
+  proved require @bears_out(event)
+
+  @entries.push(Entry { time: @time, event })
+}
+
+spec fn Story.bears_out(self, event: Event) -> Bool {
+  damage.is_told_truly(event, @damage.arrivals)
+}
 
 fn Story.note_once(edit self, take event: Event) {
+  proved require @bears_out(event)
+
   if not @entries.any(entry => entry.event == event) { @note(event) }
 }
 
@@ -114,6 +125,16 @@ fn Story.move_shrimp(edit self) {
 fn Story.move_sand(edit self) {
   claim every material: Material { @tank.grains(material) == (old @tank).grains(material) }
 
+  // Unless repairs are under way, each grain that slides into a dug cell joins the fall.
+  spec earlier = (old @damage).falling()
+  claim if not @damage.is_told {
+    @has_counted(earlier, @slides.filter(slide => is_fall(@tank, slide)))
+  }
+
+  // It's counted by its own id, and as tipped only if it had been before it slid.
+  claim every slide in @slides { @tank.grain_at(slide.to) == (old @tank).grain_at(slide.from) }
+  claim every id: GrainId { @tank.tipped.has(id) == (old @tank).tipped.has(id) }
+
   breach = @walls.give_way(edit @tank, @time)
   if breach is some(spot) {
     @note(:gave_way(spot))
@@ -126,12 +147,43 @@ fn Story.move_sand(edit self) {
   if not @slides.is_empty() and @digger.is_idle { @digger.interrupt() }
   fallen = @slides.filter(slide => enters_burrow(@tank, slide))
   @walls.jam(edit @tank, fallen)
-  for slide in fallen {
+  @count_fallen(fallen)
+}
+
+fn Story.count_fallen(edit self, fallen: [Slide]) {
+  spec earlier = (old @damage).falling()
+  claim @damage.is_told == old @damage.is_told
+  claim if @damage.is_told { @damage.falling() == earlier } else { @has_counted(earlier, fallen) }
+
+  for done, slide in fallen {
+    invariant @damage.is_told == old @damage.is_told
+    invariant if @damage.is_told {
+      @damage.falling() == earlier
+    } else {
+      @has_counted(earlier, fallen[..done])
+    }
+
     is_from_outside = @tank.is_outside(slide.from)
     id = @tank.id_at(slide.to)
     @damage.add_fallen(Fallen { id, was_tipped: @tank.tipped.has(id), is_from_outside }, @time)
     if is_from_outside { @digger.grow_wary() }
   }
+}
+
+spec fn is_fall(tank: Tank, slide: Slide) -> Bool {
+  tank.zones.get(slide.to) == :dug and tank.zones.get(slide.from) != :dug
+}
+
+spec fn Story.has_counted(self, earlier: [Fallen], fallen: [Slide]) -> Bool {
+  arrivals = @damage.falling()
+  arrivals.size == earlier.size + fallen.size
+    and arrivals[..earlier.size] == earlier
+    and every i, slide in fallen {
+      grain = arrivals[earlier.size + i]
+      @tank.grain_at(slide.to) == grain.id
+        and grain.was_tipped == @tank.tipped.has(grain.id)
+        and grain.is_from_outside == @tank.is_outside(slide.from)
+    }
 }
 
 // Sand that was at rest can only be set off by what the shrimp has just done.
