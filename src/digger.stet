@@ -1,10 +1,12 @@
 // The shrimp's mind. It only reads the tank, and proposes one move at a time.
+part proofs/errands
+
 import random
 import ./grid { Direction, Spot }
 import ./plan { Plan }
 import ./route
 import ./spoil
-import ./tank { Move, Tank, full_load }
+import ./tank { Move, Tank, full_load, has_same_stones, keeps_zones }
 
 // How far below the seabed it likes to wait out a warning.
 const safe_depth = 4
@@ -29,10 +31,16 @@ pub type Digger {
   rng: random.Rng,
 }
 
-pub fn Digger.new(take rng: random.Rng) -> Digger { Digger { rng } }
+pub fn Digger.new(take rng: random.Rng) -> Digger {
+  claim every tank: Tank { result.fits(tank) }
+
+  Digger { rng }
+}
 
 // Makes it drop its route, and think again.
 pub fn Digger.interrupt(edit self) {
+  claim every tank: Tank { @fits(tank) }
+
   @legs.clear()
   @is_idle = false
 }
@@ -44,12 +52,16 @@ pub fn Digger.grow_wary(edit self) {
 }
 
 pub fn Digger.next_move(edit self, tank: Tank, plan: Plan) -> Move {
+  proved require @fits(tank)
+
+  // It never proposes a move that the tank would refuse.
+  claim tank.allows(result)
+  claim @fits_after(tank, result)
+
   if @legs.first() is some(next) and not next.is_as_planned(tank) { @interrupt() }
   if @legs.is_empty() and not @is_idle { @set_out(tank, plan) }
   leg = @legs.pop_front() else return :rest
-  direction = Direction.all.first_where(way => tank.shrimp.toward(way) == leg.spot)
-    else panic("a route's next cell is always beside the shrimp")
-
+  direction = way_to(tank, leg.spot)
   match @errand {
     :dig if not leg.is_open => {
       @legs.clear()
@@ -64,8 +76,21 @@ pub fn Digger.next_move(edit self, tank: Tank, plan: Plan) -> Move {
   }
 }
 
+fn way_to(tank: Tank, spot: Spot) -> Direction {
+  proved require spot.is_beside(tank.shrimp)
+  claim never panics
+  claim tank.shrimp.toward(result) == spot
+
+  Direction.all.first_where(way => tank.shrimp.toward(way) == spot)
+    else panic("a route's next cell is always beside the shrimp")
+}
+
 // Chooses an errand and its route.
 fn Digger.set_out(edit self, tank: Tank, plan: Plan) {
+  proved require @legs.is_empty()
+  claim @fits(tank)
+  claim if @legs.first() is some(next) { next.is_as_planned(tank) }
+
   if tank.is_warned {
     return @follow(tank, :hide, route_to_shelter(tank, plan) else [])
   }
@@ -83,9 +108,18 @@ fn Digger.set_out(edit self, tank: Tank, plan: Plan) {
 }
 
 fn Digger.follow(edit self, tank: Tank, errand: Errand, spots: [Spot]) {
+  proved require @legs.is_empty()
+  claim @errand == errand
+    and @is_idle == spots.is_empty()
+    and are_legs_of(@legs.items(), tank, spots)
+
   @errand = errand
   @is_idle = spots.is_empty()
-  for spot in spots { @legs.push_back(Leg { spot, is_open: tank.is_open(spot) }) }
+  for done, spot in spots {
+    invariant are_legs_of(@legs.items(), tank, spots[..done])
+
+    @legs.push_back(Leg { spot, is_open: tank.is_open(spot) })
+  }
 }
 
 // The heaps spread as they grow, on both sides of the entrance. A hasty load is tipped at its lip.
@@ -117,6 +151,10 @@ fn is_work(tank: Tank, plan: Plan, spot: Spot) -> Bool {
 
 // Repairs come before any new digging.
 fn route_to_work(tank: Tank, plan: Plan) -> List<Spot>? {
+  claim if result is some(spots) {
+    is_passable(tank, spots) and spots.last() is some(goal) and not tank.is_open(goal)
+  }
+
   needs_repair = tank.has_debris()
   route.cheapest(
     tank.cells,
@@ -133,6 +171,13 @@ fn route_to_work(tank: Tank, plan: Plan) -> List<Spot>? {
 // The route's last spot is where the grain goes. Low spots are better, to keep the heaps from
 // growing up into the predators' path.
 fn Digger.route_to_tip(self, tank: Tank, plan: Plan) -> List<Spot>? {
+  claim if result is some(spots) {
+    is_passable(tank, spots)
+      and spots.last() is some(goal)
+      and tank.is_open(goal)
+      and tank.is_outside(goal)
+  }
+
   route.cheapest(
     tank.cells,
     tank.shrimp,
@@ -148,6 +193,9 @@ fn Digger.route_to_tip(self, tank: Tank, plan: Plan) -> List<Spot>? {
 
 // If there's no burrow yet, or its entrance is blocked, this digs in.
 fn route_to_shelter(tank: Tank, plan: Plan) -> List<Spot>? {
+  claim if result is some(spots) { is_passable(tank, spots) }
+  claim if result?.first() is some(next) { not tank.is_forbidden(tank.shrimp, next) }
+
   route.cheapest(
     tank.cells,
     tank.shrimp,
@@ -162,6 +210,10 @@ fn route_to_shelter(tank: Tank, plan: Plan) -> List<Spot>? {
 
 // Home is as near as it can walk to the middle of the largest chamber.
 fn route_home(tank: Tank, plan: Plan) -> List<Spot>? {
+  claim if result is some(spots) {
+    is_passable(tank, spots) and every spot in spots { tank.is_open(spot) }
+  }
+
   chamber = try plan.chambers.max_by(spots => spots.size)
   middle = Spot {
     x: chamber.sum(spot => spot.x) / chamber.size,

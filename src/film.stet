@@ -18,6 +18,8 @@ fn interest(story: Story) -> Size {
 fn running_interest(scene: Scene, seed: Int) -> List<Int> {
   var story = Story.new(scene, seed), totals: List<Int> = [0]
   while story.ending is none {
+    invariant story.is_sound()
+
     story.tick()
     totals.push(totals[totals.size - 1] + interest(story))
   }
@@ -46,7 +48,11 @@ pub fn shoot<E>(
 ) -> Story {
   var story = Story.new(scene, seed), camera = Camera.new(scale, story.tank)
   for index, time in frame_times(running_interest(scene, seed), count) {
+    invariant story.is_sound()
+
     while story.time < time {
+      invariant story.is_sound()
+
       story.tick()
       camera.follow(story)
     }

@@ -16,9 +16,19 @@ pub fn Spot.toward(self, direction: Direction) -> Spot { @offset(direction.dx, d
 // The number of steps between two spots, with no diagonal ones.
 pub fn Spot.distance(self, other: Spot) -> Int { (@x - other.x).abs() + (@y - other.y).abs() }
 
+pub spec fn Spot.is_beside(self, other: Spot) -> Bool {
+  (@x == other.x and (@y == other.y + 1 or @y == other.y - 1))
+    or (@y == other.y and (@x == other.x + 1 or @x == other.x - 1))
+}
+
 pub data Grid<T> { width: Size, height: Size, items: List<T> } where items.size == width * height
 
 pub fn Grid.filled<T: Copy>(width: Size, height: Size, item: T) -> Grid<T> {
+  claim result.width == width and result.height == height
+  claim every spot: Spot {
+    if result.has(spot) { identical(result.get(spot), item) }
+  }
+
   Grid { width, height, items: List.filled(width * height, item) }
 }
 

@@ -1,7 +1,9 @@
 // Finds the cheapest way across a grid, by Dijkstra's algorithm.
+part proofs/search
+
 import ./grid { Direction, Grid, Spot }
 
-type Visit { cost: Int, spot: Spot }
+type Visit { cost: Size, spot: Spot }
 
 fn is_cheaper(a: Visit, b: Visit) -> Bool { a.cost < b.cost }
 
@@ -14,12 +16,21 @@ pub fn cheapest<T>(
   step_cost: fn(Spot, Spot) -> Size?,
   goal_cost: fn(Spot) -> Size?,
 ) -> List<Spot>? {
+  claim if result is some(spots) { is_route(area, start, spots, step_cost) }
+  claim if result is some(spots) { goal_cost(spots.last() else start) is not none }
+
   var costs = Grid.filled(area.width, area.height, Int.max_value())
   var arrivals = Grid.filled(area.width, area.height, Direction.down)
   var pending = Heap<Visit>(), best: Visit? = none
   costs.set(start, 0)
   pending.push(Visit { cost: 0, spot: start }, is_cheaper)
   while pending.pop(is_cheaper) is some(visit) {
+    invariant are_ways_known(area, start, costs, arrivals, step_cost)
+    invariant every waiting in pending.items() { is_reached(costs, waiting.spot) }
+    invariant if best is some(goal) {
+      is_reached(costs, goal.spot) and goal_cost(goal.spot) is not none
+    }
+
     best_cost = best?.cost else Int.max_value()
     if visit.cost >= best_cost { break }
     if visit.cost > costs.at(visit.spot) { continue }
@@ -28,6 +39,11 @@ pub fn cheapest<T>(
     }
 
     for direction in Direction.all {
+      invariant are_ways_known(area, start, costs, arrivals, step_cost)
+      invariant every waiting in pending.items() { is_reached(costs, waiting.spot) }
+      invariant is_reached(costs, visit.spot)
+      invariant if best is some(goal) { is_reached(costs, goal.spot) }
+
       next = visit.spot.toward(direction)
       if not area.has(next) { continue }
       cost = visit.cost + (step_cost(visit.spot, next) else continue)
@@ -39,12 +55,41 @@ pub fn cheapest<T>(
     }
   }
 
-  trace_back(arrivals, start, try best?.spot)
+  spots = trace_back(arrivals, start, try best?.spot)
+  prove every i in 0..spots.size { is_reached(costs, spots[spots.size - 1 - i]) }
+  prove every i in 0..spots.size { is_reached(costs, spots[i]) } by {
+    prove is_reached(costs, spots[spots.size - 1 - (spots.size - 1 - i)])
+  }
+
+  spots
+}
+
+// Each spot is in the area, and is one allowed step from the spot before it.
+pub spec fn is_route<T>(
+  area: Grid<T>,
+  start: Spot,
+  spots: [Spot],
+  step_cost: fn(Spot, Spot) -> Size?,
+) -> Bool {
+  every i, spot in spots {
+    from = if i == 0 { start } else { spots[i - 1] }
+    area.has(spot) and spot.is_beside(from) and step_cost(from, spot) is not none
+  }
 }
 
 fn trace_back(arrivals: Grid<Direction>, start: Spot, goal: Spot) -> List<Spot> {
+  claim (result.last() else start) == goal
+  claim every i, spot in result {
+    spot != start and comes_from(arrivals, spot, if i == 0 { start } else { result[i - 1] })
+  }
+
   var spots = List<Spot>(), spot = goal
   while spot != start {
+    invariant (spots.first() else spot) == goal
+    invariant every i, later in spots {
+      later != start and comes_from(arrivals, later, spots.get(i + 1) else spot)
+    }
+
     spots.push(spot)
     arrival = arrivals.at(spot)
     spot = spot.offset(-arrival.dx, -arrival.dy)

@@ -34,6 +34,8 @@ pub fn Story.new(scene: Scene, seed: Int) -> Story {
     result.tank.is_outside(spot) == tank.is_above_seabed(scene.cells, spot)
   }
 
+  claim result.is_sound()
+
   var rng = random.stream(seed, 0)
   plan = Plan.new(scene, edit rng)
   digger = Digger.new(random.stream(seed, 1))
@@ -43,7 +45,13 @@ pub fn Story.new(scene: Scene, seed: Int) -> Story {
 
 pub fn Story.is_collapsing(self) -> Bool { @damage.is_falling() }
 
+// What each second needs from the one before it.
+pub spec fn Story.is_sound(self) -> Bool { @digger.fits(@tank) }
+
 pub fn Story.tick(edit self) {
+  proved require @is_sound()
+  claim @is_sound()
+
   // The tank's rules hold for a whole second, whatever the shrimp and the sand do in it.
   claim every material: Material { @tank.grains(material) == (old @tank).grains(material) }
   claim tank.has_same_stones(old @tank.cells, @tank.cells)
@@ -92,6 +100,9 @@ fn Story.note_once(edit self, take event: Event) {
 }
 
 fn Story.keep_lookout(edit self) {
+  proved require @digger.fits(@tank)
+  claim @digger.fits(@tank)
+
   threat = lookout.threat(@visits, @time)
   was_warned = @tank.is_warned
   @tank.set_warning(threat is not none)
@@ -110,6 +121,11 @@ fn Story.keep_lookout(edit self) {
 }
 
 fn Story.move_shrimp(edit self) {
+  proved require @digger.fits(@tank)
+  claim @digger.fits(@tank)
+
+  // The tank accepts every move that it's given, so the panic below is never reached.
+  claim before Tank.act(given, move) { given.allows(move) }
   claim every material: Material { @tank.grains(material) == (old @tank).grains(material) }
 
   @move = @digger.next_move(@tank, @plan)
@@ -120,9 +136,12 @@ fn Story.move_shrimp(edit self) {
   }
 
   if not @tank.act(@move) { panic("the digger proposed a move that breaks a rule") }
+  proof digger.still_fits(@digger, old @tank, @move, @tank)
 }
 
 fn Story.move_sand(edit self) {
+  proved require @digger.fits(@tank)
+  claim @digger.fits(@tank)
   claim every material: Material { @tank.grains(material) == (old @tank).grains(material) }
 
   // Unless repairs are under way, each grain that slides into a dug cell joins the fall.
@@ -147,15 +166,18 @@ fn Story.move_sand(edit self) {
   if not @slides.is_empty() and @digger.is_idle { @digger.interrupt() }
   fallen = @slides.filter(slide => enters_burrow(@tank, slide))
   @walls.jam(edit @tank, fallen)
+  proof digger.still_fits(@digger, old @tank, :rest, @tank)
   @count_fallen(fallen)
 }
 
 fn Story.count_fallen(edit self, fallen: [Slide]) {
+  claim @digger.has_same_route(old @digger)
   spec earlier = (old @damage).falling()
   claim @damage.is_told == old @damage.is_told
   claim if @damage.is_told { @damage.falling() == earlier } else { @has_counted(earlier, fallen) }
 
   for done, slide in fallen {
+    invariant @digger.has_same_route(old @digger)
     invariant @damage.is_told == old @damage.is_told
     invariant if @damage.is_told {
       @damage.falling() == earlier

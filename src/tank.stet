@@ -271,6 +271,10 @@ spec fn Tank.is_exposing(self, way: Direction) -> Bool {
   @is_warned and @is_hidden() and @is_outside(@shrimp.toward(way))
 }
 
+pub spec fn Tank.shrimp_after(self, move: Move) -> Spot {
+  if move is :walk(way) | :wriggle(way) { @shrimp.toward(way) } else { @shrimp }
+}
+
 // Which grain a move leaves in a cell.
 spec fn Tank.grain_after(self, move: Move, spot: Spot) -> GrainId? {
   match move {
@@ -285,6 +289,17 @@ spec fn Tank.grain_after(self, move: Move, spot: Spot) -> GrainId? {
 pub fn Tank.act(edit self, move: Move) -> Bool {
   claim result == (old self).allows(move)
   claim result or self == old self
+
+  claim @is_warned == old @is_warned
+  claim if result { @shrimp == (old self).shrimp_after(move) }
+  claim if result {
+    @load.size
+      == old @load.size + match move {
+        :dig(_) => 1
+        :drop(_) => -1
+        else => 0
+      }
+  }
 
   // Each id goes where its grain does.
   claim if result {

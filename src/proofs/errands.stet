@@ -1,0 +1,68 @@
+// What stays true of the digger's route from one second to the next.
+part of digger
+
+pub spec fn Digger.fits(self, tank: Tank) -> Bool {
+  opaque
+  @fits_from(tank, tank.shrimp, tank.load.size)
+}
+
+// Whether the rest of the route will fit once the move has been made.
+pub spec fn Digger.fits_after(self, tank: Tank, move: Move) -> Bool {
+  opaque
+  match move {
+    :rest => @fits(tank)
+    :walk(way) | :wriggle(way) => @fits_from(tank, tank.shrimp.toward(way), tank.load.size)
+    :dig(_) | :drop(_) => @legs.is_empty()
+  }
+}
+
+// The route leads on from where the shrimp is, has no stones, and suits the errand. Sliding sand
+// can change none of that.
+spec fn Digger.fits_from(self, tank: Tank, shrimp: Spot, load: Int) -> Bool {
+  legs = @legs.items()
+  goal = legs.last() else return true
+  suits_errand = match @errand {
+    :dig => load < 3 and not goal.is_open
+    :haul => load > 0 and goal.is_open and tank.is_outside(goal.spot)
+    :hide => tank.is_warned
+    :go_home => every leg in legs { leg.is_open }
+  }
+
+  suits_errand and every i, leg in legs {
+    leg.spot.is_beside(if i == 0 { shrimp } else { legs[i - 1].spot }) and can_enter(tank, leg.spot)
+  }
+}
+
+spec fn can_enter(tank: Tank, spot: Spot) -> Bool {
+  tank.cells.get(spot) is some(cell) and cell != :stone
+}
+
+spec fn is_passable(tank: Tank, spots: [Spot]) -> Bool {
+  every i, spot in spots {
+    spot.is_beside(if i == 0 { tank.shrimp } else { spots[i - 1] }) and can_enter(tank, spot)
+  }
+}
+
+spec fn are_legs_of(legs: [Leg], tank: Tank, spots: [Spot]) -> Bool {
+  legs.size == spots.size and every i, leg in legs {
+    leg.spot == spots[i] and leg.is_open == tank.is_open(leg.spot)
+  }
+}
+
+// Neither a move nor sliding sand shifts a stone, or makes the outside smaller.
+pub proof fn still_fits(digger: Digger, before: Tank, move: Move, after: Tank) {
+  require digger.fits_after(before, move), after.is_warned == before.is_warned
+  require has_same_stones(before.cells, after.cells), keeps_zones(before.zones, after.zones)
+  require after.shrimp == before.shrimp_after(move)
+  require move is :dig(_) | :drop(_) or after.load.size == before.load.size
+  claim digger.fits(after)
+
+  unfold digger.fits_after(before, move)
+  unfold digger.fits(before)
+  unfold digger.fits(after)
+  prove every spot: Spot { can_enter(after, spot) == can_enter(before, spot) }
+}
+
+pub spec fn Digger.has_same_route(self, other: Digger) -> Bool {
+  identical(@legs, other.legs) and @errand == other.errand and @is_idle == other.is_idle
+}
