@@ -58,6 +58,9 @@ pub fn Digger.next_move(edit self, tank: Tank, plan: Plan) -> Move {
   claim tank.allows(result)
   claim @fits_after(tank, result)
 
+  // It only wriggles to take cover, or to bring a load out. It walks to its work, and to its home.
+  claim if result is :wriggle(_) { tank.is_warned or (@errand == :haul and tank.load.size > 0) }
+
   if @legs.first() is some(next) and not next.is_as_planned(tank) { @interrupt() }
   if @legs.is_empty() and not @is_idle { @set_out(tank, plan) }
   leg = @legs.pop_front() else return :rest

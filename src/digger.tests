@@ -22,3 +22,24 @@ test "it digs a chamber, carries the mud out and goes home" {
 test "it keeps its load if there's nowhere to put it" {
   expect drawing_of(work("@ = m m m")) == "~ ~ @ ~ ="
 }
+
+// The shrimp is at the bottom left, with a load. The passage to its right leads out.
+fn moves_to_unload(drawing: Str) -> List<Move> {
+  var rng = random.new(1), drawn = scene_of(drawing)
+  var tank = Tank.new(drawn.cells, Spot { x: 0, y: 3 })
+  var plan = Plan.new(drawn, edit rng), digger = Digger.new(rng), moves = List<Move>()
+  expect tank.act(:dig(:down))
+  while not tank.load.is_empty() {
+    move = digger.next_move(tank, plan)
+    expect tank.act(move)
+    moves.push(move)
+  }
+
+  moves
+}
+
+test "it walks a long way around, and only wriggles if it's shut in" {
+  (sea, floor) = ("@~~~~~~~~~~~ ~~~~~~~~~~~~", "~~~~~~~~~~~~ =###########")
+  expect not moves_to_unload("{sea} =##########~ {floor}").any(move => move is :wriggle(_))
+  expect moves_to_unload("{sea} =########### {floor}")[0] == :wriggle(:up)
+}

@@ -63,6 +63,17 @@ pub fn Story.tick(edit self) {
   // The open water never comes to count as burrow.
   claim tank.keeps_zones(old @tank.zones, @tank.zones)
 
+  // It only passes through a grain by wriggling, and only wriggles to take cover or to bring a load
+  // out. Wherever it digs or wriggles in the burrow is a tunnel, which it has to leave clear.
+  claim (old @tank).is_open(@tank.shrimp) or @move is :wriggle(_)
+  claim if @move is :wriggle(_) {
+    @tank.is_warned or (@digger.errand == :haul and @tank.load.size > 0)
+  }
+
+  claim if @move is :dig(way) | :wriggle(way) {
+    @tank.zones.get((old @tank).shrimp.toward(way)) is some(:dug | :outside)
+  }
+
   // The load only gets smaller when the shrimp puts a grain down outside.
   claim if @tank.load.size < old @tank.load.size {
     @move is :drop(way) and (old @tank).is_outside((old @tank).shrimp.toward(way))

@@ -67,6 +67,16 @@ test "no collapse drains a whole layer into the burrow" {
   }
 }
 
+test "in the lagoon the shrimp walks its tunnels, and seldom wriggles" {
+  var story = Story.new(read_scene(lagoon), each(1..10)), moves = List<Move>()
+  while story.ending is none {
+    story.tick()
+    moves.push(story.move)
+  }
+
+  expect 100 * moves.count(move => move is :wriggle(_)) < moves.count(move => move is :walk(_))
+}
+
 test "spoil sometimes slides back down the entrance" {
   expect events(tell(read_scene(lagoon), each(1..4))).any(event => event is :slid_back(_))
 }

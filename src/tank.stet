@@ -301,6 +301,11 @@ pub fn Tank.act(edit self, move: Move) -> Bool {
       }
   }
 
+  // A cell of the burrow that it has dug or wriggled into is a tunnel from then on.
+  claim if result and move is :dig(way) | :wriggle(way) {
+    @zones.get((old @shrimp).toward(way)) is some(:dug | :outside)
+  }
+
   // Each id goes where its grain does.
   claim if result {
     every spot: Spot { @grain_at(spot) == (old self).grain_after(move, spot) }
