@@ -27,7 +27,7 @@ pub fn Walls.shake(edit self, time: Size) {
 
 // Returns the spot that gave way, if one did.
 pub fn Walls.give_way(edit self, edit tank: Tank, time: Size) -> Spot? {
-  claim tank.has_same_grains(old tank)
+  claim tank.has_same_shape(old tank)
 
   if time < (try @due) { return none }
   @due = none
@@ -58,7 +58,7 @@ fn is_weak(tank: Tank, spot: Spot) -> Bool {
 // entered the burrow since the last call. Wherever one came from is a breach too, since a fall can
 // leave a hollow with no lining, which would otherwise drain the whole layer.
 pub fn Walls.jam(edit self, edit tank: Tank, fallen: [Slide]) {
-  claim tank.has_same_grains(old tank)
+  claim tank.has_same_shape(old tank)
 
   for slide in fallen { @breach.push_unique(slide.from) }
   @flow_left -= fallen.size

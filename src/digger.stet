@@ -4,6 +4,7 @@ part proofs/errands
 import random
 import ./grid { Direction, Spot }
 import ./plan { Plan }
+import ./reach { can_enter }
 import ./route
 import ./spoil
 import ./tank { Move, Tank, full_load, has_same_stones, keeps_zones }
@@ -30,6 +31,7 @@ pub type Digger {
   loads: Size = 0,
   rng: random.Rng,
 }
+  claim if @is_idle { @legs.is_empty() }
 
 pub fn Digger.new(take rng: random.Rng) -> Digger {
   claim every tank: Tank { result.fits(tank) }
@@ -52,11 +54,12 @@ pub fn Digger.grow_wary(edit self) {
 }
 
 pub fn Digger.next_move(edit self, tank: Tank, plan: Plan) -> Move {
-  proved require @fits(tank)
+  proved require @fits(tank) and @may_rest(tank)
 
   // It never proposes a move that the tank would refuse.
   claim tank.allows(result)
   claim @fits_after(tank, result)
+  claim @may_rest(tank) and if @is_idle { result == :rest }
 
   // It only wriggles to take cover, or to bring a load out. It walks to its work, and to its home.
   claim if result is :wriggle(_) { tank.is_warned or (@errand == :haul and tank.load.size > 0) }
@@ -91,7 +94,7 @@ fn way_to(tank: Tank, spot: Spot) -> Direction {
 // Chooses an errand and its route.
 fn Digger.set_out(edit self, tank: Tank, plan: Plan) {
   proved require @legs.is_empty()
-  claim @fits(tank)
+  claim @fits(tank) and @may_rest(tank)
   claim if @legs.first() is some(next) { next.is_as_planned(tank) }
 
   if tank.is_warned {
@@ -136,11 +139,13 @@ fn Digger.choose_tip_column(edit self, plan: Plan) {
 
 // The shrimp would rather walk than swim, and only digs off its plan to save a very long way.
 fn step_cost(tank: Tank, plan: Plan, to: Spot) -> Size? {
+  claim if tank.cells.has(to) { (result is not none) == can_enter(tank.cells, to) }
+
   if tank.is_open(to) {
     return if is_in_midwater(tank, to) { 3 } else { 1 }
   }
 
-  if tank.cells.at(to) == :stone { return none }
+  if tank.cells.get(to) == :stone { return none }
   if is_work(tank, plan, to) { 8 } else if tank.is_outside(to) { 40 } else { 200 }
 }
 
@@ -158,17 +163,22 @@ fn route_to_work(tank: Tank, plan: Plan) -> List<Spot>? {
     is_passable(tank, spots) and spots.last() is some(goal) and not tank.is_open(goal)
   }
 
+  claim if result is none { tank.is_clear() }
+
   needs_repair = tank.has_debris()
-  route.cheapest(
+  found = route.cheapest(
     tank.cells,
     tank.shrimp,
     (_, to) => step_cost(tank, plan, to),
-    spot => if is_work(tank, plan, spot) and tank.is_debris(spot) == needs_repair {
-      0
-    } else {
-      none
-    },
+    spot => work_cost(tank, plan, needs_repair, spot),
   )
+
+  proof if found is none { no_work_is_missed(tank, plan, needs_repair) }
+  found
+}
+
+fn work_cost(tank: Tank, plan: Plan, needs_repair: Bool, spot: Spot) -> Size? {
+  if is_work(tank, plan, spot) and tank.is_debris(spot) == needs_repair { 0 } else { none }
 }
 
 // The route's last spot is where the grain goes. Low spots are better, to keep the heaps from

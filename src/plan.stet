@@ -20,6 +20,8 @@ pub type Plan {
 const roof_thickness = 3
 
 pub fn Plan.new(scene: Scene, edit rng: random.Rng) -> Plan {
+  claim result.chambers == scene.chambers
+
   (width, height) = (scene.cells.width, scene.cells.height)
   var chamber_at = Grid.filled<Size?>(width, height, none)
   for index, chamber in scene.chambers {
@@ -41,7 +43,8 @@ pub fn Plan.new(scene: Scene, edit rng: random.Rng) -> Plan {
 
 // Whether the cell is to be dug now, if it's solid.
 pub fn Plan.is_next(self, spot: Spot) -> Bool {
-  @is_tunnel.at(spot) or (@chamber is not none and @chamber_at.at(spot) == @chamber)
+  @is_tunnel.get(spot) == true
+    or (@chamber is some(chamber) and @chamber_at.get(spot) is some(found) and found == chamber)
 }
 
 pub fn Plan.is_in_chamber(self, spot: Spot) -> Bool {
@@ -52,6 +55,8 @@ pub fn Plan.is_in_chamber(self, spot: Spot) -> Bool {
 pub fn Plan.is_marked(self, spot: Spot) -> Bool { @is_tunnel.at(spot) or @is_in_chamber(spot) }
 
 pub fn Plan.is_dug(self, tank: Tank, chamber: Size) -> Bool {
+  claim result == every spot in @chambers[chamber] { tank.cells.get(spot) == :water }
+
   @chambers[chamber].all(spot => tank.is_open(spot))
 }
 
@@ -65,6 +70,9 @@ pub fn Plan.distrust(edit self, weak: Spot) {
 // Chooses a tunnel from the ground as it is now. It leads to the chamber that's being dug, or else
 // to the nearest unfinished one. Leaves `chamber` as none if there's none that can be reached.
 pub fn Plan.choose(edit self, tank: Tank) {
+  claim @chambers == old @chambers
+  claim if @chamber is none { @tunnel.is_empty() }
+
   if @chamber is some(chamber) and @is_dug(tank, chamber) { @chamber = none }
   found = route.cheapest(
     tank.cells,

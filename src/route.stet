@@ -19,17 +19,26 @@ pub fn cheapest<T>(
   claim if result is some(spots) { is_route(area, start, spots, step_cost) }
   claim if result is some(spots) { goal_cost(spots.last() else start) is not none }
 
+  // It only gives up if the start is shut in a region that has no goal.
+  claim if result is none {
+    any region: SpecSet<Spot> { is_dead_end(area, start, region, step_cost, goal_cost) }
+  }
+
   var costs = Grid.filled(area.width, area.height, Int.max_value())
   var arrivals = Grid.filled(area.width, area.height, Direction.down)
   var pending = Heap<Visit>(), best: Visit? = none
   costs.set(start, 0)
   pending.push(Visit { cost: 0, spot: start }, is_cheaper)
+  spec var done = SpecSet<Spot>()
   while pending.pop(is_cheaper) is some(visit) {
     invariant are_ways_known(area, start, costs, arrivals, step_cost)
     invariant every waiting in pending.items() { is_reached(costs, waiting.spot) }
     invariant if best is some(goal) {
       is_reached(costs, goal.spot) and goal_cost(goal.spot) is not none
     }
+
+    invariant if best is none { is_explored(area, done, costs, step_cost, goal_cost) }
+    invariant if best is none { are_rest_pending(done, costs, pending.items()) }
 
     best_cost = best?.cost else Int.max_value()
     if visit.cost >= best_cost { break }
@@ -38,11 +47,17 @@ pub fn cheapest<T>(
       best = Visit { cost: visit.cost + extra, spot: visit.spot }
     }
 
-    for direction in Direction.all {
+    for tried, direction in Direction.all {
       invariant are_ways_known(area, start, costs, arrivals, step_cost)
       invariant every waiting in pending.items() { is_reached(costs, waiting.spot) }
       invariant is_reached(costs, visit.spot)
       invariant if best is some(goal) { is_reached(costs, goal.spot) }
+      invariant if best is none { is_explored(area, done, costs, step_cost, goal_cost) }
+      invariant if best is none {
+        are_rest_pending(done.with_key(visit.spot), costs, pending.items())
+      }
+
+      invariant every way in Direction.all[..tried] { is_tried(costs, visit.spot, way, step_cost) }
 
       next = visit.spot.toward(direction)
       if not area.has(next) { continue }
@@ -53,8 +68,11 @@ pub fn cheapest<T>(
         pending.push(Visit { cost, spot: next }, is_cheaper)
       }
     }
+
+    spec done = done.with_key(visit.spot)
   }
 
+  prove if best is none { is_dead_end(area, start, done, step_cost, goal_cost) }
   spots = trace_back(arrivals, start, try best?.spot)
   prove every i in 0..spots.size { is_reached(costs, spots[spots.size - 1 - i]) }
   prove every i in 0..spots.size { is_reached(costs, spots[i]) } by {
@@ -75,6 +93,27 @@ pub spec fn is_route<T>(
     from = if i == 0 { start } else { spots[i - 1] }
     area.has(spot) and spot.is_beside(from) and step_cost(from, spot) is not none
   }
+}
+
+// The region has the start and no goal, and no step out of it is allowed.
+pub spec fn is_dead_end<T>(
+  area: Grid<T>,
+  start: Spot,
+  region: SpecSet<Spot>,
+  step_cost: fn(Spot, Spot) -> Size?,
+  goal_cost: fn(Spot) -> Size?,
+) -> Bool {
+  region.has(start)
+    and (every spot: Spot {
+      if region.has(spot) and area.has(spot) { goal_cost(spot) is none }
+    })
+    and every from: Spot {
+      every to: Spot {
+        if region.has(from) and area.has(to) and to.is_beside(from) {
+          region.has(to) or step_cost(from, to) is none
+        }
+      }
+    }
 }
 
 fn trace_back(arrivals: Grid<Direction>, start: Spot, goal: Spot) -> List<Spot> {

@@ -34,6 +34,7 @@ pub fn Story.new(scene: Scene, seed: Int) -> Story {
     result.tank.is_outside(spot) == tank.is_above_seabed(scene.cells, spot)
   }
 
+  claim result.plan.chambers == scene.chambers and result.ending is none
   claim result.is_sound()
 
   var rng = random.stream(seed, 0)
@@ -46,7 +47,17 @@ pub fn Story.new(scene: Scene, seed: Int) -> Story {
 pub fn Story.is_collapsing(self) -> Bool { @damage.is_falling() }
 
 // What each second needs from the one before it.
-pub spec fn Story.is_sound(self) -> Bool { @digger.fits(@tank) }
+pub spec fn Story.is_sound(self) -> Bool { @digger.fits(@tank) and @digger.may_rest(@tank) }
+
+// Every chamber and tunnel is clear, none of a tunnel is left to dig, and the shrimp has no load.
+pub spec fn Story.is_finished(self) -> Bool {
+  @tank.load.is_empty()
+    and @tank.is_clear()
+    and @plan.tunnel.is_empty()
+    and every chamber in @plan.chambers {
+      every spot in chamber { @tank.cells.get(spot) == :water }
+    }
+}
 
 pub fn Story.tick(edit self) {
   proved require @is_sound()
@@ -79,6 +90,12 @@ pub fn Story.tick(edit self) {
     @move is :drop(way) and (old @tank).is_outside((old @tank).shrimp.toward(way))
   }
 
+  // A story only ends as finished if it is, and its diary's last entry says how it ended.
+  claim @plan.chambers == old @plan.chambers
+  claim if old @ending is none and @ending is some(ending) {
+    @entries.last()?.event == :ended(ending) and (ending != :finished or @is_finished())
+  }
+
   // The warning follows the script, which doesn't change, and no second is skipped.
   claim @tank.is_warned == (lookout.threat(@visits, @time) is not none)
   claim @visits == old @visits and @time == old @time + 1
@@ -101,7 +118,7 @@ fn Story.note(edit self, take event: Event) {
 }
 
 spec fn Story.bears_out(self, event: Event) -> Bool {
-  damage.is_told_truly(event, @damage.arrivals)
+  damage.is_told_truly(event, @damage.arrivals) and if event == :ended(:finished) { @is_finished() }
 }
 
 fn Story.note_once(edit self, take event: Event) {
@@ -111,8 +128,8 @@ fn Story.note_once(edit self, take event: Event) {
 }
 
 fn Story.keep_lookout(edit self) {
-  proved require @digger.fits(@tank)
-  claim @digger.fits(@tank)
+  proved require @is_sound()
+  claim @is_sound()
 
   threat = lookout.threat(@visits, @time)
   was_warned = @tank.is_warned
@@ -132,8 +149,8 @@ fn Story.keep_lookout(edit self) {
 }
 
 fn Story.move_shrimp(edit self) {
-  proved require @digger.fits(@tank)
-  claim @digger.fits(@tank)
+  proved require @is_sound()
+  claim @is_sound()
 
   // The tank accepts every move that it's given, so the panic below is never reached.
   claim before Tank.act(given, move) { given.allows(move) }
@@ -151,8 +168,8 @@ fn Story.move_shrimp(edit self) {
 }
 
 fn Story.move_sand(edit self) {
-  proved require @digger.fits(@tank)
-  claim @digger.fits(@tank)
+  proved require @is_sound()
+  claim @is_sound()
   claim every material: Material { @tank.grains(material) == (old @tank).grains(material) }
 
   // Unless repairs are under way, each grain that slides into a dug cell joins the fall.
@@ -221,6 +238,8 @@ spec fn Story.has_counted(self, earlier: [Fallen], fallen: [Slide]) -> Bool {
 
 // Sand that was at rest can only be set off by what the shrimp has just done.
 fn Story.could_sand_move(self) -> Bool {
+  claim result or @slides.is_empty()
+
   if @time == 1 or not @slides.is_empty() or @move is not :rest | :walk(_) { return true }
   for dy in -2..=1 {
     for dx in -2..=2 {
@@ -282,6 +301,12 @@ fn Story.choose_chamber(edit self) {
 }
 
 fn Story.consider_ending(edit self) {
+  proved require @is_sound() and @tank.is_warned == (lookout.threat(@visits, @time) is not none)
+  claim @is_sound() and @plan.chambers == old @plan.chambers
+  claim if old @ending is none and @ending is some(ending) {
+    @entries.last()?.event == :ended(ending) and (ending != :finished or @is_finished())
+  }
+
   // Only digging keeps a story going, so this ends one that would go around in circles.
   if @fruitless_digs > @tank.cells.items.size { return @end(:worn_out) }
   if not @digger.is_idle or not @slides.is_empty() { return }
@@ -299,6 +324,8 @@ fn Story.consider_ending(edit self) {
 }
 
 fn Story.end(edit self, ending: Ending) {
+  proved require @bears_out(:ended(ending))
+
   @ending = ending
   @note(:ended(ending))
 }

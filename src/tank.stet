@@ -5,6 +5,7 @@ part proofs/sweep
 import random
 import ./cell { Cell, Material }
 import ./grid { Direction, Grid, Spot }
+import ./reach { are_linked, can_enter }
 
 pub const full_load = 3
 
@@ -30,6 +31,8 @@ pub type Tank {
   pub readonly tipped: Set<GrainId> = Set(),  // All that the shrimp has ever put down outside.
   ids: Grid<GrainId?>,                        // Which grain is in each cell.
   load_ids: List<GrainId> = [],               // In the same order as the load.
+  pub readonly drawn: ProofOnly<Grid<Cell>>,  // The cells at the start.
+  pub readonly start: ProofOnly<Spot>,
 }
   claim @zones.width == @cells.width and @zones.height == @cells.height
 
@@ -83,6 +86,17 @@ pub type Tank {
   // No stone is dug or moved.
   claim every method { has_same_stones(old @cells, @cells) }
 
+  // So no stones lie between the shrimp and anywhere that it has been or dug.
+  claim every method { @drawn == old @drawn and @start == old @start }
+  claim every spot: Spot { can_enter(@cells, spot) == can_enter(@drawn, spot) }
+  claim can_enter(@drawn, @start) and are_linked(@drawn, @start, @shrimp)
+  claim every spot: Spot {
+    if @zones.get(spot) == :dug { are_linked(@drawn, @start, spot) }
+  }
+  claim every spot: Spot {
+    if @cells.get(spot) == :stone { @zones.get(spot) == :undug }
+  }
+
   // The shrimp never jumps.
   claim every method { @shrimp.distance(old @shrimp) <= 1 }
 
@@ -101,6 +115,20 @@ pub spec fn Tank.grain_at(self, spot: Spot) -> GrainId? { @ids.get(spot) else no
 
 pub spec fn Tank.has_same_grains(self, other: Tank) -> Bool {
   @ids == other.ids and @load_ids == other.load_ids and identical(@tipped, other.tipped)
+}
+
+// Whether two tanks only differ in which sand is packed.
+pub spec fn Tank.has_same_shape(self, other: Tank) -> Bool {
+  @has_same_grains(other)
+    and @zones == other.zones
+    and @shrimp == other.shrimp
+    and @load == other.load
+    and @is_warned == other.is_warned
+    and @drawn == other.drawn
+    and @start == other.start
+    and has_same_stones(other.cells, @cells)
+    and (every material: Material { @grains(material) == other.grains(material) })
+    and every spot: Spot { @is_open(spot) == other.is_open(spot) }
 }
 
 // What was outside still is, and what was dug is still dug unless it's now outside.
@@ -127,12 +155,21 @@ pub spec fn has_same_stones(before: Grid<Cell>, after: Grid<Cell>) -> Bool {
 pub fn Tank.new(cells: Grid<Cell>, shrimp: Spot) -> Tank {
   require cells.get(shrimp) == :water
   claim result.cells == cells and result.load.is_empty() and result.shrimp == shrimp
-  claim result.tipped.is_empty()
+  claim result.tipped.is_empty() and result.start == shrimp
 
   // The outside is the water above the seabed, and all the rest is burrow.
   claim every spot: Spot { result.is_outside(spot) == is_above_seabed(cells, spot) }
 
-  Tank { cells, zones: find_zones(cells), shrimp, load: [], ids: name_grains(cells) }
+  proof reach.link_itself(cells, shrimp)
+  Tank {
+    cells,
+    zones: find_zones(cells),
+    shrimp,
+    load: [],
+    ids: name_grains(cells),
+    drawn: proof_only(cells),
+    start: proof_only(shrimp),
+  }
 }
 
 fn name_grains(cells: Grid<Cell>) -> Grid<GrainId?> {
@@ -155,6 +192,8 @@ fn find_zones(cells: Grid<Cell>) -> Grid<Zone> {
   claim every spot: Spot {
     (result.get(spot) == :outside) == is_above_seabed(cells, spot)
   }
+
+  claim every spot: Spot { result.get(spot) != :dug }
 
   var zones = Grid.filled(cells.width, cells.height, Zone.undug)
   for x in 0..cells.width {
@@ -232,10 +271,23 @@ pub fn Tank.depth(self, spot: Spot, limit: Size) -> Size {
 }
 
 // Whether a grain lies in a cell that the shrimp had dug.
-pub fn Tank.is_debris(self, spot: Spot) -> Bool { @zones.at(spot) == :dug and not @is_open(spot) }
+pub fn Tank.is_debris(self, spot: Spot) -> Bool { @zones.get(spot) == :dug and not @is_open(spot) }
+
+// Whether every cell that the shrimp has dug in the burrow is open.
+pub spec fn Tank.is_clear(self) -> Bool {
+  every spot: Spot {
+    if @zones.get(spot) == :dug { @is_open(spot) }
+  }
+}
 
 pub fn Tank.has_debris(self) -> Bool {
+  claim result == not @is_clear()
+
   for index, zone in @zones.items {
+    invariant every i in 0..index { @zones.items[i] != :dug or @cells.items[i] == :water }
+
+    spec spot = Spot { x: index % @cells.width, y: index / @cells.width }
+    prove @zones.get(spot) == zone and @cells.get(spot) == @cells.items[index]
     if zone == :dug and @cells.items[index] != :water { return true }
   }
 
@@ -333,13 +385,17 @@ fn Tank.walk(edit self, to: Spot) -> Bool {
   proved require to.distance(@shrimp) == 1
 
   if not @is_open(to) or @is_forbidden(@shrimp, to) { return false }
+  proof reach.link_step(@drawn, @start, @shrimp, to)
   @shrimp = to
   true
 }
 
 fn Tank.dig(edit self, spot: Spot) -> Bool {
+  proved require spot.distance(@shrimp) == 1
+
   if @load.size == full_load { return false }
   grain = loosened(@cells.get(spot) else return false) else return false
+  proof reach.link_step(@drawn, @start, @shrimp, spot)
   @load_ids.push(@id_at(spot))
   @ids.set(spot, none)
   @cells.set(spot, :water)
@@ -364,6 +420,7 @@ fn Tank.wriggle(edit self, to: Spot) -> Bool {
 
   if @is_forbidden(@shrimp, to) { return false }
   grain = loosened(@cells.get(to) else return false) else return false
+  proof reach.link_step(@drawn, @start, @shrimp, to)
   @ids.swap(@shrimp, to)
   @cells.set(to, :water)
   @cells.set(@shrimp, grain)
@@ -374,6 +431,7 @@ fn Tank.wriggle(edit self, to: Spot) -> Bool {
 
 // Makes a cell that has just been dug part of the burrow, and packs the sand around it.
 fn Tank.line_walls(edit self, spot: Spot) {
+  proved require @is_open(spot) and are_linked(@drawn, @start, spot)
   claim @has_same_grains(old self)
 
   if @is_outside(spot) { return }
@@ -439,6 +497,8 @@ pub fn Tank.slide(edit self, edit rng: random.Rng) -> List<Slide> {
     @grain_at(spot) == (old self).grain_at(spot)
       or result.any(slide => slide.from == spot or slide.to == spot)
   }
+
+  claim if result.is_empty() and (old self).is_clear() { @is_clear() }
 
   var slides = List<Slide>()
   for y in reverse 0..@cells.height {

@@ -29,17 +29,14 @@ spec fn Digger.fits_from(self, tank: Tank, shrimp: Spot, load: Int) -> Bool {
   }
 
   suits_errand and every i, leg in legs {
-    leg.spot.is_beside(if i == 0 { shrimp } else { legs[i - 1].spot }) and can_enter(tank, leg.spot)
+    leg.spot.is_beside(if i == 0 { shrimp } else { legs[i - 1].spot })
+      and can_enter(tank.cells, leg.spot)
   }
-}
-
-spec fn can_enter(tank: Tank, spot: Spot) -> Bool {
-  tank.cells.get(spot) is some(cell) and cell != :stone
 }
 
 spec fn is_passable(tank: Tank, spots: [Spot]) -> Bool {
   every i, spot in spots {
-    spot.is_beside(if i == 0 { tank.shrimp } else { spots[i - 1] }) and can_enter(tank, spot)
+    spot.is_beside(if i == 0 { tank.shrimp } else { spots[i - 1] }) and can_enter(tank.cells, spot)
   }
 }
 
@@ -60,9 +57,51 @@ pub proof fn still_fits(digger: Digger, before: Tank, move: Move, after: Tank) {
   unfold digger.fits_after(before, move)
   unfold digger.fits(before)
   unfold digger.fits(after)
-  prove every spot: Spot { can_enter(after, spot) == can_enter(before, spot) }
+  prove every spot: Spot {
+    can_enter(after.cells, spot) == can_enter(before.cells, spot)
+  }
 }
 
 pub spec fn Digger.has_same_route(self, other: Digger) -> Bool {
   identical(@legs, other.legs) and @errand == other.errand and @is_idle == other.is_idle
+}
+
+// With no warning and no load, it's only idle if there's nothing to repair.
+pub spec fn Digger.may_rest(self, tank: Tank) -> Bool {
+  not @is_idle or tank.is_warned or tank.load.size > 0 or tank.is_clear()
+}
+
+// Whether the shrimp is shut in a region that has no work.
+spec fn lacks_work(tank: Tank, plan: Plan, needs_repair: Bool, region: SpecSet<Spot>) -> Bool {
+  route.is_dead_end(
+    tank.cells,
+    tank.shrimp,
+    region,
+    (_, to) => step_cost(tank, plan, to),
+    spot => work_cost(tank, plan, needs_repair, spot),
+  )
+}
+
+// Only stones stop the search, and there are none between the shrimp and anywhere that it has dug.
+proof fn no_work_is_missed(tank: Tank, plan: Plan, needs_repair: Bool) {
+  require needs_repair == not tank.is_clear()
+  require any region: SpecSet<Spot> { lacks_work(tank, plan, needs_repair, region) }
+  claim tank.is_clear()
+
+  prove every region: SpecSet<Spot> {
+    if lacks_work(tank, plan, needs_repair, region) { tank.is_clear() }
+  } by {
+    prove every spot: Spot {
+      if can_enter(tank.cells, spot) { step_cost(tank, plan, spot) is not none }
+    }
+
+    prove reach.is_walled(tank.drawn, region)
+    reach.linked_is_inside(tank.drawn, region, tank.start, tank.shrimp)
+    prove every spot: Spot {
+      if tank.zones.get(spot) == :dug { tank.is_open(spot) }
+    } by {
+      reach.linked_is_inside(tank.drawn, region, tank.start, spot)
+      prove work_cost(tank, plan, needs_repair, spot) is none
+    }
+  }
 }

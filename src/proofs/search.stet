@@ -30,3 +30,46 @@ spec fn are_ways_known<T>(
       }
     }
 }
+
+// No spot that's done is a goal, and each allowed step from one leads to a spot that has been
+// reached.
+spec fn is_explored<T>(
+  area: Grid<T>,
+  done: SpecSet<Spot>,
+  costs: Grid<Int>,
+  step_cost: fn(Spot, Spot) -> Size?,
+  goal_cost: fn(Spot) -> Size?,
+) -> Bool {
+  (every spot: Spot {
+    if done.has(spot) { goal_cost(spot) is none }
+  })
+    and every from: Spot {
+      every to: Spot {
+        if done.has(from) and area.has(to) and to.is_beside(from) {
+          is_reached(costs, to) or step_cost(from, to) is none
+        }
+      }
+    }
+}
+
+spec fn is_tried(
+  costs: Grid<Int>,
+  from: Spot,
+  way: Direction,
+  step_cost: fn(Spot, Spot) -> Size?,
+) -> Bool {
+  every to: Spot {
+    if costs.has(to) and to.x == from.x + way.dx and to.y == from.y + way.dy {
+      is_reached(costs, to) or step_cost(from, to) is none
+    }
+  }
+}
+
+// Each spot that has been reached and isn't done is waiting, at its present cost.
+spec fn are_rest_pending(done: SpecSet<Spot>, costs: Grid<Int>, pending: [Visit]) -> Bool {
+  every spot: Spot {
+    if is_reached(costs, spot) and not done.has(spot) {
+      pending.any(visit => visit.spot == spot and costs.get(spot) == visit.cost)
+    }
+  }
+}

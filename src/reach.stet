@@ -1,0 +1,49 @@
+// Which cells the shrimp could dig its way between. Only proofs use this.
+import ./cell { Cell }
+import ./grid { Grid, Spot }
+
+pub spec fn can_enter(cells: Grid<Cell>, spot: Spot) -> Bool {
+  cells.get(spot) is some(cell) and cell != :stone
+}
+
+// Whether a region has only stones and glass around it.
+pub spec fn is_walled(cells: Grid<Cell>, region: SpecSet<Spot>) -> Bool {
+  every from: Spot {
+    every to: Spot {
+      if region.has(from) and to.is_beside(from) and can_enter(cells, to) { region.has(to) }
+    }
+  }
+}
+
+// Whether no wall of stones parts two spots.
+pub spec fn are_linked(cells: Grid<Cell>, a: Spot, b: Spot) -> Bool {
+  opaque
+  every region: SpecSet<Spot> {
+    if is_walled(cells, region) { region.has(a) == region.has(b) }
+  }
+}
+
+pub proof fn link_itself(cells: Grid<Cell>, spot: Spot) {
+  claim are_linked(cells, spot, spot)
+
+  unfold are_linked(cells, spot, spot)
+}
+
+pub proof fn link_step(cells: Grid<Cell>, start: Spot, from: Spot, to: Spot) {
+  require are_linked(cells, start, from),
+    to.is_beside(from),
+    can_enter(cells, from),
+    can_enter(cells, to)
+  claim are_linked(cells, start, to)
+
+  unfold are_linked(cells, start, from)
+  unfold are_linked(cells, start, to)
+  prove from.is_beside(to)
+}
+
+pub proof fn linked_is_inside(cells: Grid<Cell>, region: SpecSet<Spot>, a: Spot, b: Spot) {
+  require is_walled(cells, region), are_linked(cells, a, b)
+  claim region.has(a) == region.has(b)
+
+  unfold are_linked(cells, a, b)
+}
