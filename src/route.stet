@@ -10,6 +10,7 @@ fn is_cheaper(a: Visit, b: Visit) -> Bool { a.cost < b.cost }
 // Returns the spots to step on, without `start`, or none if no goal can be reached.
 // `step_cost` is none for a step that isn't allowed, and `goal_cost` is none for a spot that's no
 // goal. The route has the least sum of both, so a better goal can be worth a longer walk.
+// That it ends is proved for this program's steps, each of which costs something.
 pub fn cheapest<T>(
   area: Grid<T>,
   start: Spot,
@@ -31,8 +32,10 @@ pub fn cheapest<T>(
   pending.push(Visit { cost: 0, spot: start }, is_cheaper)
   spec var done = SpecSet<Spot>()
   while pending.pop(is_cheaper) is some(visit) {
+    decreases (costs.items.sum(), pending.size)
     invariant are_ways_known(area, start, costs, arrivals, step_cost)
-    invariant every waiting in pending.items() { is_reached(costs, waiting.spot) }
+      and lead_back(costs, arrivals, start)
+    invariant are_priced(costs, pending.items())
     invariant if best is some(goal) {
       is_reached(costs, goal.spot) and goal_cost(goal.spot) is not none
     }
@@ -47,10 +50,14 @@ pub fn cheapest<T>(
       best = Visit { cost: visit.cost + extra, spot: visit.spot }
     }
 
+    spec (total, waiting) = (costs.items.sum(), pending.size)
     for tried, direction in Direction.all {
+      invariant costs.items.sum() < total
+        or (costs.items.sum() == total and pending.size == waiting)
       invariant are_ways_known(area, start, costs, arrivals, step_cost)
-      invariant every waiting in pending.items() { is_reached(costs, waiting.spot) }
-      invariant is_reached(costs, visit.spot)
+        and lead_back(costs, arrivals, start)
+      invariant are_priced(costs, pending.items())
+      invariant costs.get(visit.spot) == visit.cost
       invariant if best is some(goal) { is_reached(costs, goal.spot) }
       invariant if best is none { is_explored(area, done, costs, step_cost, goal_cost) }
       invariant if best is none {
@@ -73,13 +80,7 @@ pub fn cheapest<T>(
   }
 
   prove if best is none { is_dead_end(area, start, done, step_cost, goal_cost) }
-  spots = trace_back(arrivals, start, try best?.spot)
-  prove every i in 0..spots.size { is_reached(costs, spots[spots.size - 1 - i]) }
-  prove every i in 0..spots.size { is_reached(costs, spots[i]) } by {
-    prove is_reached(costs, spots[spots.size - 1 - (spots.size - 1 - i)])
-  }
-
-  spots
+  trace_back(arrivals, start, try best?.spot, proof_only(costs))
 }
 
 // Each spot is in the area, and is one allowed step from the spot before it.
@@ -116,7 +117,14 @@ pub spec fn is_dead_end<T>(
     }
 }
 
-fn trace_back(arrivals: Grid<Direction>, start: Spot, goal: Spot) -> List<Spot> {
+fn trace_back(
+  arrivals: Grid<Direction>,
+  start: Spot,
+  goal: Spot,
+  costs: ProofOnly<Grid<Int>>,
+) -> List<Spot> {
+  proved require lead_back(costs, arrivals, start) and is_reached(costs, goal)
+  claim every spot in result { is_reached(costs, spot) }
   claim (result.last() else start) == goal
   claim every i, spot in result {
     spot != start and comes_from(arrivals, spot, if i == 0 { start } else { result[i - 1] })
@@ -124,6 +132,8 @@ fn trace_back(arrivals: Grid<Direction>, start: Spot, goal: Spot) -> List<Spot> 
 
   var spots = List<Spot>(), spot = goal
   while spot != start {
+    decreases costs.get(spot) else 0
+    invariant is_reached(costs, spot) and every later in spots { is_reached(costs, later) }
     invariant (spots.first() else spot) == goal
     invariant every i, later in spots {
       later != start and comes_from(arrivals, later, spots.get(i + 1) else spot)

@@ -16,16 +16,25 @@ pub fn is_tip(tank: Tank, spot: Spot) -> Bool {
 // shrimp has still to clear count as open, or it would pile its spoil on a blocked entrance.
 pub fn could_roll_in(tank: Tank, plan: Plan, tip: Spot) -> Bool {
   var row: List<Spot> = [tip]
+  spec var y = tip.y
   while not row.is_empty() {
+    decreases max(tank.cells.height - y, 0)
+    invariant every spot in row { spot.y == y }
+
     if row.any(spot => not tank.is_outside(spot) or plan.is_marked(spot)) { return true }
     var next_row = List<Spot>()
     for spot in row {
-      for dx in -1..=1 {
+      invariant every next in next_row { next.y == y + 1 }
+
+      for dx in -1..2 {
+        invariant every next in next_row { next.y == y + 1 }
+
         if could_slide(tank, plan, spot, dx) { next_row.push_unique(spot.offset(dx, 1)) }
       }
     }
 
     row = next_row
+    spec y += 1
   }
 
   false

@@ -61,6 +61,7 @@ pub spec fn Story.is_finished(self) -> Bool {
 
 pub fn Story.tick(edit self) {
   proved require @is_sound()
+  claim terminates
   claim @is_sound()
 
   // The tank's rules hold for a whole second, whatever the shrimp and the sand do in it.

@@ -25,7 +25,7 @@ spec fn are_ways_known<T>(
     and every spot: Spot {
       every from: Spot {
         if spot != start and is_reached(costs, spot) and comes_from(arrivals, spot, from) {
-          is_reached(costs, from) and step_cost(from, spot) is not none
+          step_cost(from, spot) is not none
         }
       }
     }
@@ -72,4 +72,20 @@ spec fn are_rest_pending(done: SpecSet<Spot>, costs: Grid<Int>, pending: [Visit]
       pending.any(visit => visit.spot == spot and costs.get(spot) == visit.cost)
     }
   }
+}
+
+// Each step back from a spot that has been reached is to a cheaper one, so they end at the start.
+spec fn lead_back(costs: Grid<Int>, arrivals: Grid<Direction>, start: Spot) -> Bool {
+  (every cost in costs.items { cost >= 0 }) and every spot: Spot {
+    every from: Spot {
+      if spot != start and is_reached(costs, spot) and comes_from(arrivals, spot, from) {
+        costs.get(from) is some(cost) and cost < costs.at(spot)
+      }
+    }
+  }
+}
+
+// A spot may wait more than once, but never at less than its present cost.
+spec fn are_priced(costs: Grid<Int>, pending: [Visit]) -> Bool {
+  every visit in pending { costs.get(visit.spot) is some(cost) and cost <= visit.cost }
 }
