@@ -117,6 +117,14 @@ pub spec fn Tank.has_same_grains(self, other: Tank) -> Bool {
   @ids == other.ids and @load_ids == other.load_ids and identical(@tipped, other.tipped)
 }
 
+// Whether the same grains are in the same cells, so that the same cells are open.
+pub spec fn Tank.has_same_water(self, other: Tank) -> Bool {
+  @ids == other.ids
+    and @drawn == other.drawn
+    and @start == other.start
+    and every spot: Spot { @is_open(spot) == other.is_open(spot) }
+}
+
 // Whether two tanks only differ in which sand is packed.
 pub spec fn Tank.has_same_shape(self, other: Tank) -> Bool {
   @has_same_grains(other)
@@ -343,6 +351,8 @@ pub fn Tank.act(edit self, move: Move) -> Bool {
   claim result or self == old self
 
   claim @is_warned == old @is_warned
+  claim if move is :rest | :walk(_) { @has_same_water(old self) }
+  claim if move is :rest | :walk(_) | :drop(_) { @zones == old @zones }
   claim if result { @shrimp == (old self).shrimp_after(move) }
   claim if result {
     @load.size
@@ -498,17 +508,21 @@ pub fn Tank.slide(edit self, edit rng: random.Rng) -> List<Slide> {
       or result.any(slide => slide.from == spot or slide.to == spot)
   }
 
+  // Sand only goes down, so it comes to rest.
+  claim if result.is_empty() { @has_same_water(old self) } else { @lift() < (old self).lift() }
   claim if result.is_empty() and (old self).is_clear() { @is_clear() }
 
   var slides = List<Slide>()
   for y in reverse 0..@cells.height {
     invariant is_swept_to(old self, self, slides, y - 1, :left, 0)
     invariant are_ids_swept_to(old self, self, slides, y - 1, :left, 0)
+    invariant if slides.is_empty() { @ids == old @ids } else { @lift() < (old self).lift() }
 
     side: Direction = if rng.chance(0.5) { :left } else { :right }
     for step in 0..@cells.width {
       invariant is_swept_to(old self, self, slides, y, side, step)
       invariant are_ids_swept_to(old self, self, slides, y, side, step)
+      invariant if slides.is_empty() { @ids == old @ids } else { @lift() < (old self).lift() }
 
       from = Spot { x: if side == :left { step } else { @cells.width - 1 - step }, y }
       spec earlier = self
@@ -556,6 +570,7 @@ fn Tank.slide_cell(edit self, from: Spot, side: Direction) -> Spot? {
   proved require @cells.has(from)
   claim is_slid(old self, self, from, result)
   claim is_id_slid(old self, self, from, result)
+  claim if result is none { @ids == old @ids } else { @lift() < (old self).lift() }
 
   if @is_laid_bare(from) { @zones.set(from, :outside) }
   if @cells.at(from) == :packed_sand and @is_adrift(from) { @unpack(from) }
@@ -582,11 +597,15 @@ fn Tank.is_adrift(self, spot: Spot) -> Bool {
 
 fn Tank.move_grain(edit self, from: Spot, to: Spot) {
   proved require @cells.get(from) is some(grain) and grain.is_loose and @is_free(to)
+  proved require to.y == from.y + 1
+  claim @lift() < (old self).lift()
   claim every spot: Spot {
     @grain_at(spot)
       == (old self).grain_at(if spot == from { to } else if spot == to { from } else { spot })
   }
 
+  prove @ids.index(from) < @ids.index(to)
+  proof falling_lowers(@ids.items, @ids.index(from), @ids.index(to))
   @cells.swap(from, to)
   @ids.swap(from, to)
 

@@ -154,3 +154,43 @@ proof fn ids_keep_up(
 
   unfold is_id_slid(before, after, from, to)
 }
+
+// How high the grains lie: each counts for the number of cells from its own to the last.
+pub spec fn Tank.lift(self) -> Int {
+  claim result >= 0
+
+  lift_of(@ids.items)
+}
+
+spec fn lift_of(ids: [GrainId?]) -> Int {
+  claim result >= 0
+
+  if ids.size == 0 {
+    0
+  } else {
+    (if ids[0] is none { 0 } else { ids.size }) + lift_of(ids[1..])
+  }
+}
+
+proof fn lift_with(ids: [GrainId?], at: Int, id: GrainId?) {
+  require 0 <= at < ids.size
+  claim lift_of(ids.with_item_at(at, id))
+    == lift_of(ids)
+      + (if id is none { 0 } else { ids.size - at })
+      - (if ids[at] is none { 0 } else { ids.size - at })
+
+  if at > 0 {
+    lift_with(ids[1..], at - 1, id)
+    prove ids.with_item_at(at, id)[1..] == ids[1..].with_item_at(at - 1, id)
+  } else {
+    prove ids.with_item_at(at, id)[1..] == ids[1..]
+  }
+}
+
+proof fn falling_lowers(ids: [GrainId?], from: Int, to: Int) {
+  require 0 <= from < to < ids.size, ids[from] is not none, ids[to] is none
+  claim lift_of(ids.with_item_at(from, ids[to]).with_item_at(to, ids[from])) < lift_of(ids)
+
+  lift_with(ids, from, ids[to])
+  lift_with(ids.with_item_at(from, ids[to]), to, ids[from])
+}
