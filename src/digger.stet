@@ -54,12 +54,12 @@ pub fn Digger.grow_wary(edit self) {
 }
 
 pub fn Digger.next_move(edit self, tank: Tank, plan: Plan) -> Move {
-  proved require @fits(tank) and @may_rest(tank)
+  proved require @fits(tank) and @may_rest(tank, plan)
 
   // It never proposes a move that the tank would refuse.
   claim tank.allows(result)
   claim @fits_after(tank, result)
-  claim @may_rest(tank) and if @is_idle { result == :rest }
+  claim @may_rest(tank, plan) and if @is_idle { result == :rest }
 
   // It only wriggles to take cover, or to bring a load out. It walks to its work, and to its home.
   claim if result is :wriggle(_) { tank.is_warned or (@errand == :haul and tank.load.size > 0) }
@@ -94,7 +94,7 @@ fn way_to(tank: Tank, spot: Spot) -> Direction {
 // Chooses an errand and its route.
 fn Digger.set_out(edit self, tank: Tank, plan: Plan) {
   proved require @legs.is_empty()
-  claim @fits(tank) and @may_rest(tank)
+  claim @fits(tank) and @may_rest(tank, plan)
   claim if @legs.first() is some(next) { next.is_as_planned(tank) }
 
   if tank.is_warned {
@@ -163,7 +163,7 @@ fn route_to_work(tank: Tank, plan: Plan) -> List<Spot>? {
     is_passable(tank, spots) and spots.last() is some(goal) and not tank.is_open(goal)
   }
 
-  claim if result is none { tank.is_clear() }
+  claim if result is none { tank.is_clear() and not plan.has_work(tank) }
 
   needs_repair = tank.has_debris()
   found = route.cheapest(

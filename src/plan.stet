@@ -1,6 +1,7 @@
 // Chooses the next chamber and the tunnel that leads to it.
 import random
 import ./grid { Grid, Spot }
+import ./reach
 import ./route
 import ./scene { Scene }
 import ./tank { Tank }
@@ -10,22 +11,55 @@ pub type Plan {
   pub readonly chamber: Size? = none,    // The one that's being dug.
   pub readonly tunnel: List<Spot> = [],  // The cells on the way there that hadn't been dug.
   pub readonly entrance: Spot,
-  start: Spot,
+  pub readonly start: Spot,
   chamber_at: Grid<Size?>,
   is_tunnel: Grid<Bool>,
   reluctance: Grid<Size>,  // An extra cost for each cell. It's uneven, so that tunnels wander.
+}
+  claim are_mapped(@chambers, @chamber_at)
+
+spec fn are_mapped(chambers: [List<Spot>], chamber_at: Grid<Size?>) -> Bool {
+  every spot: Spot {
+    if chamber_at.get(spot) is some(some(index)) {
+      index < chambers.size and chambers[index].has(spot)
+    }
+  }
+}
+
+// Whether the chamber that's being dug has a grain left that no stones wall off.
+pub spec fn Plan.has_work(self, tank: Tank) -> Bool {
+  @chamber is some(chamber) and any spot: Spot {
+    @chamber_at.get(spot) is some(some(found))
+      and found == chamber
+      and tank.cells.has(spot)
+      and not tank.is_open(spot)
+      and reach.are_linked(tank.drawn, tank.start, spot)
+  }
+}
+
+// Whether the chamber that's being dug has no grain left at all.
+pub spec fn Plan.is_stale(self, tank: Tank) -> Bool {
+  @chamber is some(chamber)
+    and @chambers.get(chamber) is some(spots)
+    and every spot in spots { tank.is_open(spot) }
 }
 
 // A tunnel avoids the top rows of the ground, where it would be an open trench.
 const roof_thickness = 3
 
 pub fn Plan.new(scene: Scene, edit rng: random.Rng) -> Plan {
-  claim result.chambers == scene.chambers
+  claim result.chambers == scene.chambers and result.start == scene.start
 
   (width, height) = (scene.cells.width, scene.cells.height)
   var chamber_at = Grid.filled<Size?>(width, height, none)
   for index, chamber in scene.chambers {
-    for spot in chamber { chamber_at.set(spot, index) }
+    invariant are_mapped(scene.chambers, chamber_at)
+
+    for spot in chamber {
+      invariant are_mapped(scene.chambers, chamber_at)
+
+      chamber_at.set(spot, index)
+    }
   }
 
   var reluctance = Grid.filled<Size>(width, height, 0)
@@ -70,8 +104,9 @@ pub fn Plan.distrust(edit self, weak: Spot) {
 // Chooses a tunnel from the ground as it is now. It leads to the chamber that's being dug, or else
 // to the nearest unfinished one. Leaves `chamber` as none if there's none that can be reached.
 pub fn Plan.choose(edit self, tank: Tank) {
-  claim @chambers == old @chambers
-  claim if @chamber is none { @tunnel.is_empty() }
+  proved require @start == tank.start
+  claim @chambers == old @chambers and @start == old @start
+  claim if @chamber is none { @tunnel.is_empty() } else { @has_work(tank) and not @is_stale(tank) }
 
   if @chamber is some(chamber) and @is_dug(tank, chamber) { @chamber = none }
   found = route.cheapest(
@@ -86,7 +121,10 @@ pub fn Plan.choose(edit self, tank: Tank) {
 
   for spot in @tunnel { @is_tunnel.set(spot, false) }
   @tunnel.clear()
+  @chamber = none
   spots = found else return
+  prove every spot in spots { reach.can_enter(tank.drawn, spot) }
+  proof reach.link_path(tank.drawn, @start, spots)
   @chamber = @chamber_at.at(spots.last() else @start)
   if spots.first_where(spot => not tank.is_outside(spot)) is some(spot) { @entrance = spot }
   @tunnel = spots.filter(spot => tank.zones.at(spot) == :undug and not @is_in_chamber(spot))

@@ -47,3 +47,20 @@ pub proof fn linked_is_inside(cells: Grid<Cell>, region: SpecSet<Spot>, a: Spot,
 
   unfold are_linked(cells, a, b)
 }
+
+pub proof fn link_path(cells: Grid<Cell>, start: Spot, spots: [Spot]) {
+  require can_enter(cells, start)
+  require every i, spot in spots {
+    spot.is_beside(if i == 0 { start } else { spots[i - 1] }) and can_enter(cells, spot)
+  }
+
+  claim are_linked(cells, start, spots.last() else start)
+
+  if spots.last() is some(end) {
+    earlier = spots[..spots.size - 1]
+    link_path(cells, start, earlier)
+    link_step(cells, start, earlier.last() else start, end)
+  } else {
+    link_itself(cells, start)
+  }
+}

@@ -47,7 +47,9 @@ pub fn Story.new(scene: Scene, seed: Int) -> Story {
 pub fn Story.is_collapsing(self) -> Bool { @damage.is_falling() }
 
 // What each second needs from the one before it.
-pub spec fn Story.is_sound(self) -> Bool { @digger.fits(@tank) and @digger.may_rest(@tank) }
+pub spec fn Story.is_sound(self) -> Bool {
+  @digger.fits(@tank) and @digger.may_rest(@tank, @plan) and @plan.start == @tank.start
+}
 
 // Every chamber and tunnel is clear, none of a tunnel is left to dig, and the shrimp has no load.
 pub spec fn Story.is_finished(self) -> Bool {
@@ -256,6 +258,9 @@ fn enters_burrow(tank: Tank, slide: Slide) -> Bool {
 }
 
 fn Story.review_damage(edit self) {
+  proved require @is_sound()
+  claim @is_sound()
+
   event = @damage.news(@tank, @move, @time) else return
   @note(event)
   if event is :fell_in(_) | :slid_back(_) { @replan() }
@@ -263,6 +268,8 @@ fn Story.review_damage(edit self) {
 
 // The diary only mentions it if some of the tunnel was still to be dug.
 fn Story.replan(edit self) {
+  proved require @plan.start == @tank.start
+
   remaining = @plan.tunnel.filter(spot => @tank.zones.at(spot) == :undug)
   @plan.choose(@tank)
   @digger.interrupt()
@@ -289,6 +296,9 @@ fn Story.note_digging(edit self, spot: Spot) {
 }
 
 fn Story.review_chamber(edit self) {
+  proved require @is_sound()
+  claim @is_sound()
+
   if @plan.chamber is some(chamber) and @plan.is_dug(@tank, chamber) {
     @note_once(:dug_chamber(chamber))
     @choose_chamber()
@@ -296,6 +306,8 @@ fn Story.review_chamber(edit self) {
 }
 
 fn Story.choose_chamber(edit self) {
+  proved require @plan.start == @tank.start
+
   @plan.choose(@tank)
   @digger.interrupt()
   if @plan.chamber is some(chamber) { @note(:planned(chamber, @plan.tunnel.size)) }

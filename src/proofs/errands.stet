@@ -66,9 +66,12 @@ pub spec fn Digger.has_same_route(self, other: Digger) -> Bool {
   identical(@legs, other.legs) and @errand == other.errand and @is_idle == other.is_idle
 }
 
-// With no warning and no load, it's only idle if there's nothing to repair.
-pub spec fn Digger.may_rest(self, tank: Tank) -> Bool {
-  not @is_idle or tank.is_warned or tank.load.size > 0 or tank.is_clear()
+// With no warning and no load, it's only idle if there's nothing to repair or to dig.
+pub spec fn Digger.may_rest(self, tank: Tank, plan: Plan) -> Bool {
+  not @is_idle
+    or tank.is_warned
+    or tank.load.size > 0
+    or (tank.is_clear() and not plan.has_work(tank))
 }
 
 // Whether the shrimp is shut in a region that has no work.
@@ -86,10 +89,10 @@ spec fn lacks_work(tank: Tank, plan: Plan, needs_repair: Bool, region: SpecSet<S
 proof fn no_work_is_missed(tank: Tank, plan: Plan, needs_repair: Bool) {
   require needs_repair == not tank.is_clear()
   require any region: SpecSet<Spot> { lacks_work(tank, plan, needs_repair, region) }
-  claim tank.is_clear()
+  claim tank.is_clear() and not plan.has_work(tank)
 
   prove every region: SpecSet<Spot> {
-    if lacks_work(tank, plan, needs_repair, region) { tank.is_clear() }
+    if lacks_work(tank, plan, needs_repair, region) { tank.is_clear() and not plan.has_work(tank) }
   } by {
     prove every spot: Spot {
       if can_enter(tank.cells, spot) { step_cost(tank, plan, spot) is not none }
@@ -99,6 +102,17 @@ proof fn no_work_is_missed(tank: Tank, plan: Plan, needs_repair: Bool) {
     reach.linked_is_inside(tank.drawn, region, tank.start, tank.shrimp)
     prove every spot: Spot {
       if tank.zones.get(spot) == :dug { tank.is_open(spot) }
+    } by {
+      reach.linked_is_inside(tank.drawn, region, tank.start, spot)
+      prove work_cost(tank, plan, needs_repair, spot) is none
+    }
+
+    prove every spot: Spot {
+      if tank.cells.has(spot)
+          and plan.is_next(spot)
+          and reach.are_linked(tank.drawn, tank.start, spot) {
+        tank.is_open(spot)
+      }
     } by {
       reach.linked_is_inside(tank.drawn, region, tank.start, spot)
       prove work_cost(tank, plan, needs_repair, spot) is none
