@@ -61,6 +61,12 @@ pub fn Digger.next_move(edit self, tank: Tank, plan: Plan) -> Move {
   claim @fits_after(tank, result)
   claim @may_rest(tank, plan) and if @is_idle { result == :rest }
 
+  // With no warning, it can't walk about forever.
+  claim if not tank.is_warned and not @is_idle and result is :rest | :walk(_) {
+    @errands_left(tank, plan, tank.shrimp_after(result))
+      < (old self).errands_left(tank, plan, tank.shrimp)
+  }
+
   // It only wriggles to take cover, or to bring a load out. It walks to its work, and to its home.
   claim if result is :wriggle(_) { tank.is_warned or (@errand == :haul and tank.load.size > 0) }
 
@@ -96,6 +102,11 @@ fn Digger.set_out(edit self, tank: Tank, plan: Plan) {
   proved require @legs.is_empty()
   claim @fits(tank) and @may_rest(tank, plan)
   claim if @legs.first() is some(next) { next.is_as_planned(tank) }
+  claim every leg in @legs.items() { leg.is_open == tank.is_open(leg.spot) }
+  claim @is_idle == @legs.is_empty()
+  claim if @errand == :go_home and @legs.items().last() is some(end) {
+    way_home(tank, plan, end.spot) < way_home(tank, plan, tank.shrimp)
+  }
 
   if tank.is_warned {
     return @follow(tank, :hide, route_to_shelter(tank, plan) else [])
@@ -221,26 +232,30 @@ fn route_to_shelter(tank: Tank, plan: Plan) -> List<Spot>? {
   )
 }
 
-// Home is as near as it can walk to the middle of the largest chamber.
+// The middle of the largest chamber.
+fn find_home(chambers: [List<Spot>]) -> Spot? {
+  chamber = try chambers.max_by(spots => spots.size)
+  Spot {
+    x: chamber.sum(spot => spot.x) / chamber.size,
+    y: chamber.sum(spot => spot.y).ceil_div(chamber.size),
+  }
+}
+
+// It goes as near to its home as it can walk.
 fn route_home(tank: Tank, plan: Plan) -> List<Spot>? {
   claim if result is some(spots) {
     is_passable(tank, spots) and every spot in spots { tank.is_open(spot) }
   }
 
-  chamber = try plan.chambers.max_by(spots => spots.size)
-  middle = Spot {
-    x: chamber.sum(spot => spot.x) / chamber.size,
-    y: chamber.sum(spot => spot.y).ceil_div(chamber.size),
+  claim if result?.last() is some(end) {
+    way_home(tank, plan, end) < way_home(tank, plan, tank.shrimp)
   }
 
+  home = try find_home(plan.chambers)
   route.cheapest(
     tank.cells,
     tank.shrimp,
     (_, to) => if tank.is_open(to) { 1 } else { none },
-    spot => if tank.is_outside(spot) {
-      none
-    } else {
-      tank.cells.items.size * spot.distance(middle)
-    },
+    spot => if tank.is_outside(spot) { none } else { tank.cells.items.size * spot.distance(home) },
   )
 }

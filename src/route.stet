@@ -20,6 +20,11 @@ pub fn cheapest<T>(
   claim if result is some(spots) { is_route(area, start, spots, step_cost) }
   claim if result is some(spots) { goal_cost(spots.last() else start) is not none }
 
+  // It only leaves the start for a better goal.
+  claim if result?.last() is some(end) and goal_cost(start) is some(staying) {
+    goal_cost(end) is some(extra) and extra < staying
+  }
+
   // It only gives up if the start is shut in a region that has no goal.
   claim if result is none {
     any region: SpecSet<Spot> { is_dead_end(area, start, region, step_cost, goal_cost) }
@@ -36,9 +41,11 @@ pub fn cheapest<T>(
     invariant are_ways_known(area, start, costs, arrivals, step_cost)
       and lead_back(costs, arrivals, start)
     invariant are_priced(costs, pending.items())
-    invariant if best is some(goal) {
-      is_reached(costs, goal.spot) and goal_cost(goal.spot) is not none
-    }
+    invariant if best is some(goal) { is_reached(costs, goal.spot) }
+    invariant is_best_so_far(best, start, goal_cost)
+      or (best is none
+        and pending.items() == [Visit { cost: 0, spot: start }]
+        and costs.get(start) == 0)
 
     invariant if best is none { is_explored(area, done, costs, step_cost, goal_cost) }
     invariant if best is none { are_rest_pending(done, costs, pending.items()) }

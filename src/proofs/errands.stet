@@ -119,3 +119,21 @@ proof fn no_work_is_missed(tank: Tank, plan: Plan, needs_repair: Bool) {
     }
   }
 }
+
+// How far a spot is from home. Any spot in the burrow counts as nearer than one outside.
+spec fn way_home(tank: Tank, plan: Plan, spot: Spot) -> (Int, Int) {
+  if tank.is_outside(spot) { return (1, 0) }
+  home = find_home(plan.chambers) else return (0, 0)
+  (0, max(spot.x - home.x, home.x - spot.x) + max(spot.y - home.y, home.y - spot.y))
+}
+
+// This falls with each step while the ground stays as it is. A route that's out of date is dropped
+// for a new one, each route home ends nearer than the last, and any other ends with a dig or a
+// drop.
+pub spec fn Digger.errands_left(self, tank: Tank, plan: Plan, shrimp: Spot) -> (Int, Int, Int) {
+  legs = @legs.items()
+  if legs.any(leg => leg.is_open != tank.is_open(leg.spot)) { return (3, 0, legs.size) }
+  if legs.size > 0 and @errand != :go_home { return (0, 0, legs.size) }
+  (zone, distance) = way_home(tank, plan, legs.last()?.spot else shrimp)
+  (1 + zone, distance, legs.size)
+}

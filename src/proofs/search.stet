@@ -89,3 +89,13 @@ spec fn lead_back(costs: Grid<Int>, arrivals: Grid<Direction>, start: Spot) -> B
 spec fn are_priced(costs: Grid<Int>, pending: [Visit]) -> Bool {
   every visit in pending { costs.get(visit.spot) is some(cost) and cost <= visit.cost }
 }
+
+// The start is the first spot that's tried as a goal, so any other has to beat it.
+spec fn is_best_so_far(best: Visit?, start: Spot, goal_cost: fn(Spot) -> Size?) -> Bool {
+  goal = best else return goal_cost(start) is none
+  goal_cost(goal.spot) is some(extra)
+    and extra <= goal.cost
+    and if goal_cost(start) is some(staying) {
+      goal.cost < staying or (goal.spot == start and goal.cost == staying)
+    }
+}
