@@ -15,6 +15,10 @@ pub fn Walls.new(take rng: random.Rng) -> Walls { Walls { rng } }
 
 pub fn Walls.is_cracking(self) -> Bool { @due is not none }
 
+pub spec fn Walls.seconds_left(self, time: Int) -> Int {
+  if @due is some(due) { max(due - time, 0) + 1 } else { 0 }
+}
+
 // Digging new sand sometimes starts a crack, which opens within a minute.
 pub fn Walls.strain(edit self, time: Size) {
   if @due is none and @rng.chance(0.07) { @due = time + 5 + @rng.below(55) }
@@ -27,6 +31,8 @@ pub fn Walls.shake(edit self, time: Size) {
 
 // Returns the spot that gave way, if one did.
 pub fn Walls.give_way(edit self, edit tank: Tank, time: Size) -> Spot? {
+  claim if old @due is none { result is none }
+  claim @due is none or (@due == old @due and @due is some(due) and time < due)
   claim tank.has_same_shape(old tank)
 
   if time < (try @due) { return none }

@@ -59,6 +59,10 @@ pub fn Damage.new() -> Damage { Damage {} }
 
 pub fn Damage.is_falling(self) -> Bool { @fall is not none }
 
+pub spec fn Damage.seconds_left(self, time: Int) -> Int {
+  if @fall is some(fall) { max(fall.last_time + lull - time, 0) + 1 } else { 0 }
+}
+
 // Makes the next fall news, even if the last one hasn't been repaired.
 pub fn Damage.expect_fall(edit self) { @is_told = false }
 

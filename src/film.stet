@@ -16,8 +16,27 @@ fn interest(story: Story) -> Size {
 
 // For each second from 0, the interest so far.
 fn running_interest(scene: Scene, seed: Int) -> List<Int> {
+  // Every story ends, whatever the scene and the seed.
+  claim terminates
+
   var story = Story.new(scene, seed), totals: List<Int> = [0]
   while story.ending is none {
+    spec left = story.countdown()
+
+    decreases (
+      left.0,
+      left.1,
+      left.2,
+      left.3,
+      left.4,
+      left.5,
+      left.6,
+      left.7,
+      left.8,
+      left.9,
+      left.10,
+      left.11,
+    )
     invariant story.is_sound()
 
     story.tick()

@@ -147,3 +147,9 @@ fn Plan.tunnel_cost(self, tank: Tank, spot: Spot) -> Size? {
   trench = if tank.depth(spot, roof_thickness + 1) <= roof_thickness { 60 } else { 0 }
   effort + trench + @reluctance.at(spot)
 }
+
+pub proof fn same_work(plan: Plan, before: Tank, after: Tank) {
+  require after.has_same_water(before)
+  claim plan.has_work(after) == plan.has_work(before)
+    and plan.is_stale(after) == plan.is_stale(before)
+}

@@ -1,15 +1,17 @@
 // Runs a scene one second at a time, and keeps its diary.
+part proofs/ending
+
 import random
 import ./cell { Material }
 import ./collapse { Walls }
 import ./damage { Damage, Fallen }
 import ./diary { Ending, Entry, Event }
 import ./digger { Digger }
-import ./grid { Spot }
+import ./grid { Grid, Spot }
 import ./lookout { Visit }
 import ./plan { Plan }
 import ./scene { Scene }
-import ./tank { GrainId, Move, Slide, Tank }
+import ./tank { GrainId, Move, Slide, Tank, Zone }
 
 pub type Story {
   pub readonly tank: Tank,
@@ -63,8 +65,11 @@ pub spec fn Story.is_finished(self) -> Bool {
 
 pub fn Story.tick(edit self) {
   proved require @is_sound()
-  claim terminates
   claim @is_sound()
+
+  // The second comes to an end, and brings the story's end nearer.
+  claim terminates
+  claim if old @ending is none { @countdown() < (old self).countdown() }
 
   // The tank's rules hold for a whole second, whatever the shrimp and the sand do in it.
   claim every material: Material { @tank.grains(material) == (old @tank).grains(material) }
@@ -106,11 +111,22 @@ pub fn Story.tick(edit self) {
   if @time == 0 { @choose_chamber() }
   @time += 1
   @keep_lookout()
+  spec warned = self
   @move_shrimp()
+  spec moved = self
   @move_sand()
+  spec slid = self
   @review_damage()
+  spec told = self
   @review_chamber()
+  spec planned = self
   @consider_ending()
+  proof if old @ending is none
+      and @ending is none
+      and @time > two_days
+      and not (old @tank).is_warned {
+    second_counts_down(old self, warned, moved, slid, told, planned, self)
+  }
 }
 
 // Every entry is written here, so every caller has to prove that what it says is so.
@@ -134,6 +150,8 @@ fn Story.keep_lookout(edit self) {
   proved require @is_sound()
   claim @is_sound()
 
+  claim if (old self).is_past_alarms() { identical(self, old self) }
+
   threat = lookout.threat(@visits, @time)
   was_warned = @tank.is_warned
   @tank.set_warning(threat is not none)
@@ -155,6 +173,8 @@ fn Story.move_shrimp(edit self) {
   proved require @is_sound()
   claim @is_sound()
 
+  claim if not @tank.is_warned { is_after_shrimp(old self, self) }
+
   // The tank accepts every move that it's given, so the panic below is never reached.
   claim before Tank.act(given, move) { given.allows(move) }
   claim every material: Material { @tank.grains(material) == (old @tank).grains(material) }
@@ -168,12 +188,18 @@ fn Story.move_shrimp(edit self) {
 
   if not @tank.act(@move) { panic("the digger proposed a move that breaks a rule") }
   proof digger.still_fits(@digger, old @tank, @move, @tank)
+  proof ground_wears_down(old @tank.zones, @tank.zones)
+  proof if @move is :rest | :walk(_) {
+    digger.same_errands(@plan, @digger, old @tank, @digger, @tank, @tank.shrimp)
+  }
 }
 
 fn Story.move_sand(edit self) {
   proved require @is_sound()
   claim @is_sound()
   claim every material: Material { @tank.grains(material) == (old @tank).grains(material) }
+
+  claim is_after_sand(old self, self)
 
   // Unless repairs are under way, each grain that slides into a dug cell joins the fall.
   spec earlier = (old @damage).falling()
@@ -198,17 +224,20 @@ fn Story.move_sand(edit self) {
   fallen = @slides.filter(slide => enters_burrow(@tank, slide))
   @walls.jam(edit @tank, fallen)
   proof digger.still_fits(@digger, old @tank, :rest, @tank)
+  proof ground_wears_down(old @tank.zones, @tank.zones)
   @count_fallen(fallen)
 }
 
 fn Story.count_fallen(edit self, fallen: [Slide]) {
   claim @digger.has_same_route(old @digger)
+  claim if fallen.is_empty() { identical(@damage, old @damage) }
   spec earlier = (old @damage).falling()
   claim @damage.is_told == old @damage.is_told
   claim if @damage.is_told { @damage.falling() == earlier } else { @has_counted(earlier, fallen) }
 
   for done, slide in fallen {
     invariant @digger.has_same_route(old @digger)
+    invariant if done == 0 { identical(@damage, old @damage) }
     invariant @damage.is_told == old @damage.is_told
     invariant if @damage.is_told {
       @damage.falling() == earlier
@@ -259,7 +288,7 @@ fn enters_burrow(tank: Tank, slide: Slide) -> Bool {
 
 fn Story.review_damage(edit self) {
   proved require @is_sound()
-  claim @is_sound()
+  claim @is_sound() and is_after_damage(old self, self)
 
   event = @damage.news(@tank, @move, @time) else return
   @note(event)
@@ -297,7 +326,7 @@ fn Story.note_digging(edit self, spot: Spot) {
 
 fn Story.review_chamber(edit self) {
   proved require @is_sound()
-  claim @is_sound()
+  claim @is_sound() and is_after_chamber(old self, self)
 
   if @plan.chamber is some(chamber) and @plan.is_dug(@tank, chamber) {
     @note_once(:dug_chamber(chamber))
@@ -316,6 +345,7 @@ fn Story.choose_chamber(edit self) {
 fn Story.consider_ending(edit self) {
   proved require @is_sound() and @tank.is_warned == (lookout.threat(@visits, @time) is not none)
   claim @is_sound() and @plan.chambers == old @plan.chambers
+  claim if @ending is none and @is_past_alarms() { is_after_considering(old self, self) }
   claim if old @ending is none and @ending is some(ending) {
     @entries.last()?.event == :ended(ending) and (ending != :finished or @is_finished())
   }

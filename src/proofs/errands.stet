@@ -131,9 +131,28 @@ spec fn way_home(tank: Tank, plan: Plan, spot: Spot) -> (Int, Int) {
 // for a new one, each route home ends nearer than the last, and any other ends with a dig or a
 // drop.
 pub spec fn Digger.errands_left(self, tank: Tank, plan: Plan, shrimp: Spot) -> (Int, Int, Int) {
+  opaque
+
+  claim result.0 >= 0 and result.1 >= 0 and result.2 >= 0
+
   legs = @legs.items()
   if legs.any(leg => leg.is_open != tank.is_open(leg.spot)) { return (3, 0, legs.size) }
   if legs.size > 0 and @errand != :go_home { return (0, 0, legs.size) }
   (zone, distance) = way_home(tank, plan, legs.last()?.spot else shrimp)
   (1 + zone, distance, legs.size)
+}
+
+pub proof fn same_errands(
+  plan: Plan,
+  digger: Digger,
+  tank: Tank,
+  later_digger: Digger,
+  later_tank: Tank,
+  shrimp: Spot,
+) {
+  require later_digger.has_same_route(digger),
+    later_tank.has_same_water(tank),
+    later_tank.zones == tank.zones
+  claim later_digger.errands_left(later_tank, plan, shrimp)
+    == digger.errands_left(tank, plan, shrimp)
 }
