@@ -24,6 +24,13 @@ pub type Damage {
 }
   claim if @fall is some(fall) { sums_up(fall, @arrivals) }
 
+  // Nothing else adds to a fall or takes from it, and grains only go uncounted once one has been
+  // told.
+  claim every method except [add_fallen, news] { @falling() == (old self).falling() }
+  claim every method {
+    if @is_told and not old @is_told { old @fall is not none and @fall is none }
+  }
+
 spec fn sums_up(fall: Fall, arrivals: [Fallen]) -> Bool {
   arrivals.size > 0
     and fall.grains.size == count_different(arrivals)
@@ -55,7 +62,11 @@ pub spec fn Damage.falling(self) -> [Fallen] {
   if @fall is none { [] } else { @arrivals }
 }
 
-pub fn Damage.new() -> Damage { Damage {} }
+pub fn Damage.new() -> Damage {
+  claim not result.is_told and not result.is_falling()
+
+  Damage {}
+}
 
 pub fn Damage.is_falling(self) -> Bool { @fall is not none }
 

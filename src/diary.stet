@@ -81,7 +81,7 @@ pub fn Ending.sentence(self) -> Text {
 }
 
 // The entries, and then a count of the grains before and after.
-pub fn write(entries: [Entry], first: Tank, last: Tank) -> Text {
+pub fn write(entries: [Entry], first: Tank, last: Tank) -> Text uses nothing {
   var text = "Burrow Behind Glass: the diary\n\n"
   for entry in entries {
     text.add("{clock(entry.time).pad_start(7)}  {entry.event.sentence()}\n")

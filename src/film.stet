@@ -58,13 +58,14 @@ fn frame_times(totals: [Int], count: FrameCount) -> List<Int> {
 
 // Passes each frame to `show` with its number, which counts from 1, and returns the ended story.
 // The story is run twice, since its pace can't be set until its length is known.
+// It can't read a clock or fresh random numbers, so the same arguments give the same film.
 pub fn shoot<E>(
   scene: Scene,
   seed: Int,
   count: FrameCount,
   scale: picture.Scale,
   show: fn(Int, Canvas) fails E,
-) -> Story {
+) -> Story uses nothing {
   var story = Story.new(scene, seed), camera = Camera.new(scale, story.tank)
   for index, time in frame_times(running_interest(scene, seed), count) {
     invariant story.is_sound()
