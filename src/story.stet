@@ -150,6 +150,7 @@ fn Story.keep_lookout(edit self) {
   proved require @is_sound()
   claim @is_sound()
 
+  claim @tank.is_warned == (lookout.threat(@visits, @time) is not none)
   claim if (old self).is_past_alarms() { identical(self, old self) }
 
   threat = lookout.threat(@visits, @time)
@@ -173,6 +174,7 @@ fn Story.move_shrimp(edit self) {
   proved require @is_sound()
   claim @is_sound()
 
+  claim @tank.is_warned == old @tank.is_warned
   claim if not @tank.is_warned { is_after_shrimp(old self, self) }
 
   // The tank accepts every move that it's given, so the panic below is never reached.
@@ -199,6 +201,7 @@ fn Story.move_sand(edit self) {
   claim @is_sound()
   claim every material: Material { @tank.grains(material) == (old @tank).grains(material) }
 
+  claim @tank.is_warned == old @tank.is_warned
   claim is_after_sand(old self, self)
 
   // Unless repairs are under way, each grain that slides into a dug cell joins the fall.
@@ -343,7 +346,8 @@ fn Story.choose_chamber(edit self) {
 }
 
 fn Story.consider_ending(edit self) {
-  proved require @is_sound() and @tank.is_warned == (lookout.threat(@visits, @time) is not none)
+  proved require @is_sound()
+  proved require if @tank.is_warned { @visits.any(visit => @time <= visit.arrives + visit.stays) }
   claim @is_sound() and @plan.chambers == old @plan.chambers
   claim if @ending is none and @is_past_alarms() { is_after_considering(old self, self) }
   claim if old @ending is none and @ending is some(ending) {
