@@ -82,21 +82,7 @@ pub fn Story.tick(edit self) {
   // The open water never comes to count as burrow.
   claim tank.keeps_zones(old @tank.zones, @tank.zones)
 
-  // It only passes through a grain by wriggling, and only wriggles to take cover or to bring a load
-  // out. Wherever it digs or wriggles in the burrow is a tunnel, which it has to leave clear.
-  claim (old @tank).is_open(@tank.shrimp) or @move is :wriggle(_)
-  claim if @move is :wriggle(_) {
-    @tank.is_warned or (@digger.errand == :haul and @tank.load.size > 0)
-  }
-
-  claim if @move is :dig(way) | :wriggle(way) {
-    @tank.zones.get((old @tank).shrimp.toward(way)) is some(:dug | :outside)
-  }
-
-  // The load only gets smaller when the shrimp puts a grain down outside.
-  claim if @tank.load.size < old @tank.load.size {
-    @move is :drop(way) and (old @tank).is_outside((old @tank).shrimp.toward(way))
-  }
+  claim is_move_fair(old @tank, self)
 
   // A story only ends as finished if it is, and its diary's last entry says how it ended.
   claim @plan.chambers == old @plan.chambers
@@ -129,6 +115,39 @@ pub fn Story.tick(edit self) {
   }
 }
 
+// The rules for the move that the shrimp has just made.
+pub spec fn is_move_fair(before: Tank, story: Story) -> Bool {
+  after = story.tank
+
+  // It only passes through a grain by wriggling, and only wriggles to take cover or to bring a load
+  // out. So it has to walk to its work.
+  wriggles_fairly = if story.move is :wriggle(_) {
+    after.is_warned or (story.digger.errand == :haul and after.load.size > 0)
+  } else {
+    before.is_open(after.shrimp)
+  }
+
+  // Wherever it digs or wriggles in the burrow is a tunnel, which it has to leave clear.
+  leaves_tunnel = if story.move is :dig(way) | :wriggle(way) {
+    after.zones.get(before.shrimp.toward(way)) is some(:dug | :outside)
+  }
+
+  // The load only gets smaller when the shrimp puts a grain down outside.
+  drops_outside = if after.load.size < before.load.size {
+    story.move is :drop(way) and before.is_outside(before.shrimp.toward(way))
+  }
+
+  wriggles_fairly and leaves_tunnel and drops_outside
+}
+
+// What the shrimp and the sand both leave alone.
+spec fn keeps_ground(before: Tank, after: Tank) -> Bool {
+  after.is_warned == before.is_warned
+    and tank.has_same_stones(before.cells, after.cells)
+    and tank.keeps_zones(before.zones, after.zones)
+    and every material: Material { after.grains(material) == before.grains(material) }
+}
+
 // Every entry is written here, so every caller has to prove that what it says is so.
 fn Story.note(edit self, take event: Event) {
   proved require @bears_out(event)
@@ -148,9 +167,9 @@ fn Story.note_once(edit self, take event: Event) {
 
 fn Story.keep_lookout(edit self) {
   proved require @is_sound()
-  claim @is_sound()
-
-  claim @tank.is_warned == (lookout.threat(@visits, @time) is not none)
+  claim @is_sound() and @tank.is_warned == (lookout.threat(@visits, @time) is not none)
+  claim @tank.cells == old @tank.cells and @tank.zones == old @tank.zones
+  claim @tank.shrimp == old @tank.shrimp and @tank.load == old @tank.load
   claim if (old self).is_past_alarms() { identical(self, old self) }
 
   threat = lookout.threat(@visits, @time)
@@ -172,14 +191,13 @@ fn Story.keep_lookout(edit self) {
 
 fn Story.move_shrimp(edit self) {
   proved require @is_sound()
-  claim @is_sound()
-
-  claim @tank.is_warned == old @tank.is_warned
+  claim @is_sound() and keeps_ground(old @tank, @tank)
+  claim @tank.shrimp.distance(old @tank.shrimp) <= 1 and is_move_fair(old @tank, self)
+  claim if @tank.is_warned and (old @tank).is_hidden() { @tank.is_hidden() }
   claim if not @tank.is_warned { is_after_shrimp(old self, self) }
 
   // The tank accepts every move that it's given, so the panic below is never reached.
   claim before Tank.act(given, move) { given.allows(move) }
-  claim every material: Material { @tank.grains(material) == (old @tank).grains(material) }
 
   @move = @digger.next_move(@tank, @plan)
   match @move {
@@ -198,11 +216,9 @@ fn Story.move_shrimp(edit self) {
 
 fn Story.move_sand(edit self) {
   proved require @is_sound()
-  claim @is_sound()
-  claim every material: Material { @tank.grains(material) == (old @tank).grains(material) }
-
-  claim @tank.is_warned == old @tank.is_warned
-  claim is_after_sand(old self, self)
+  claim @is_sound() and keeps_ground(old @tank, @tank) and is_after_sand(old self, self)
+  claim @tank.shrimp == old @tank.shrimp and @tank.is_hidden() == (old @tank).is_hidden()
+  claim @tank.load == old @tank.load and @digger.errand == old @digger.errand
 
   // Unless repairs are under way, each grain that slides into a dug cell joins the fall.
   spec earlier = (old @damage).falling()
@@ -291,7 +307,7 @@ fn enters_burrow(tank: Tank, slide: Slide) -> Bool {
 
 fn Story.review_damage(edit self) {
   proved require @is_sound()
-  claim @is_sound() and is_after_damage(old self, self)
+  claim @is_sound() and is_after_damage(old self, self) and @digger.errand == old @digger.errand
 
   event = @damage.news(@tank, @move, @time) else return
   @note(event)
@@ -329,7 +345,7 @@ fn Story.note_digging(edit self, spot: Spot) {
 
 fn Story.review_chamber(edit self) {
   proved require @is_sound()
-  claim @is_sound() and is_after_chamber(old self, self)
+  claim @is_sound() and is_after_chamber(old self, self) and @digger.errand == old @digger.errand
 
   if @plan.chamber is some(chamber) and @plan.is_dug(@tank, chamber) {
     @note_once(:dug_chamber(chamber))
@@ -348,7 +364,9 @@ fn Story.choose_chamber(edit self) {
 fn Story.consider_ending(edit self) {
   proved require @is_sound()
   proved require if @tank.is_warned { @visits.any(visit => @time <= visit.arrives + visit.stays) }
-  claim @is_sound() and @plan.chambers == old @plan.chambers
+  claim @is_sound()
+    and @plan.chambers == old @plan.chambers
+    and @digger.errand == old @digger.errand
   claim if @ending is none and @is_past_alarms() { is_after_considering(old self, self) }
   claim if old @ending is none and @ending is some(ending) {
     @entries.last()?.event == :ended(ending) and (ending != :finished or @is_finished())
