@@ -132,11 +132,7 @@ fn Digger.follow(edit self, tank: Tank, errand: Errand, spots: [Spot]) {
 
   @errand = errand
   @is_idle = spots.is_empty()
-  for done, spot in spots {
-    invariant are_legs_of(@legs.items(), tank, spots[..done])
-
-    @legs.push_back(Leg { spot, is_open: tank.is_open(spot) })
-  }
+  for spot in spots { @legs.push_back(Leg { spot, is_open: tank.is_open(spot) }) }
 }
 
 // The heaps spread as they grow, on both sides of the entrance. A hasty load is tipped at its lip.

@@ -37,7 +37,6 @@ fn running_interest(scene: Scene, seed: Int) -> List<Int> {
       left.10,
       left.11,
     )
-    invariant story.is_sound()
 
     story.tick()
     totals.push(totals[totals.size - 1] + interest(story))
@@ -71,8 +70,6 @@ pub fn shoot<E>(
     invariant story.is_sound()
 
     while story.time < time {
-      invariant story.is_sound()
-
       story.tick()
       camera.follow(story)
     }

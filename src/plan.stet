@@ -123,7 +123,6 @@ pub fn Plan.choose(edit self, tank: Tank) {
   @tunnel.clear()
   @chamber = none
   spots = found else return
-  prove every spot in spots { reach.can_enter(tank.drawn, spot) }
   proof reach.link_path(tank.drawn, @start, spots)
   @chamber = @chamber_at.at(spots.last() else @start)
   if spots.first_where(spot => not tank.is_outside(spot)) is some(spot) { @entrance = spot }

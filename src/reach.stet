@@ -23,11 +23,7 @@ pub spec fn are_linked(cells: Grid<Cell>, a: Spot, b: Spot) -> Bool {
   }
 }
 
-pub proof fn link_itself(cells: Grid<Cell>, spot: Spot) {
-  claim are_linked(cells, spot, spot)
-
-  unfold are_linked(cells, spot, spot)
-}
+pub proof fn link_itself(cells: Grid<Cell>, spot: Spot) { claim are_linked(cells, spot, spot) }
 
 pub proof fn link_step(cells: Grid<Cell>, start: Spot, from: Spot, to: Spot) {
   require are_linked(cells, start, from),
@@ -35,17 +31,11 @@ pub proof fn link_step(cells: Grid<Cell>, start: Spot, from: Spot, to: Spot) {
     can_enter(cells, from),
     can_enter(cells, to)
   claim are_linked(cells, start, to)
-
-  unfold are_linked(cells, start, from)
-  unfold are_linked(cells, start, to)
-  prove from.is_beside(to)
 }
 
 pub proof fn linked_is_inside(cells: Grid<Cell>, region: SpecSet<Spot>, a: Spot, b: Spot) {
   require is_walled(cells, region), are_linked(cells, a, b)
   claim region.has(a) == region.has(b)
-
-  unfold are_linked(cells, a, b)
 }
 
 pub proof fn link_path(cells: Grid<Cell>, start: Spot, spots: [Spot]) {
@@ -59,8 +49,8 @@ pub proof fn link_path(cells: Grid<Cell>, start: Spot, spots: [Spot]) {
   if spots.last() is some(end) {
     earlier = spots[..spots.size - 1]
     link_path(cells, start, earlier)
+
+    // The path is linked as far as its last step, and that step adds one more link.
     link_step(cells, start, earlier.last() else start, end)
-  } else {
-    link_itself(cells, start)
   }
 }

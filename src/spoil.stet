@@ -24,11 +24,7 @@ pub fn could_roll_in(tank: Tank, plan: Plan, tip: Spot) -> Bool {
     if row.any(spot => not tank.is_outside(spot) or plan.is_marked(spot)) { return true }
     var next_row = List<Spot>()
     for spot in row {
-      invariant every next in next_row { next.y == y + 1 }
-
       for dx in -1..2 {
-        invariant every next in next_row { next.y == y + 1 }
-
         if could_slide(tank, plan, spot, dx) { next_row.push_unique(spot.offset(dx, 1)) }
       }
     }

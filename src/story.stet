@@ -244,6 +244,12 @@ fn Story.move_sand(edit self) {
   @walls.jam(edit @tank, fallen)
   proof digger.still_fits(@digger, old @tank, :rest, @tank)
   proof ground_wears_down(old @tank.zones, @tank.zones)
+
+  // If no sand slid, an idle shrimp still has nothing to do.
+  prove @digger.may_rest(@tank, @plan) by {
+    if @slides.is_empty() { plan.same_work(@plan, old @tank, @tank) }
+  }
+
   @count_fallen(fallen)
 }
 

@@ -395,7 +395,6 @@ fn Tank.walk(edit self, to: Spot) -> Bool {
   proved require to.distance(@shrimp) == 1
 
   if not @is_open(to) or @is_forbidden(@shrimp, to) { return false }
-  proof reach.link_step(@drawn, @start, @shrimp, to)
   @shrimp = to
   true
 }

@@ -54,9 +54,6 @@ pub proof fn still_fits(digger: Digger, before: Tank, move: Move, after: Tank) {
   require move is :dig(_) | :drop(_) or after.load.size == before.load.size
   claim digger.fits(after)
 
-  unfold digger.fits_after(before, move)
-  unfold digger.fits(before)
-  unfold digger.fits(after)
   prove every spot: Spot {
     can_enter(after.cells, spot) == can_enter(before.cells, spot)
   }
@@ -94,29 +91,8 @@ proof fn no_work_is_missed(tank: Tank, plan: Plan, needs_repair: Bool) {
   prove every region: SpecSet<Spot> {
     if lacks_work(tank, plan, needs_repair, region) { tank.is_clear() and not plan.has_work(tank) }
   } by {
-    prove every spot: Spot {
-      if can_enter(tank.cells, spot) { step_cost(tank, plan, spot) is not none }
-    }
-
-    prove reach.is_walled(tank.drawn, region)
+    // The region has the shrimp, so it has the start, and all that's linked to the start.
     reach.linked_is_inside(tank.drawn, region, tank.start, tank.shrimp)
-    prove every spot: Spot {
-      if tank.zones.get(spot) == :dug { tank.is_open(spot) }
-    } by {
-      reach.linked_is_inside(tank.drawn, region, tank.start, spot)
-      prove work_cost(tank, plan, needs_repair, spot) is none
-    }
-
-    prove every spot: Spot {
-      if tank.cells.has(spot)
-          and plan.is_next(spot)
-          and reach.are_linked(tank.drawn, tank.start, spot) {
-        tank.is_open(spot)
-      }
-    } by {
-      reach.linked_is_inside(tank.drawn, region, tank.start, spot)
-      prove work_cost(tank, plan, needs_repair, spot) is none
-    }
   }
 }
 

@@ -79,7 +79,6 @@ proof fn sweep_goes_on(
 
   claim is_swept_to(first, after, slides, from.y, side, step + 1)
 
-  unfold is_slid(before, after, from, to)
   prove before.is_open_water(from.toward(:up)) == first.is_open_water(from.toward(:up))
   prove if first.is_open_water(from.toward(:left)) { before.is_open_water(from.toward(:left)) }
   prove if first.is_open_water(from.toward(:right)) { before.is_open_water(from.toward(:right)) }
@@ -151,8 +150,6 @@ proof fn ids_keep_up(
   }
 
   claim are_ids_swept_to(first, after, slides, from.y, side, step + 1)
-
-  unfold is_id_slid(before, after, from, to)
 }
 
 // How high the grains lie: each counts for the number of cells from its own to the last.
@@ -172,25 +169,7 @@ spec fn lift_of(ids: [GrainId?]) -> Int {
   }
 }
 
-proof fn lift_with(ids: [GrainId?], at: Int, id: GrainId?) {
-  require 0 <= at < ids.size
-  claim lift_of(ids.with_item_at(at, id))
-    == lift_of(ids)
-      + (if id is none { 0 } else { ids.size - at })
-      - (if ids[at] is none { 0 } else { ids.size - at })
-
-  if at > 0 {
-    lift_with(ids[1..], at - 1, id)
-    prove ids.with_item_at(at, id)[1..] == ids[1..].with_item_at(at - 1, id)
-  } else {
-    prove ids.with_item_at(at, id)[1..] == ids[1..]
-  }
-}
-
 proof fn falling_lowers(ids: [GrainId?], from: Int, to: Int) {
   require 0 <= from < to < ids.size, ids[from] is not none, ids[to] is none
   claim lift_of(ids.with_item_at(from, ids[to]).with_item_at(to, ids[from])) < lift_of(ids)
-
-  lift_with(ids, from, ids[to])
-  lift_with(ids.with_item_at(from, ids[to]), to, ids[from])
 }
