@@ -60,8 +60,8 @@ pub type Tank {
     every id: GrainId { @tipped.has(id) == ((old @tipped).has(id) or put_down == id) }
   }
 
-  // Only the shrimp's moves and the sweep change which grain is where.
-  claim every pub method except [act, slide] { @has_same_grains(old self) }
+  // Only the shrimp's moves and the sweep change which grain is where, or a cell's zone.
+  claim every pub method except [act, slide] { @has_same_grains(old self) and @zones == old @zones }
 
   // The shrimp is always in an open cell.
   claim @cells.get(@shrimp) == :water
@@ -167,6 +167,7 @@ pub fn Tank.new(cells: Grid<Cell>, shrimp: Spot) -> Tank {
 
   // The outside is the water above the seabed, and all the rest is burrow.
   claim every spot: Spot { result.is_outside(spot) == is_above_seabed(cells, spot) }
+  claim every spot: Spot { result.zones.get(spot) != :dug }
 
   proof reach.link_itself(cells, shrimp)
   Tank {
@@ -363,9 +364,15 @@ pub fn Tank.act(edit self, move: Move) -> Bool {
       }
   }
 
-  // A cell of the burrow that it has dug or wriggled into is a tunnel from then on.
+  // A cell of the burrow that it has dug or wriggled into is a tunnel from then on, and no other
+  // is.
   claim if result and move is :dig(way) | :wriggle(way) {
     @zones.get((old @shrimp).toward(way)) is some(:dug | :outside)
+  }
+
+  claim every spot: Spot {
+    @zones.get(spot) == (old @zones).get(spot)
+      or (move is :dig(way) | :wriggle(way) and spot == (old @shrimp).toward(way))
   }
 
   // Each id goes where its grain does.
@@ -442,6 +449,9 @@ fn Tank.wriggle(edit self, to: Spot) -> Bool {
 fn Tank.line_walls(edit self, spot: Spot) {
   proved require @is_open(spot) and are_linked(@drawn, @start, spot)
   claim @has_same_grains(old self)
+  claim every other: Spot {
+    other == spot or @zones.get(other) == (old @zones).get(other)
+  }
 
   if @is_outside(spot) { return }
   @zones.set(spot, :dug)
