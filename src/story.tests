@@ -112,6 +112,12 @@ test "a story that can't be finished says why" {
   expect watch(scene_of("@ = m"), 1).ending == :no_room
 }
 
+test "the shrimp gives up if the sand keeps running back in" {
+  drawing = "~~~~~~~~ ~@~~~~~~ ~~~~~~~~ ~~~~~~~~ .ss...~. .s.s..~# ......s."
+  story = watch(scene_of(drawing), 4753)
+  expect story.ending == :worn_out and story.time == 9 * 60 + 31
+}
+
 test "with no chambers, there's nothing to do" {
   expect events(watch(scene_of(each("@", "@~ ..")), 1)) == [:ended(:finished)]
 }
