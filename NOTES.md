@@ -14,6 +14,10 @@
 7. A fall's number is the number of different grains that fell, however they rolled.
 8. The diary calls a fall spoil only if the shrimp had tipped every grain in it outside before that
    grain fell.
+9. A load is three grains at most, and is only put down outside.
+10. The shrimp only wriggles during a warning, or while it's taking a load out.
+11. Every story ends, and the shrimp never plans a move that the rules forbid.
+12. A frame shows the ground and the grain counts as they are at the time on its clock.
 
 ## Other rules
 - The burrow is every cell below the seabed, which is the first solid cell of each column of the
@@ -22,9 +26,10 @@
   overhang, counts as burrow.
 - Mud and stones stay where they're drawn, as if wedged between the panes. Mud that has been dug is
   a loose pellet, and slides as sand does.
-- A shrimp that's shut in wriggles out, passing grains behind it, and comes back to carry those out.
-- A load is up to three grains. Repairs come before new digging, and the nearest chamber is dug
-  first. The diary numbers chambers, rows and columns from 1, in reading order.
+- A shrimp that's shut in, or whose way around is much longer, wriggles through, passing grains
+  behind it. It comes back to carry out those that it left in the burrow.
+- Repairs come before new digging, and the nearest chamber is dug first. The diary numbers chambers,
+  rows and columns from 1, in reading order.
 - Digging packs the sand around it. A packed wall may give way soon after new sand is dug, or as a
   predator passes, but each spot starts only one collapse.
 - Now and then the shrimp tips a load at the lip of the entrance, and it slides back in.

@@ -52,26 +52,55 @@ times are on the story's clock, where each step takes a second. Leave open seabe
 the entrance, since the shrimp stops when every place for spoil would roll it back in.
 
 ## What's proved
-For any tank, and every second of its story:
+For any scene that has been read, any seed, and every second of its story:
+
+**Grains**
 - The amounts of sand, mud and stone don't change, counting what the shrimp carries.
 - No stone is dug or moved.
-- The shrimp is in an open cell, and has moved by one cell at most, never diagonally.
+- A load is three grains at most, and is only put down outside.
+
+**The shrimp**
+- It's in an open cell, and has moved by one cell at most, never diagonally.
+- It only gets through a grain by wriggling, and only wriggles during a warning or while it's taking
+  a load out. So it has to walk to its work. That it walks around when it can is only tested.
+- It never plans a move that the rules forbid, or a step to a cell that isn't next to it.
+
+**The warning**
 - If the shrimp was in the burrow and the lookout's warning is on, it's still in the burrow. The
   warning is on from 20 seconds before each predator arrives until it has gone.
+- At the start, the outside is exactly the water above the seabed, and the rest is burrow. None of
+  the outside ever becomes burrow.
+- A cell of the burrow only becomes outside as the sand slides, and only if it has the outside's open
+  water just above it, and holds no stone, firm mud or shrimp. Whenever the sand is swept, a hollow
+  in the seabed does become outside, and so does an open cell that has lost its roof and a wall. The
+  sweep is skipped while the sand is at rest, and that no grain could then slide is only tested.
 
-The proofs don't rule out a panic, or say that anything gets dug. Which cells count as the burrow is
-only tested.
+**The diary**
+- Every story ends, with a last entry that says how. The proof doesn't say how soon.
+- When it says "finished", the shrimp carries nothing, every chamber is clear, and so is every cell
+  that it has dug or wriggled into and that's still part of the burrow.
+- No two grains have the same id, each id follows its grain, and a grain counts as tipped only once
+  the shrimp has put it down outside.
+- A fall's number is the number of different grains that slid into dug cells during it. It's called
+  spoil if, and only if, its first grain came from outside and each had been tipped before it fell.
+  When a fall ends, and when repairs stop grains being counted, are only tested.
+
+The compiler also checks that the film and the diary read no clock and no fresh random numbers.
+
+The proofs stop at the story: they don't cover reading the scene, the diary's words or the pictures.
+They don't say that a burrow ever gets finished. Nor do they rule out a panic for another reason
+than a bad move, such as an overflow, which is checked at run time. A panic would count as an end.
 
 ## What's only tested
-- Reading the scene, the sliding of sand, collapses and repairs, the diary's words and the pictures.
-- The diary counts each grain of a fall once, and only calls a fall spoil if the shrimp had tipped
-  all of it outside. The entries are compared with a slow model that follows every grain.
+- Reading the scene, where sand slides to, collapses and repairs, and the diary's words.
+- Each saved frame shows the ground, the grain counts and the news of the time on its clock. One
+  scene's frames are read back, cell by cell and letter by letter. The last is the story's end.
+- The diary's entries for falls, and their times, agree with a slow model that follows every grain.
 - Routes are the cheapest, by comparison with a slow search.
+- The shrimp walks a long way around rather than wriggle. In the lagoon, it wriggles less than once
+  for each hundred steps.
 - On generated ground with room for the spoil, every chamber that stones don't wall in gets dug.
-  When the diary says "finished", the chambers and tunnels are clear and the shrimp carries nothing.
+- The reason that the diary gives when the shrimp can't finish.
 - The shrimp gets inside before the lagoon's predators are overhead. In another scene it may be too
   far away, and the diary then says so.
 - The same scene, options and seed give the same files.
-
-Each move that the shrimp plans is checked as it's made, and one that the rules forbid would stop
-the program.
