@@ -70,10 +70,10 @@ For any scene that has been read, any seed, and every second of its story:
   warning is on from 20 seconds before each predator arrives until it has gone.
 - At the start, the outside is exactly the water above the seabed, and the rest is burrow. None of
   the outside ever becomes burrow.
-- A cell of the burrow only becomes outside as the sand slides, and only if it has the outside's open
-  water just above it, and holds no stone, firm mud or shrimp. Whenever the sand is swept, a hollow
-  in the seabed does become outside, and so does an open cell that has lost its roof and a wall. The
-  sweep is skipped while the sand is at rest, and that no grain could then slide is only tested.
+- A cell of the burrow only becomes outside as the sand slides, and only if it has open water of the
+  outside just above it, and holds no stone, firm mud or shrimp. When sand slides, a hollow that it
+  leaves in the seabed does become outside, and so does an open cell that had lost its roof and a
+  wall. That sand slides whenever it can is only tested.
 
 **The diary**
 - Every story ends, with a last entry that says how. The proof doesn't say how soon.

@@ -100,7 +100,11 @@ pub fn Story.tick(edit self) {
   spec warned = self
   @move_shrimp()
   spec moved = self
+
+  // Stated after each change to the tank, for a steadier proof.
+  prove is_move_fair(old @tank, self)
   @move_sand()
+  prove is_move_fair(old @tank, self)  // As above.
   spec slid = self
   @review_damage()
   spec told = self
