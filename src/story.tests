@@ -101,6 +101,44 @@ test "the story waits for the last predator" {
   expect events(story).has(:passed(:shark, true)) and story.ending == :finished
 }
 
+// The open cells that water joins to the top of the tank.
+fn open_to_the_sea(tank: Tank) -> Set<Spot> {
+  tops = tank.cells.spots().filter(spot => spot.y == 0 and tank.is_open(spot))
+  flood(tops, spot => tank.is_open(spot))
+}
+
+fn flood(starts: [Spot], can_enter: fn(Spot) -> Bool) -> Set<Spot> {
+  var found = Set.of(starts), pending = copy starts
+  while pending.pop() is some(spot) {
+    for next in [spot.offset(0, 1), spot.offset(0, -1), spot.offset(1, 0), spot.offset(-1, 0)] {
+      if can_enter(next) and not found.has(next) {
+        found.add(next)
+        pending.push(next)
+      }
+    }
+  }
+
+  found
+}
+
+test "spoil that plugs a tunnel where it crosses a cave is cleared" {
+  sea = "~~~~~~~~~~~ ~~~~~~~~~~~ ~~~~~@~~~~~"
+  drawn = scene_of("{sea} =========== =========== =========== =====~~==== ==mm=======")
+  story = watch(drawn, 23)
+  expect story.ending == :finished and open_to_the_sea(story.tank).has(drawn.chambers[0][0])
+}
+
+test "a chamber whose sand drains into a cave still gets a tunnel" {
+  drawn = scene_of("~~~~~~~~ ~~~~~~~~ ~~~~@~~~ ======== ======== ====s=== ====~===")
+  story = watch(drawn, 1)
+  expect story.ending == :finished and open_to_the_sea(story.tank).has(drawn.chambers[0][0])
+}
+
+test "a shrimp that dug in doesn't end the story buried" {
+  story = watch(with_shark(scene_of("~~~~~~ ~~~~~~ ~~@~~~ ======"), 0), 1)
+  expect story.ending == :finished and open_to_the_sea(story.tank).has(story.tank.shrimp)
+}
+
 test "a seed decides the story" {
   drawn = read_scene(lagoon)
   expect tell(drawn, 1).entries == tell(drawn, 1).entries
@@ -149,17 +187,7 @@ fn jumble(seed: Int, depth: Int, shelf: Size) -> Text {
 
 // The spots that aren't cut off from the start by stones.
 fn reachable(drawn: Scene) -> Set<Spot> {
-  var found = Set.of([drawn.start]), pending: List<Spot> = [drawn.start]
-  while pending.pop() is some(spot) {
-    for next in [spot.offset(0, 1), spot.offset(0, -1), spot.offset(1, 0), spot.offset(-1, 0)] {
-      if drawn.cells.get(next) is some(cell) and cell != :stone and not found.has(next) {
-        found.add(next)
-        pending.push(next)
-      }
-    }
-  }
-
-  found
+  flood([drawn.start], spot => drawn.cells.get(spot) is some(cell) and cell != :stone)
 }
 
 test "with room for the spoil, every chamber that stones don't wall in is dug" (
