@@ -54,12 +54,15 @@ pub spec fn Story.is_sound(self) -> Bool {
 }
 
 // Every chamber and tunnel is clear, none of a tunnel is left to dig, and the shrimp has no load.
+// It could walk to each chamber, and out to the top of the tank.
 pub spec fn Story.is_finished(self) -> Bool {
   @tank.load.is_empty()
     and @tank.is_clear()
     and @plan.tunnel.is_empty()
+    and (any spot: Spot { spot.y == 0 and @tank.can_walk_to(spot) })
     and every chamber in @plan.chambers {
-      every spot in chamber { @tank.cells.get(spot) == :water }
+      (every spot in chamber { @tank.cells.get(spot) == :water })
+        and any spot in chamber { @tank.can_walk_to(spot) }
     }
 }
 

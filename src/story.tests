@@ -40,6 +40,9 @@ fn watch(drawn: Scene, seed: Int) -> Story {
     expect last.load.is_empty()
     expect drawn.chambers.all(chamber => chamber.all(spot => last.is_open(spot)))
     expect last.cells.spots().all(spot => last.zones.at(spot) != :dug or last.is_open(spot))
+    joined = open_to_the_sea(last)
+    expect joined.has(last.shrimp)
+      and drawn.chambers.all(chamber => joined.has_all(Set.of(chamber)))
   }
 
   story

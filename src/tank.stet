@@ -289,6 +289,15 @@ pub spec fn Tank.is_clear(self) -> Bool {
   }
 }
 
+// Whether open cells lead all the way from the shrimp to a spot.
+pub spec fn Tank.can_walk_to(self, goal: Spot) -> Bool {
+  any spots: List<Spot> {
+    (spots.last() else @shrimp) == goal and every i, spot in spots {
+      spot.is_beside(if i == 0 { @shrimp } else { spots[i - 1] }) and @is_open(spot)
+    }
+  }
+}
+
 pub fn Tank.has_debris(self) -> Bool {
   claim result == not @is_clear()
 
