@@ -9,7 +9,8 @@
 4. The shrimp never leaves the burrow while the lookout's warning is on, and the warning is on
    whenever a predator is passing.
 5. When the diary calls the burrow finished, every chamber and tunnel is clear, and the shrimp has
-   put its last load down outside. If the shrimp can't finish, the diary says why.
+   put its last load down outside. It could walk to each chamber, and out to the open water. If the
+   shrimp can't finish, the diary says why.
 6. The same scene, options and seed always give the same frames and diary.
 7. A fall's number is the number of different grains that fell, however they rolled.
 8. The diary calls a fall spoil only if the shrimp had tipped every grain in it outside before that
@@ -30,6 +31,8 @@
   behind it. It comes back to carry out those that it left in the burrow.
 - Repairs come before new digging, and the nearest chamber is dug first. The diary numbers chambers,
   rows and columns from 1, in reading order.
+- When all else is done, it clears the fewest grains that open its way out, and its way to each
+  chamber. A chamber whose sand drains into a cave counts as dug, but still gets a tunnel.
 - Digging packs the sand around it. A packed wall may give way soon after new sand is dug, or as a
   predator passes, but each spot starts only one collapse.
 - Now and then the shrimp tips a load at the lip of the entrance, and it slides back in.

@@ -78,7 +78,8 @@ For any scene that has been read, any seed, and every second of its story:
 **The diary**
 - Every story ends, with a last entry that says how. The proof doesn't say how soon.
 - When it says "finished", the shrimp carries nothing, every chamber is clear, and so is every cell
-  that it has dug or wriggled into and that's still part of the burrow.
+  that it has dug or wriggled into and that's still part of the burrow. Open cells lead from the
+  shrimp to each chamber, and to the top of the tank.
 - No two grains have the same id, each id follows its grain, and a grain counts as tipped only once
   the shrimp has put it down outside.
 - A fall's number is the number of different grains that slid into dug cells during it. It's called

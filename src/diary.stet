@@ -11,6 +11,7 @@ pub type Event =
   | first_load_out
   | reached_chamber(Size)
   | dug_chamber(Size)
+  | cut_off(chamber: Size?, tunnel_cells: Size)  // With no chamber, it's the way out.
   | gave_way(Spot)
   | fell_in(grains: Size)
   | slid_back(grains: Size)
@@ -48,6 +49,9 @@ pub fn Event.sentence(self) -> Text {
     :first_load_out => "The first load is tipped on the seabed."
     :reached_chamber(chamber) => "It breaks through into chamber {chamber + 1}."
     :dug_chamber(chamber) => "Chamber {chamber + 1} is dug."
+    :cut_off(some(chamber), cells) => "Chamber {chamber + 1} is cut off, so the shrimp plans a tunnel of {counted(cells, "cell")} to it."
+    :cut_off(none, cells) =>
+      "The way out is blocked, so the shrimp plans a tunnel of {counted(cells, "cell")}."
     :gave_way(spot) => "Collapse! The packed sand gives way at {place(spot)}."
     :fell_in(grains) => "Sand falls into the burrow: {counted(grains, "grain")}."
     :slid_back(grains) => "Spoil slides back down the entrance: {counted(grains, "grain")}."

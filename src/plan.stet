@@ -26,11 +26,10 @@ spec fn are_mapped(chambers: [List<Spot>], chamber_at: Grid<Size?>) -> Bool {
   }
 }
 
-// Whether the chamber that's being dug has a grain left that no stones wall off.
+// Whether there's a grain left to dig that no stones wall off.
 pub spec fn Plan.has_work(self, tank: Tank) -> Bool {
-  @chamber is some(chamber) and any spot: Spot {
-    @chamber_at.get(spot) is some(some(found))
-      and found == chamber
+  any spot: Spot {
+    @is_next(spot)
       and tank.cells.has(spot)
       and not tank.is_open(spot)
       and reach.are_linked(tank.drawn, tank.start, spot)
@@ -123,11 +122,22 @@ pub fn Plan.choose(edit self, tank: Tank) {
   @tunnel.clear()
   @chamber = none
   spots = found else return
-  proof reach.link_path(tank.drawn, @start, spots)
+  proof reach.link_itself(tank.drawn, @start)
+  proof reach.link_path(tank.drawn, @start, @start, spots)
   @chamber = @chamber_at.at(spots.last() else @start)
   if spots.first_where(spot => not tank.is_outside(spot)) is some(spot) { @entrance = spot }
   @tunnel = spots.filter(spot => tank.zones.at(spot) == :undug and not @is_in_chamber(spot))
   for spot in @tunnel { @is_tunnel.set(spot, true) }
+}
+
+// Plans a tunnel through a blockage, when there's no chamber left to dig.
+pub fn Plan.reopen(edit self, grains: [Spot]) {
+  proved require @tunnel.is_empty()
+  claim @chambers == old @chambers and @start == old @start and @chamber == old @chamber
+  claim every spot in grains { @is_next(spot) }
+
+  @tunnel.extend(grains)
+  for spot in grains { @is_tunnel.set(spot, true) }
 }
 
 // Crossing the seabed costs more than digging, so that the entrance is near the start, and new

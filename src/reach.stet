@@ -38,19 +38,20 @@ pub proof fn linked_is_inside(cells: Grid<Cell>, region: SpecSet<Spot>, a: Spot,
   claim region.has(a) == region.has(b)
 }
 
-pub proof fn link_path(cells: Grid<Cell>, start: Spot, spots: [Spot]) {
-  require can_enter(cells, start)
+// Each spot of a path is linked to whatever its origin is.
+pub proof fn link_path(cells: Grid<Cell>, start: Spot, origin: Spot, spots: [Spot]) {
+  require can_enter(cells, origin), are_linked(cells, start, origin)
   require every i, spot in spots {
-    spot.is_beside(if i == 0 { start } else { spots[i - 1] }) and can_enter(cells, spot)
+    spot.is_beside(if i == 0 { origin } else { spots[i - 1] }) and can_enter(cells, spot)
   }
 
-  claim are_linked(cells, start, spots.last() else start)
+  claim every spot in spots { are_linked(cells, start, spot) }
 
   if spots.last() is some(end) {
     earlier = spots[..spots.size - 1]
-    link_path(cells, start, earlier)
+    link_path(cells, start, origin, earlier)
 
     // The path is linked as far as its last step, and that step adds one more link.
-    link_step(cells, start, earlier.last() else start, end)
+    link_step(cells, start, earlier.last() else origin, end)
   }
 }

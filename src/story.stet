@@ -2,6 +2,7 @@
 part proofs/ending
 
 import random
+import ./blockage
 import ./cell { Material }
 import ./collapse { Walls }
 import ./damage { Damage, Fallen }
@@ -60,10 +61,12 @@ pub spec fn Story.is_finished(self) -> Bool {
     and @tank.is_clear()
     and @plan.tunnel.is_empty()
     and (any spot: Spot { spot.y == 0 and @tank.can_walk_to(spot) })
-    and every chamber in @plan.chambers {
-      (every spot in chamber { @tank.cells.get(spot) == :water })
-        and any spot in chamber { @tank.can_walk_to(spot) }
-    }
+    and every chamber in @plan.chambers { is_ready(@tank, chamber) }
+}
+
+spec fn is_ready(tank: Tank, chamber: [Spot]) -> Bool {
+  (every spot in chamber { tank.cells.get(spot) == :water })
+    and any spot in chamber { tank.can_walk_to(spot) }
 }
 
 pub fn Story.tick(edit self) {
@@ -396,9 +399,30 @@ fn Story.consider_ending(edit self) {
   @choose_chamber()
   if @plan.chamber is not none { return }
 
-  undug = List.filled_by<Size>(@plan.chambers.size, index => index)
-    .filter(chamber => not @plan.is_dug(@tank, chamber))
-  @end(if undug.is_empty() { :finished } else { :walled_in(undug) })
+  // A grain in a cave, in a hollow or on the entrance needs no repair, but it can still be a plug.
+  top_row = List.filled_by(@tank.cells.width, x => Spot { x, y: 0 })
+  plug = blockage.find(@tank, top_row) else panic("no stones lie above where the shrimp started")
+  if not plug.is_empty() { return @reopen(none, plug) }
+
+  var walled_in = List<Size>()
+  for chamber in 0..@plan.chambers.size {
+    invariant if walled_in.is_empty() {
+      every spots in @plan.chambers[..chamber] { is_ready(@tank, spots) }
+    }
+
+    found = blockage.find(@tank, @plan.chambers[chamber])
+    if found is some(grains) and not grains.is_empty() { return @reopen(chamber, grains) }
+    if found is none or not @plan.is_dug(@tank, chamber) { walled_in.push(chamber) }
+  }
+
+  @end(if walled_in.is_empty() { :finished } else { :walled_in(walled_in) })
+}
+
+fn Story.reopen(edit self, chamber: Size?, grains: [Spot]) {
+  proved require @plan.tunnel.is_empty()
+
+  @plan.reopen(grains)
+  @note(:cut_off(chamber, grains.size))
 }
 
 fn Story.end(edit self, ending: Ending) {

@@ -135,6 +135,7 @@ test "a chamber whose sand drains into a cave still gets a tunnel" {
   drawn = scene_of("~~~~~~~~ ~~~~~~~~ ~~~~@~~~ ======== ======== ====s=== ====~===")
   story = watch(drawn, 1)
   expect story.ending == :finished and open_to_the_sea(story.tank).has(drawn.chambers[0][0])
+  expect events(story).has(:cut_off(0, 1))
 }
 
 test "a shrimp that dug in doesn't end the story buried" {
