@@ -154,6 +154,10 @@ test "a story that can't be finished says why" {
   expect watch(scene_of("@ = m"), 1).ending == :no_room
 }
 
+test "the shrimp steps aside to tip its load where it was standing" {
+  expect watch(scene_of("~~~~~~~~ ~~~~@~~~ ======== ======== =mmm===="), 8).ending == :finished
+}
+
 test "the shrimp gives up if the sand keeps running back in" {
   drawing = "~~~~~~~~ ~@~~~~~~ ~~~~~~~~ ~~~~~~~~ .ss...~. .s.s..~# ......s."
   story = watch(scene_of(drawing), 4753)
