@@ -1,6 +1,8 @@
 import ./cell { Material }
 import ./drawings { scene_of }
+import ./grid { Direction }
 import ./scene
+import ./spoil
 
 const lagoon: [u8] = embed "../scenes/lagoon.txt"
 
@@ -45,7 +47,19 @@ fn watch(drawn: Scene, seed: Int) -> Story {
       and drawn.chambers.all(chamber => joined.has_all(Set.of(chamber)))
   }
 
+  if story.ending == :no_room {
+    expect not last.load.is_empty()
+    expect last.cells.spots().filter(spot => has_room(story, spot)) == []
+  }
+
   story
+}
+
+// Whether a grain could be put here from an open cell, and would stay outside.
+fn has_room(story: Story, spot: Spot) -> Bool {
+  spoil.is_tip(story.tank, spot)
+    and not spoil.could_roll_in(story.tank, story.plan, spot)
+    and Direction.all.any(way => story.tank.is_open(spot.toward(way)))
 }
 
 fn events(story: Story) -> List<Event> { story.entries.map(entry => entry.event) }
