@@ -198,17 +198,26 @@ fn Digger.route_to_tip(self, tank: Tank, plan: Plan) -> List<Spot>? {
       and tank.is_outside(goal)
   }
 
-  route.cheapest(
+  found = route.cheapest(
     tank.cells,
     tank.shrimp,
     (_, to) => step_cost(tank, plan, to),
     spot => {
-      if spot == tank.shrimp or not spoil.is_tip(tank, spot) { return none }
-      if not @is_hasty and spoil.could_roll_in(tank, plan, spot) { return none }
+      if spot == tank.shrimp or not @would_tip(tank, plan, spot) { return none }
       height = max(plan.entrance.y - spot.y, 0)
       6 * (spot.x - @tip_column).abs() + 5 * height
     },
   )
+
+  if found is not none or not @would_tip(tank, plan, tank.shrimp) { return found }
+
+  // It's standing in the last place that's left, so it steps aside.
+  way = try Direction.all.first_where(way => tank.is_open(tank.shrimp.toward(way)))
+  [tank.shrimp.toward(way), tank.shrimp]
+}
+
+fn Digger.would_tip(self, tank: Tank, plan: Plan, spot: Spot) -> Bool {
+  spoil.is_tip(tank, spot) and (@is_hasty or not spoil.could_roll_in(tank, plan, spot))
 }
 
 // If there's no burrow yet, or its entrance is blocked, this digs in.
