@@ -316,3 +316,13 @@ test "falls in any ground are told as they happened" (
   drawing = jumble(seed, depth, if has_shelf { 12 } else { 0 })
   check_falls(with_shark(scene_of(drawing), alarm), seed)
 }
+
+test "a fall that needed no repair doesn't hide the next one" {
+  sea = "~~~~~~~~~~~~~~ ~~~~~~~~~~~~~~ ~~~~~~~~~~~~~~ ~~~~~~~@~~~~~~"
+  ground = ".............. ============== =mmm========== ..........ss.. ======~~======"
+  story = tell(scene_of("{sea} {ground}"), 15)
+
+  // The grain of the first fall rolls on into a hollow. Another falls at 1:35.
+  falls = story.entries.filter(entry => entry.event is :fell_in(_) | :slid_back(_))
+  expect falls.map(entry => diary.clock(entry.time)).first_items(2) == ["0:54", "1:43"]
+}
