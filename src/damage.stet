@@ -22,7 +22,7 @@ pub type Damage {
   // Each time that a grain came in during the latest fall, which may be over.
   pub readonly arrivals: ProofOnly<List<Fallen>> = proof_only([]),
 }
-  claim if @fall is some(fall) { sums_up(fall, @arrivals) }
+  claim if @fall is some(fall) { sums_up(fall, @arrivals) and not @is_told }
 
   // Nothing else adds to a fall or takes from it, and grains only go uncounted once one has been
   // told.
@@ -102,6 +102,11 @@ pub fn Damage.news(edit self, tank: Tank, move: Move, time: Size) -> Event? {
   // A fall only ends by being told, and is told only once.
   claim (result is some(:fell_in(_) | :slid_back(_))) == (old @fall is not none and @fall is none)
   claim if old @fall is none { @fall is none } else { @arrivals == old @arrivals }
+
+  // Falling grains only go on being uncounted while there's something to clear or to carry out.
+  claim if result is none and @is_told {
+    not tank.is_clear() or (@cleared > 0 and not tank.load.is_empty())
+  }
 
   if move is :wriggle(_) and not @has_wriggled {
     @has_wriggled = true
