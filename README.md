@@ -84,7 +84,8 @@ For any scene that has been read, any seed, and every second of its story:
   the shrimp has put it down outside.
 - A fall's number is the number of different grains that slid into dug cells during it. It's called
   spoil if, and only if, its first grain came from outside and each had been tipped before it fell.
-  When a fall ends, and when repairs stop grains being counted, are only tested.
+  When a fall ends is only tested.
+- After a fall, more grains only go uncounted while there's something left to clear or to carry out.
 
 The compiler also checks that the film and the diary read no clock and no fresh random numbers.
 

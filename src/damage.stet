@@ -122,6 +122,8 @@ pub fn Damage.news(edit self, tank: Tank, move: Move, time: Size) -> Event? {
     return event
   }
 
+  // A fall can roll on into a hollow, and leave nothing to repair.
+  if @is_told and @cleared == 0 and not tank.has_debris() { @is_told = false }
   if @cleared == 0 or not tank.load.is_empty() or tank.has_debris() { return none }
   Damage { cleared, .. } = replace(edit self, Damage {})
   :repaired(cleared)
