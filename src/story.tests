@@ -157,6 +157,12 @@ test "a shrimp that dug in doesn't end the story buried" {
   expect story.ending == :finished and open_to_the_sea(story.tank).has(story.tank.shrimp)
 }
 
+test "a chamber that's dug in the second that a fall is told still gets its entry" {
+  story = tell(scene_of("~~~~~~~~~ ~~~~@~~~~ ......... ......... ======mm="), 2)
+  expect story.entries.filter(entry => entry.time == 31).map(entry => entry.event)
+    == [:fell_in(1), :dug_chamber(0)]
+}
+
 test "a seed decides the story" {
   drawn = read_scene(lagoon)
   expect tell(drawn, 1).entries == tell(drawn, 1).entries
