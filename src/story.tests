@@ -20,8 +20,10 @@ fn watch(drawn: Scene, seed: Int) -> Story {
   var story = Story.new(drawn, seed)
   while story.ending is none {
     before = story.tank
+    (chamber, entry_count) = (story.plan.chamber, story.entries.size)
     story.tick()
     after = story.tank
+    if story.plan.chamber != chamber { check_turn(story, chamber, story.entries[entry_count..]) }
     expect after.cells.at(after.shrimp) == :water and after.shrimp.distance(before.shrimp) <= 1
     if story.slides.is_empty() {
       expect not after.cells.spots().any(spot => after.can_slide(spot))
@@ -53,6 +55,16 @@ fn watch(drawn: Scene, seed: Int) -> Story {
   }
 
   story
+}
+
+// When the shrimp turns from one chamber to another, the diary has to tell of both. Once all are
+// dug, going back to one without a new tunnel is only a repair.
+fn check_turn(story: Story, earlier: Size?, news: [Entry]) {
+  if earlier is some(chamber) { expect events(story).has(:dug_chamber(chamber)) }
+  is_repair = earlier is none and story.plan.tunnel.is_empty()
+  if story.plan.chamber is some(chamber) and not is_repair {
+    expect news.any(entry => entry.event is :planned(next, _) and next == chamber)
+  }
 }
 
 // Whether a grain could be put here from an open cell, and would stay outside.
