@@ -334,10 +334,15 @@ fn Story.review_damage(edit self) {
 fn Story.replan(edit self) {
   proved require @plan.start == @tank.start
 
+  earlier = @plan.chamber
+  if earlier is some(chamber) and @plan.is_dug(@tank, chamber) { return @finish_chamber(chamber) }
   remaining = @plan.tunnel.filter(spot => @tank.zones.at(spot) == :undug)
   @plan.choose(@tank)
   @digger.interrupt()
-  if @plan.tunnel != remaining {
+  chamber = @plan.chamber else return
+  if chamber != earlier {
+    if not @plan.tunnel.is_empty() { @note(:planned(chamber, @plan.tunnel.size)) }
+  } else if @plan.tunnel != remaining {
     @note(:replanned(:changed(@plan.tunnel.size)))
   } else if not remaining.is_empty() {
     @note(:replanned(:same))
@@ -363,10 +368,14 @@ fn Story.review_chamber(edit self) {
   proved require @is_sound()
   claim @is_sound() and is_after_chamber(old self, self) and @digger.errand == old @digger.errand
 
-  if @plan.chamber is some(chamber) and @plan.is_dug(@tank, chamber) {
-    @note_once(:dug_chamber(chamber))
-    @choose_chamber()
-  }
+  if @plan.chamber is some(chamber) and @plan.is_dug(@tank, chamber) { @finish_chamber(chamber) }
+}
+
+fn Story.finish_chamber(edit self, chamber: Size) {
+  proved require @plan.start == @tank.start
+
+  @note_once(:dug_chamber(chamber))
+  @choose_chamber()
 }
 
 fn Story.choose_chamber(edit self) {
