@@ -122,6 +122,17 @@ test "a load that slides back in is told as spoil" with scenarios {
   check_diary(shallows, 1, "8:59", ["2:51  Spoil slides back down the entrance: 3 grains."])
 }
 
+test "the way is only called blocked if the shrimp is shut in" with scenarios {
+  check_diary(lagoon, 1, "51:49", [
+    "1:03  The way is blocked, so the shrimp wriggles through, passing grains behind it.",
+  ])
+
+  // Here a fall has opened the chamber's roof, so the shrimp could have gone around.
+  check_diary(lagoon, 217, "1:08:36", [
+    "26:41  The shrimp wriggles through the ground, passing grains behind it.",
+  ])
+}
+
 fn look_of(tank: Tank, spot: Spot) -> Look {
   match tank.cells.at(spot) {
     :water => if tank.is_outside(spot) { :sea } else { :hollow }

@@ -125,6 +125,11 @@ test "with no burrow, the shrimp digs in, unless the floor is stone" {
   expect events(watch(with_shark(scene_of("~~~~ @~~~ ####"), 0), 1)).has(:passed(:shark, false))
 }
 
+test "a shrimp that digs in from the open water isn't called blocked" {
+  told = events(tell(with_shark(scene_of("~~~~ @~~~ ===="), 0), 1))
+  expect not told.has(:shut_in)
+}
+
 test "the story waits for the last predator" {
   story = tell(with_shark(scene_of("~~~~~~ @~~~~~ m====="), 86_399), 1)
   expect events(story).has(:passed(:shark, true)) and story.ending == :finished
