@@ -24,6 +24,10 @@ fn watch(drawn: Scene, seed: Int) -> Story {
     story.tick()
     after = story.tank
     if story.plan.chamber != chamber { check_turn(story, chamber, story.entries[entry_count..]) }
+    if story.entries[entry_count..].any(entry => entry.event == :shut_in) {
+      expect not open_to_the_sea(before).has(before.shrimp)
+    }
+
     expect after.cells.at(after.shrimp) == :water and after.shrimp.distance(before.shrimp) <= 1
     if story.slides.is_empty() {
       expect not after.cells.spots().any(spot => after.can_slide(spot))
