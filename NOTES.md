@@ -28,7 +28,8 @@
 - Mud and stones stay where they're drawn, as if wedged between the panes. Mud that has been dug is
   a loose pellet, and slides as sand does.
 - A shrimp that's shut in, or whose way around is much longer, wriggles through, passing grains
-  behind it. It comes back to carry out those that it left in the burrow.
+  behind it. It comes back to carry out those that it left in the burrow. The diary tells of one
+  wriggle until the next repairs are done, and only calls the way blocked if there's no open way out.
 - Repairs come before new digging, and the nearest chamber is dug first. The diary numbers chambers,
   rows and columns from 1, in reading order.
 - When all else is done, it clears the fewest grains that open its way out, and its way to each

@@ -27,6 +27,12 @@ pub fn find(tank: Tank, goals: [Spot]) -> List<Spot>? {
   spots.filter(spot => not tank.is_open(spot))
 }
 
+// The grains between the shrimp and the top of the tank.
+pub fn way_out(tank: Tank) -> List<Spot> {
+  top_row = List.filled_by(tank.cells.width, x => Spot { x, y: 0 })
+  find(tank, top_row) else panic("no stones lie above where the shrimp started")
+}
+
 // One grain costs more than the longest walk.
 fn step_cost(tank: Tank, to: Spot) -> Size? {
   match tank.cells.at(to) {

@@ -18,6 +18,7 @@ pub type Damage {
   pub readonly is_told: Bool = false,
   cleared: Size = 0,
   has_wriggled: Bool = false,
+  was_shut_in: Bool = false,  // As the latest wriggle began.
 
   // Each time that a grain came in during the latest fall, which may be over.
   pub readonly arrivals: ProofOnly<List<Fallen>> = proof_only([]),
@@ -95,6 +96,8 @@ pub fn Damage.add_fallen(edit self, grain: Fallen, time: Size) {
 
 pub fn Damage.add_cleared(edit self) { @cleared += 1 }
 
+pub fn Damage.add_wriggle(edit self, is_shut_in: Bool) { @was_shut_in = is_shut_in }
+
 // What there is to tell after the shrimp's latest move, if anything.
 pub fn Damage.news(edit self, tank: Tank, move: Move, time: Size) -> Event? {
   claim if result is some(event) { is_told_truly(event, @arrivals) }
@@ -110,7 +113,7 @@ pub fn Damage.news(edit self, tank: Tank, move: Move, time: Size) -> Event? {
 
   if move is :wriggle(_) and not @has_wriggled {
     @has_wriggled = true
-    return :shut_in
+    return if @was_shut_in { :shut_in } else { :wriggled }
   }
 
   if @fall is some(fall) {

@@ -15,7 +15,8 @@ pub type Event =
   | gave_way(Spot)
   | fell_in(grains: Size)
   | slid_back(grains: Size)
-  | shut_in
+  | shut_in   // It wriggles, with no open way out.
+  | wriggled  // It wriggles, though it isn't shut in.
   | replanned(Route)
   | repaired(grains: Size)
   | warned(Predator, is_hidden: Bool)
@@ -56,6 +57,7 @@ pub fn Event.sentence(self) -> Text {
     :fell_in(grains) => "Sand falls into the burrow: {counted(grains, "grain")}."
     :slid_back(grains) => "Spoil slides back down the entrance: {counted(grains, "grain")}."
     :shut_in => "The way is blocked, so the shrimp wriggles through, passing grains behind it."
+    :wriggled => "The shrimp wriggles through the ground, passing grains behind it."
     :replanned(:same) => "The shrimp plans again, and keeps to its route."
     :replanned(:changed(cells)) =>
       "The shrimp plans again, and takes a new route of {counted(cells, "cell")}."

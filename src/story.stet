@@ -351,6 +351,10 @@ fn Story.replan(edit self) {
 
 fn Story.note_digging(edit self, spot: Spot) {
   if @move is :dig(_) and @tank.is_debris(spot) { @damage.add_cleared() }
+  if @move is :wriggle(_) {
+    @damage.add_wriggle(is_shut_in: not blockage.way_out(@tank).is_empty())
+  }
+
   if @tank.zones.at(spot) != :undug {
     @fruitless_digs += 1
     return
@@ -409,8 +413,7 @@ fn Story.consider_ending(edit self) {
   if @plan.chamber is not none { return }
 
   // A grain in a cave, in a hollow or on the entrance needs no repair, but it can still be a plug.
-  top_row = List.filled_by(@tank.cells.width, x => Spot { x, y: 0 })
-  plug = blockage.find(@tank, top_row) else panic("no stones lie above where the shrimp started")
+  plug = blockage.way_out(@tank)
   if not plug.is_empty() { return @reopen(none, plug) }
 
   var walled_in = List<Size>()

@@ -316,9 +316,10 @@ fn check_falls(drawn: Scene, seed: Int) {
         is_all_tipped = arrivals.all(arrival => arrival.was_tipped)
         expect (entry.event is :slid_back(_)) == (is_all_tipped and arrivals[0].is_from_outside)
 
-        // News that the shrimp is shut in goes first, and holds a fall's entry back by a second.
+        // News that the shrimp wriggles goes first, and holds a fall's entry back by a second.
         due = arrivals[arrivals.size - 1].time + 8
-        is_held_back = story.entries.has(Entry { time: due, event: :shut_in })
+        is_held_back =
+          story.entries.any(news => news.time == due and news.event is :shut_in | :wriggled)
         expect entry.time == if is_held_back { due + 1 } else { due }
         arrivals.clear()
       }
