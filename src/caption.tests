@@ -1,5 +1,9 @@
 import ./diary { Event }
 import ./drawings { scene_of }
+import ./frames { Frame }
+import ./scene
+
+const lagoon: [u8] = embed "../scenes/lagoon.txt"
 
 expect wrap("a bc def ghijk", 4) == ["a bc", "def", "ghijk"]
 
@@ -8,6 +12,18 @@ test "the caption counts what's carried, and has the latest news" {
   story.tick()
   expect status(story) == "0:01    sand 2  mud 2  stone 2  carrying 1"
   expect news(story) == "It breaks ground at column 1, row 2."
+}
+
+// The news as a visitor would read it. A picture under 800 pixels wide has letters of the least
+// size.
+fn read_news(story: Story, width: Size) -> Text {
+  Frame.from_ppm(strip(story, width).to_ppm(), 1).caption(0)[1..].join(" ").trim()
+}
+
+test "a busy second's news doesn't stop in the middle of a sentence" {
+  var story = Story.new(scene.parse(lagoon.utf8_lossy()), 43)
+  while story.time < 33 * 60 + 51 { story.tick() }
+  expect read_news(story, 416).ends_with("PASSING GRAINS BEHIND IT.")
 }
 
 test "the font has every letter of every sentence" (event: Event) {
