@@ -26,6 +26,20 @@ test "a busy second's news doesn't stop in the middle of a sentence" {
   expect read_news(story, 416).ends_with("PASSING GRAINS BEHIND IT.")
 }
 
+test "a caption has whole entries, ends with the latest, and has all if they fit" {
+  var story = Story.new(scene.parse(lagoon.utf8_lossy()), each(41..=50))
+  while story.ending is none {
+    story.tick()
+    told = story.entries
+      .filter(entry => entry.time == story.time)
+      .map(entry => entry.event.sentence().upper_ascii())
+    if told.is_empty() { continue }
+    endings = List.filled_by(told.size, first => told[first..].join(" "))
+    expect endings.has(read_news(story, 400))
+    if endings[0].size <= 120 { expect read_news(story, 400) == endings[0] }
+  }
+}
+
 test "the font has every letter of every sentence" (event: Event) {
   var page = Canvas(1, 1, 1.0)
   font.write(edit page, event.sentence(), 0, 0, 1, calm)
