@@ -49,5 +49,6 @@
 - Unless it gives up, the story runs until the last predator has gone. A script's times are under
   24 hours.
 - The film slows down for the first digging, for alarms and for falls of sand, and skips waiting.
+- A caption has the entries of the last second that had any, or as many of the latest as fit.
 - There are 1 to 99,999 frames, and a cell is 1 to 256 pixels wide.
 - The diary is saved after the frames, so a run that's cut short leaves none.

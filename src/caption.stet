@@ -21,7 +21,7 @@ pub fn strip(story: Story, width: Size) -> Canvas {
 
   ink = if story.tank.is_warned or story.is_collapsing() { urgent } else { calm }
   columns = (width / zoom - 2 * margin) / font.letter_width
-  for index, line in wrap(news(story), columns).first_items(news_lines) {
+  for index, line in wrap(news(story, columns), columns).first_items(news_lines) {
     top = margin + (index + 1) * font.line_height
     font.write(edit canvas, line, margin * zoom, top * zoom, zoom, ink)
   }
@@ -34,13 +34,16 @@ fn status(story: Story) -> Text {
   "{diary.clock(story.time).pad_end(7)} {counts}  carrying {story.tank.load.size}"
 }
 
-// All the entries from the last second that had any.
-fn news(story: Story) -> Text {
+// The entries from the last second that had any. If they don't all fit, the earliest are left out.
+fn news(story: Story, columns: Int) -> Text {
   latest = story.entries.last() else return "A shrimp looks for a place to dig."
-  story.entries
-    .filter(entry => entry.time == latest.time)
-    .map(entry => entry.event.sentence())
-    .join(" ")
+  var sentences =
+    story.entries.filter(entry => entry.time == latest.time).map(entry => entry.event.sentence())
+  while sentences.size > 1 and wrap(sentences.join(" "), columns).size > news_lines {
+    _ = sentences.remove(0)
+  }
+
+  sentences.join(" ")
 }
 
 // A word that's longer than a line gets a line to itself.

@@ -11,7 +11,7 @@ test "the caption counts what's carried, and has the latest news" {
   var story = Story.new(scene_of("@~~ =.# m.#"), 1)
   story.tick()
   expect status(story) == "0:01    sand 2  mud 2  stone 2  carrying 1"
-  expect news(story) == "It breaks ground at column 1, row 2."
+  expect news(story, 65) == "It breaks ground at column 1, row 2."
 }
 
 // The news as a visitor would read it. A picture under 800 pixels wide has letters of the least
