@@ -73,6 +73,14 @@ test "a film replaces a longer one, and leaves other files alone" with scenarios
   })
 }
 
+test "a title card that's numbered before the first frame is left alone" with scenarios {
+  with_tool(() => {
+    write_file("out/frame-00000.ppm", "mine")
+    expect run_command("pit out --frames 1 --scale 1").exit_code == 0
+    expect read_file("out/frame-00000.ppm") == "mine"
+  })
+}
+
 // Checks when a scene's burrow is finished, and that its diary has these lines.
 fn check_diary(drawing: [u8], seed: Int, end: Str, lines: [Str]) {
   with_tool(() => {
