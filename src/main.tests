@@ -81,6 +81,14 @@ test "a title card that's numbered before the first frame is left alone" with sc
   })
 }
 
+test "a numbered file is only removed if a film could have saved it" {
+  digits = each(1..=6)
+  for number in 0..=100_000 {
+    written = number.zero_pad(digits)
+    expect is_output("frame-{written}.ppm") == (1 <= number <= 99_999 and written.size == 5)
+  }
+}
+
 // Checks when a scene's burrow is finished, and that its diary has these lines.
 fn check_diary(drawing: [u8], seed: Int, end: Str, lines: [Str]) {
   with_tool(() => {
