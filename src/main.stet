@@ -36,7 +36,7 @@ fn read_scene(path: Path) -> Scene {
 fn is_output(name: Str) -> Bool {
   if name == "diary.txt" { return true }
   number = name.strip_prefix("frame-")?.strip_suffix(".ppm") else return false
-  number.size == 5 and number.parse_digits(10) is not none
+  number.size == 5 and number.parse_digits(10) is some(frame) and frame >= 1
 }
 
 fn save_story(drawn: Scene, options: Options) {
