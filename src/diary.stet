@@ -103,3 +103,6 @@ pub fn write(entries: [Entry], first: Tank, last: Tank) -> Text uses nothing {
 }
 
 expect clock(0) == "0:00" and clock(3599) == "59:59" and clock(3665) == "1:01:05"
+
+expect Event.replanned(:changed(0)).sentence()
+  == "The shrimp plans again, and needs no more tunnel."
