@@ -59,6 +59,7 @@ pub fn Event.sentence(self) -> Text {
     :shut_in => "The way is blocked, so the shrimp wriggles through, passing grains behind it."
     :wriggled => "The shrimp wriggles through the ground, passing grains behind it."
     :replanned(:same) => "The shrimp plans again, and keeps to its route."
+    :replanned(:changed(0)) => "The shrimp plans again, and needs no more tunnel."
     :replanned(:changed(cells)) =>
       "The shrimp plans again, and takes a new route of {counted(cells, "cell")}."
     :repaired(grains) => "Repairs are done, with {counted(grains, "grain")} carried back out."
