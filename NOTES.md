@@ -1,5 +1,19 @@
 # Notes
 
+## Open questions
+- **Should the shrimp always be inside before a predator is overhead?** It gets 20 seconds' warning,
+  however far out it is. On a 240 by 135 tank it was still in the open for 13 of 70 sharks, and the
+  diary says so. The warning could instead grow with the tank, or the shrimp could dig in sooner.
+- **Is any cell of the burrow good enough as cover?** Today it is, so the diary can call the shrimp
+  inside when it's under a single stone drawn in mid-water, or in a pit whose walls have slid away.
+  Cover could instead need walls on both sides.
+- **Should a second predator get its own alarm?** One that comes during a warning only gets the entry
+  for its passing. The lookout could announce each one.
+- **Should ground be broken only once?** If the first dug cell becomes outside, as it often does on a
+  sandy slope, the diary says "It breaks ground" again for the next. It could keep just the first.
+- **Should the lookout change sides?** It hovers to the right of the entrance, so an entrance in the
+  last column puts it almost out of the picture. It could move to the left there.
+
 ## Rules that must always hold
 1. No grain appears or vanishes: there's always as much sand, mud and stone as was drawn, counting
    what the shrimp carries.
@@ -27,7 +41,7 @@
   overhang, counts as burrow.
 - Mud and stones stay where they're drawn, as if wedged between the panes. Mud that has been dug is
   a loose pellet, and slides as sand does.
-- A shrimp that's shut in, or whose way around is much longer, wriggles through, passing grains
+- A shrimp that's shut in, or whose way around is longer than it likes, wriggles through, passing grains
   behind it. It comes back to carry out those that it left in the burrow. The diary tells of one
   wriggle until the next repairs are done, and only calls the way blocked if there's no open way out.
 - Repairs come before new digging, and the nearest chamber is dug first. The diary numbers chambers,
@@ -38,13 +52,15 @@
   predator passes, but each spot starts only one collapse.
 - Now and then the shrimp tips a load at the lip of the entrance, and it slides back in.
 - A fall is the grains that slide into cells that the shrimp has dug, until none has for 8 seconds.
-  It gets one entry, with its whole count. What trickles in during repairs gets none.
+  It gets one entry, with its whole count, unless the shrimp gives up first. What trickles in during
+  repairs gets none.
 - A fall is told as spoil if all of it had been tipped and its first grain slid in from outside.
   Any other is told as sand, even if some spoil came with it.
 - The entry for repairs counts each time that the shrimp lifted a grain from a dug cell, so it
   includes what trickled in, and can differ from the fall's number.
 - After a collapse or an alarm it plans the rest of its tunnel again, away from walls that failed.
 - During a warning it does no work. With no burrow to run to, it digs in. It's never eaten.
+- The first second ends at 0:01, so no warning is on at 0:00.
 - It gives up after digging more grains than the tank has cells without making the burrow larger.
 - Unless it gives up, the story runs until the last predator has gone. A script's times are under
   24 hours.

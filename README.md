@@ -52,7 +52,7 @@ times are on the story's clock, where each step takes a second. Leave open seabe
 the entrance, since the shrimp stops when every place for spoil would roll it back in.
 
 ## What's proved
-For any scene that has been read, any seed, and every second of its story:
+For any scene that has been read, any seed, and every second of its story from 0:01:
 
 **Grains**
 - The amounts of sand, mud and stone don't change, counting what the shrimp carries.
@@ -85,7 +85,8 @@ For any scene that has been read, any seed, and every second of its story:
 - A fall's number is the number of different grains that slid into dug cells during it. It's called
   spoil if, and only if, its first grain came from outside and each had been tipped before it fell.
   When a fall ends is only tested.
-- After a fall, more grains only go uncounted while there's something left to clear or to carry out.
+- After a fall, more grains only go uncounted while there's something left to clear or to carry out,
+  give or take a second.
 
 The compiler also checks that the film and the diary read no clock and no fresh random numbers.
 
@@ -102,7 +103,12 @@ than a bad move, such as an overflow, which is checked at run time. A panic woul
 - The shrimp walks a long way around rather than wriggle. In the lagoon, it wriggles less than once
   for each hundred steps.
 - On generated ground with room for the spoil, every chamber that stones don't wall in gets dug.
-- The reason that the diary gives when the shrimp can't finish.
+- The reason that the diary gives when the shrimp can't finish. "No room" is checked against every
+  cell of the tank.
+- The diary tells of each chamber that the shrimp turns from or tunnels to, and only says "The way is
+  blocked" of a shrimp that's shut in.
+- A caption ends with the latest entry, and has only whole ones. It's still cut off if one entry is
+  too long for the picture.
 - The shrimp gets inside before the lagoon's predators are overhead. In another scene it may be too
   far away, and the diary then says so.
 - The same scene, options and seed give the same files.
