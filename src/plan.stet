@@ -54,11 +54,7 @@ pub fn Plan.new(scene: Scene, edit rng: random.Rng) -> Plan {
   for index, chamber in scene.chambers {
     invariant are_mapped(scene.chambers, chamber_at)
 
-    for spot in chamber {
-      invariant are_mapped(scene.chambers, chamber_at)
-
-      chamber_at.set(spot, index)
-    }
+    for spot in chamber { chamber_at.set(spot, index) }
   }
 
   var reluctance = Grid.filled<Size>(width, height, 0)
@@ -122,7 +118,6 @@ pub fn Plan.choose(edit self, tank: Tank) {
   @tunnel.clear()
   @chamber = none
   spots = found else return
-  proof reach.link_itself(tank.drawn, @start)
   proof reach.link_path(tank.drawn, @start, @start, spots)
   @chamber = @chamber_at.at(spots.last() else @start)
   if spots.first_where(spot => not tank.is_outside(spot)) is some(spot) { @entrance = spot }

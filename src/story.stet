@@ -271,6 +271,7 @@ fn Story.count_fallen(edit self, fallen: [Slide]) {
   claim if @damage.is_told { @damage.falling() == earlier } else { @has_counted(earlier, fallen) }
 
   for done, slide in fallen {
+    // The grains so far have joined the fall, and the shrimp's route is as it was.
     invariant @digger.has_same_route(old @digger)
     invariant if done == 0 { identical(@damage, old @damage) }
     invariant @damage.is_told == old @damage.is_told
@@ -418,6 +419,7 @@ fn Story.consider_ending(edit self) {
 
   var walled_in = List<Size>()
   for chamber in 0..@plan.chambers.size {
+    // Each chamber so far is clear, and can be walked to, unless one has been listed.
     invariant if walled_in.is_empty() {
       every spots in @plan.chambers[..chamber] { is_ready(@tank, spots) }
     }

@@ -532,12 +532,14 @@ pub fn Tank.slide(edit self, edit rng: random.Rng) -> List<Slide> {
 
   var slides = List<Slide>()
   for y in reverse 0..@cells.height {
+    // The rows below have been swept, and any slide so far has lowered the sand.
     invariant is_swept_to(old self, self, slides, y - 1, :left, 0)
     invariant are_ids_swept_to(old self, self, slides, y - 1, :left, 0)
     invariant if slides.is_empty() { @ids == old @ids } else { @lift() < (old self).lift() }
 
     side: Direction = if rng.chance(0.5) { :left } else { :right }
     for step in 0..@cells.width {
+      // So has this row, as far as this step.
       invariant is_swept_to(old self, self, slides, y, side, step)
       invariant are_ids_swept_to(old self, self, slides, y, side, step)
       invariant if slides.is_empty() { @ids == old @ids } else { @lift() < (old self).lift() }
@@ -560,8 +562,6 @@ pub fn Tank.slide(edit self, edit rng: random.Rng) -> List<Slide> {
       )
       proof ids_keep_up(old self, earlier, self, earlier_slides, slides, from, slid_to, side, step)
     }
-
-    proof row_is_swept(old self, self, slides, y, side)
   }
 
   slides
@@ -622,7 +622,6 @@ fn Tank.move_grain(edit self, from: Spot, to: Spot) {
       == (old self).grain_at(if spot == from { to } else if spot == to { from } else { spot })
   }
 
-  prove @ids.index(from) < @ids.index(to)
   proof falling_lowers(@ids.items, @ids.index(from), @ids.index(to))
   @cells.swap(from, to)
   @ids.swap(from, to)

@@ -85,11 +85,6 @@ proof fn sweep_goes_on(
   prove may_become(first, from, after.zones.get(from))
 }
 
-proof fn row_is_swept(first: Tank, now: Tank, slides: [Slide], y: Int, side: Direction) {
-  require is_swept_to(first, now, slides, y, side, first.cells.width)
-  claim is_swept_to(first, now, slides, y - 1, :left, 0)
-}
-
 // What sliding one cell does to the ids.
 spec fn is_id_slid(before: Tank, after: Tank, from: Spot, to: Spot?) -> Bool {
   opaque
