@@ -7,10 +7,10 @@
 - **Is any cell of the burrow good enough as cover?** Today it is, so the diary can call the shrimp
   inside when it's under a single stone drawn in mid-water, or in a pit whose walls have slid away.
   Cover could instead need walls on both sides.
-- **Should a second predator get its own alarm?** One that comes during a warning only gets the entry
-  for its passing. The lookout could announce each one.
-- **Should ground be broken only once?** If the first dug cell becomes outside, as it often does on a
-  sandy slope, the diary says "It breaks ground" again for the next. It could keep just the first.
+- **Should a second predator get its own alarm?** One that comes during a warning only gets the
+  entry for its passing. The lookout could announce each one.
+- **Should ground be broken only once?** If the first dug cell becomes outside, as it often does on
+  a sandy slope, the diary says "It breaks ground" again for the next. It could keep just the first.
 - **Should the lookout change sides?** It hovers to the right of the entrance, so an entrance in the
   last column puts it almost out of the picture. It could move to the left there.
 
@@ -41,9 +41,10 @@
   overhang, counts as burrow.
 - Mud and stones stay where they're drawn, as if wedged between the panes. Mud that has been dug is
   a loose pellet, and slides as sand does.
-- A shrimp that's shut in, or whose way around is longer than it likes, wriggles through, passing grains
-  behind it. It comes back to carry out those that it left in the burrow. The diary tells of one
-  wriggle until the next repairs are done, and only calls the way blocked if there's no open way out.
+- A shrimp that's shut in, or whose way around is longer than it likes, wriggles through, passing
+  grains behind it. It comes back to carry out those that it left in the burrow. The diary tells of
+  one wriggle until the next repairs are done, and only calls the way blocked if there's no open way
+  out.
 - Repairs come before new digging, and the nearest chamber is dug first. The diary numbers chambers,
   rows and columns from 1, in reading order.
 - When all else is done, it clears the fewest grains that open its way out, and its way to each

@@ -105,8 +105,8 @@ than a bad move, such as an overflow, which is checked at run time. A panic woul
 - On generated ground with room for the spoil, every chamber that stones don't wall in gets dug.
 - The reason that the diary gives when the shrimp can't finish. "No room" is checked against every
   cell of the tank.
-- The diary tells of each chamber that the shrimp turns from or tunnels to, and only says "The way is
-  blocked" of a shrimp that's shut in.
+- The diary tells of each chamber that the shrimp turns from or tunnels to, and only says "The way
+  is blocked" of a shrimp that's shut in.
 - A caption ends with the latest entry, and has only whole ones. It's still cut off if one entry is
   too long for the picture.
 - The shrimp gets inside before the lagoon's predators are overhead. In another scene it may be too

@@ -50,9 +50,10 @@ pub fn Event.sentence(self) -> Text {
     :first_load_out => "The first load is tipped on the seabed."
     :reached_chamber(chamber) => "It breaks through into chamber {chamber + 1}."
     :dug_chamber(chamber) => "Chamber {chamber + 1} is dug."
-    :cut_off(some(chamber), cells) => "Chamber {chamber + 1} is cut off, so the shrimp plans a tunnel of {counted(cells, "cell")} to it."
-    :cut_off(none, cells) =>
-      "The way out is blocked, so the shrimp plans a tunnel of {counted(cells, "cell")}."
+    :cut_off(chamber, cells) => {
+      what = if chamber is some(index) { "Chamber {index + 1}" } else { "The way out" }
+      "{what} is cut off, so the shrimp plans a tunnel of {counted(cells, "cell")}."
+    }
     :gave_way(spot) => "Collapse! The packed sand gives way at {place(spot)}."
     :fell_in(grains) => "Sand falls into the burrow: {counted(grains, "grain")}."
     :slid_back(grains) => "Spoil slides back down the entrance: {counted(grains, "grain")}."
@@ -107,3 +108,9 @@ expect clock(0) == "0:00" and clock(3599) == "59:59" and clock(3665) == "1:01:05
 
 expect Event.replanned(:changed(0)).sentence()
   == "The shrimp plans again, and needs no more tunnel."
+
+expect Event.cut_off(1, 3).sentence()
+  == "Chamber 2 is cut off, so the shrimp plans a tunnel of 3 cells."
+
+expect Event.cut_off(none, 1).sentence()
+  == "The way out is cut off, so the shrimp plans a tunnel of 1 cell."
