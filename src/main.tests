@@ -149,6 +149,36 @@ test "the way is only called blocked if the shrimp is shut in" with scenarios {
   ])
 }
 
+// Runs a scene whose burrow is finished at `end`, and returns its diary's lines that have `words`.
+fn diary_lines(drawing: Str, end: Str, words: Str) -> List<Text> {
+  write_file("scene", drawing)
+  expect run_command("scene out --frames 1 --scale 1")
+    == CommandResult { stdout: "{end} The burrow is finished.\n" }
+  written = read_file("out/diary.txt") else panic("there's no diary")
+  written.lines().filter(line => line.contains(words)).map(line => "{line.trim()}")
+}
+
+const mound = """
+  ~~~~~~~~~~~~~~~~~~~~~~~~~~~~
+  ~~~~~~~~~~~~~~~~~~~~~~~~~~~~
+  ~~~~~~~~~~~~~~~~~~~~~~~~~~~~
+  ~~~~~~~~~~~~~~~~~~~~~~~~~~~~
+  ~~~~~~~~~~~~~@~~~~~~~~~~~~~~
+  ~~~~~~~~~~~~~...............
+  ............................
+  ............................
+  ============================
+  ===========mmmmm============
+  ============================
+  """
+
+test "ground is broken once, even if the first hole becomes open water" with scenarios {
+  with_tool(() => {
+    expect diary_lines(mound, "1:22", "breaks ground")
+      == ["0:01  It breaks ground at column 14, row 6."]
+  })
+}
+
 fn look_of(tank: Tank, spot: Spot) -> Look {
   match tank.cells.at(spot) {
     :water => if tank.is_outside(spot) { :sea } else { :hollow }
