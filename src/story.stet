@@ -29,6 +29,8 @@ pub type Story {
   damage: Damage = Damage.new(),
   rng: random.Rng,
 }
+  // The diary breaks ground once at most.
+  claim @entries.count(entry => entry.event is :broke_ground(_)) <= 1
 
 pub fn Story.new(scene: Scene, seed: Int) -> Story {
   claim result.tank.cells == scene.cells and result.tank.load.is_empty()
@@ -166,7 +168,11 @@ fn Story.note(edit self, take event: Event) {
 }
 
 spec fn Story.bears_out(self, event: Event) -> Bool {
-  damage.is_told_truly(event, @damage.arrivals) and if event == :ended(:finished) { @is_finished() }
+  match event {
+    :broke_ground(_) => not @entries.any(entry => entry.event is :broke_ground(_))
+    :ended(:finished) => @is_finished()
+    else => damage.is_told_truly(event, @damage.arrivals)
+  }
 }
 
 fn Story.note_once(edit self, take event: Event) {

@@ -17,7 +17,7 @@ fn tell(drawn: Scene, seed: Int) -> Story {
 
 // Runs a scene, and checks the rules from outside the tank after every second.
 fn watch(drawn: Scene, seed: Int) -> Story {
-  var story = Story.new(drawn, seed)
+  var story = Story.new(drawn, seed), new_digs = List<Entry>()
   while story.ending is none {
     before = story.tank
     (chamber, entry_count) = (story.plan.chamber, story.entries.size)
@@ -26,6 +26,13 @@ fn watch(drawn: Scene, seed: Int) -> Story {
     if story.plan.chamber != chamber { check_turn(story, chamber, story.entries[entry_count..]) }
     if story.entries[entry_count..].any(entry => entry.event == :shut_in) {
       expect not open_to_the_sea(before).has(before.shrimp)
+    }
+
+    if story.move is :dig(way) | :wriggle(way) {
+      spot = before.shrimp.toward(way)
+      if before.zones.at(spot) == :undug {
+        new_digs.push(Entry { time: story.time, event: :broke_ground(spot) })
+      }
     }
 
     expect after.cells.at(after.shrimp) == :water and after.shrimp.distance(before.shrimp) <= 1
@@ -37,6 +44,8 @@ fn watch(drawn: Scene, seed: Int) -> Story {
     if is_passing { expect after.is_warned }
     if after.is_warned and before.is_hidden() { expect after.is_hidden() }
   }
+
+  expect story.entries.filter(entry => entry.event is :broke_ground(_)) == new_digs.first_items(1)
 
   last = story.tank
   for material in Material.all {
