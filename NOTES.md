@@ -9,8 +9,6 @@
   Cover could instead need walls on both sides.
 - **Should a second predator get its own alarm?** One that comes during a warning only gets the
   entry for its passing. The lookout could announce each one.
-- **Should ground be broken only once?** If the first dug cell becomes outside, as it often does on
-  a sandy slope, the diary says "It breaks ground" again for the next. It could keep just the first.
 - **Should the lookout change sides?** It hovers to the right of the entrance, so an entrance in the
   last column puts it almost out of the picture. It could move to the left there.
 
@@ -33,6 +31,7 @@
 10. The shrimp only wriggles during a warning, or while it's taking a load out.
 11. Every story ends, and the shrimp never plans a move that the rules forbid.
 12. A frame shows the ground and the grain counts as they are at the time on its clock.
+13. The diary breaks ground once at most.
 
 ## Other rules
 - The burrow is every cell below the seabed, which is the first solid cell of each column of the

@@ -80,6 +80,7 @@ For any scene that has been read, any seed, and every second of its story from 0
 - When it says "finished", the shrimp carries nothing, every chamber is clear, and so is every cell
   that it has dug or wriggled into and that's still part of the burrow. Open cells lead from the
   shrimp to each chamber, and to the top of the tank.
+- It breaks ground once at most. That it does so at the burrow's first cell is only tested.
 - No two grains have the same id, each id follows its grain, and a grain counts as tipped only once
   the shrimp has put it down outside.
 - A fall's number is the number of different grains that slid into dug cells during it. It's called

@@ -369,7 +369,7 @@ fn Story.note_digging(edit self, spot: Spot) {
 
   @fruitless_digs = 0
   if @tank.cells.at(spot).material == :sand { @walls.strain(@time) }
-  if not @tank.zones.items.has(:dug) { @note(:broke_ground(spot)) }
+  if not @entries.any(entry => entry.event is :broke_ground(_)) { @note(:broke_ground(spot)) }
   if @plan.chamber is some(chamber) and @plan.chambers[chamber].has(spot) {
     @note_once(:reached_chamber(chamber))
   }
