@@ -106,9 +106,7 @@ test "a grain that rolls into the burrow twice is counted once" with scenarios {
   check_diary(lagoon, 7, "57:16", ["20:44  Sand falls into the burrow: 4 grains."])
 }
 
-const shallows = """
-  predator shark at 2:00 for 0:30 from left
-
+const sandbank = """
   ~~~~~~~~~~~~~~~~~~~~~~~~~~~~
   ~~~~~~~~~~~~~~~~~~~~~~~~~~~~
   ~~~~~~~~~~~~~~~~~~~~~~~~~~~~
@@ -122,6 +120,8 @@ const shallows = """
   =================mmmmm======
   ============================
   """
+
+const shallows = "predator shark at 2:00 for 0:30 from left\n\n{sandbank}"
 
 test "a fall with any sand that was never tipped is told as sand" with scenarios {
   check_diary(lagoon, 12, "1:03:30", [
@@ -176,6 +176,36 @@ test "ground is broken once, even if the first hole becomes open water" with sce
   with_tool(() => {
     expect diary_lines(mound, "1:22", "breaks ground")
       == ["0:01  It breaks ground at column 14, row 6."]
+  })
+}
+
+test "a predator that comes during another's warning gets its own alarm" with scenarios {
+  script = """
+    predator grouper at 2:00 for 0:40 from left
+    predator shark at 2:30 for 0:40 from right
+    """
+  with_tool(() => {
+    expect diary_lines("{script}\n{sandbank}", "10:20", "lookout") == [
+      "1:40  Alarm! The lookout spots a grouper. The shrimp stays inside.",
+      "2:10  Alarm! The lookout spots a shark. The shrimp stays inside.",
+      "3:11  The lookout gives the all-clear.",
+    ]
+  })
+}
+
+test "alarms start at 0:01, and those of one second go in the script's order" with scenarios {
+  script = """
+    predator barracuda at 0:20 for 0:10 from left
+    predator shark at 0:05 for 0:10 from right
+    predator grouper at 0:51 for 0:10 from left
+    """
+  with_tool(() => {
+    expect diary_lines("{script}\n{sandbank}", "9:46", "lookout") == [
+      "0:01  Alarm! The lookout spots a barracuda. The shrimp runs for cover.",
+      "0:01  Alarm! The lookout spots a shark. The shrimp runs for cover.",
+      "0:31  Alarm! The lookout spots a grouper. The shrimp stays inside.",
+      "1:02  The lookout gives the all-clear.",
+    ]
   })
 }
 
