@@ -32,9 +32,14 @@ pub type Story {
   // The diary breaks ground once at most.
   claim @entries.count(entry => entry.event is :broke_ground(_)) <= 1
 
+  // Only the lookout gives alarms.
+  claim every method except [tick, keep_lookout, note, note_once] {
+    alarms(@entries) == alarms(old @entries)
+  }
+
 pub fn Story.new(scene: Scene, seed: Int) -> Story {
   claim result.tank.cells == scene.cells and result.tank.load.is_empty()
-  claim result.visits == scene.visits and result.time == 0
+  claim result.visits == scene.visits and result.time == 0 and result.entries.is_empty()
   claim every spot: Spot {
     result.tank.is_outside(spot) == tank.is_above_seabed(scene.cells, spot)
   }
@@ -102,6 +107,9 @@ pub fn Story.tick(edit self) {
   claim @tank.is_warned == (lookout.threat(@visits, @time) is not none)
   claim @visits == old @visits and @time == old @time + 1
 
+  // Each predator gets one alarm, which says where the shrimp was as that second began.
+  claim alarms(@entries) == alarms(old @entries) + alarms_due(@visits, @time, old @tank.is_hidden())
+
   if @time == 0 { @choose_chamber() }
   @time += 1
   @keep_lookout()
@@ -125,6 +133,17 @@ pub fn Story.tick(edit self) {
       and not (old @tank).is_warned {
     second_counts_down(old self, warned, moved, slid, told, planned, self)
   }
+}
+
+pub spec fn alarms(entries: [Entry]) -> [Entry] {
+  entries.filter(entry => entry.event is :warned(_, _))
+}
+
+// An alarm for each predator whose own warning starts in this second, in the script's order.
+pub spec fn alarms_due(visits: [Visit], time: Size, is_hidden: Bool) -> [Entry] {
+  visits
+    .filter(visit => time == max(visit.arrives - 20, 1))
+    .map(visit => Entry { time, event: :warned(visit.predator, is_hidden) })
 }
 
 // The rules for the move that the shrimp has just made.

@@ -1,6 +1,7 @@
 import ./cell { Material }
 import ./drawings { scene_of }
 import ./grid { Direction }
+import ./lookout { Predator }
 import ./scene
 import ./spoil
 
@@ -265,6 +266,64 @@ type Depth = Int where 1 <= it <= 16
 
 test "in a cramped tank, the rules hold and the story ends" (seed: u32, depth: Depth, alarm: u8) {
   _ = watch(with_shark(scene_of(jumble(seed, depth, 0)), alarm), seed)
+}
+
+// Times go in steps of five seconds, or one later, so that warnings often overlap, touch or tie.
+type Fives = Int where 0 <= it <= 16
+type Cue { predator: Predator, arrives: Fives, is_late: Bool, stays: Fives }
+type Script = List<Cue> where it.size <= 6
+
+fn with_script(take drawn: Scene, script: Script) -> Scene {
+  for cue in script {
+    (arrives, stays) = (5 * cue.arrives + Int(cue.is_late), max(5 * cue.stays, 1))
+    drawn.visits.push(Visit { predator: cue.predator, arrives, stays, is_from_left: true })
+  }
+
+  drawn
+}
+
+test "each warning starts with its own alarm, and the all-clear waits for the last" (
+  seed: u32,
+  script: Script,
+) {
+  drawn = with_script(scene_of(jumble(seed, 4, 12)), script)
+  var story = Story.new(drawn, seed), warnings = List<Int>(), expected = List<Entry>()
+  while story.ending is none {
+    was_inside = story.tank.zones.at(story.tank.shrimp) != :outside
+    story.tick()
+    time = story.time
+    earlier = replace(edit warnings, [])
+    for index, visit in drawn.visits {
+      if not (-20 <= time - visit.arrives <= visit.stays) { continue }
+      warnings.push(index)
+      if not earlier.has(index) {
+        expected.push(Entry { time, event: :warned(visit.predator, was_inside) })
+      }
+    }
+
+    if warnings.is_empty() and not earlier.is_empty() {
+      expected.push(Entry { time, event: :all_clear })
+    }
+  }
+
+  expect story.entries.filter(entry => entry.event is :warned(_, _) | :all_clear) == expected
+}
+
+test "no predator passes that nobody spotted, and none is spotted twice" (
+  seed: u32,
+  script: Script,
+) {
+  story = watch(with_script(scene_of(jumble(seed, 4, 12)), script), seed)
+  var awaited = List<Predator>()
+  for event in events(story) {
+    match event {
+      :warned(predator, _) => awaited.push(predator)
+      :passed(predator, _) =>
+        _ = awaited.remove(awaited.find(predator) else panic("it's unspotted"))
+      :all_clear => expect awaited == []
+      else => {}
+    }
+  }
 }
 
 // Follows each grain as a visitor could, by the moves and slides alone. A grain is named for the
