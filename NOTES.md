@@ -7,8 +7,6 @@
 - **Is any cell of the burrow good enough as cover?** Today it is, so the diary can call the shrimp
   inside when it's under a single stone drawn in mid-water, or in a pit whose walls have slid away.
   Cover could instead need walls on both sides.
-- **Should a second predator get its own alarm?** One that comes during a warning only gets the
-  entry for its passing. The lookout could announce each one.
 - **Should the lookout change sides?** It hovers to the right of the entrance, so an entrance in the
   last column puts it almost out of the picture. It could move to the left there.
 
@@ -32,6 +30,8 @@
 11. Every story ends, and the shrimp never plans a move that the rules forbid.
 12. A frame shows the ground and the grain counts as they are at the time on its clock.
 13. The diary breaks ground once at most.
+14. Every predator that passes has had exactly one alarm of its own, which tells truly where the
+    shrimp was.
 
 ## Other rules
 - The burrow is every cell below the seabed, which is the first solid cell of each column of the
@@ -59,6 +59,8 @@
 - The entry for repairs counts each time that the shrimp lifted a grain from a dug cell, so it
   includes what trickled in, and can differ from the fall's number.
 - After a collapse or an alarm it plans the rest of its tunnel again, away from walls that failed.
+- An alarm says "stays inside" if the shrimp is in the burrow as that second begins, and otherwise
+  "runs for cover". The all-clear only comes when no predator's warning is left.
 - During a warning it does no work. With no burrow to run to, it digs in. It's never eaten.
 - The first second ends at 0:01, so no warning is on at 0:00.
 - It gives up after digging more grains than the tank has cells without making the burrow larger.

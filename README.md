@@ -68,6 +68,10 @@ For any scene that has been read, any seed, and every second of its story from 0
 **The warning**
 - If the shrimp was in the burrow and the lookout's warning is on, it's still in the burrow. The
   warning is on from 20 seconds before each predator arrives until it has gone.
+- Each predator gets exactly one alarm entry, in the first second of its own warning (0:01 at the
+  earliest), which records whether the shrimp was in the burrow as that second began. Alarms that
+  share a second are in the script's order. The entries for a passing and the all-clear are only
+  tested.
 - At the start, the outside is exactly the water above the seabed, and the rest is burrow. None of
   the outside ever becomes burrow.
 - A cell of the burrow only becomes outside as the sand slides, and only if it has open water of the

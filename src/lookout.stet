@@ -16,13 +16,14 @@ pub fn Visit.is_in_view(self, time: Int) -> Bool { @arrives <= time <= @leaves()
 
 pub fn Visit.is_halfway(self, time: Int) -> Bool { time == @arrives + @stays.ceil_div(2) }
 
-// The predator that the lookout is warning of, if there is one.
-pub fn threat(visits: [Visit], time: Int) -> Predator? {
-  // The warning is on from 20 seconds before any predator arrives until it has gone, and only then.
-  claim (result is not none)
-    == visits.any(visit => visit.arrives - 20 <= time <= visit.arrives + visit.stays)
+// Whether this is the first second of its own warning. A story's first second is 0:01.
+pub fn Visit.is_spotted(self, time: Int) -> Bool { time == max(@arrives - head_start, 1) }
 
-  visits.first_where(visit => visit.arrives - head_start <= time <= visit.leaves())?.predator
+pub fn is_warning(visits: [Visit], time: Int) -> Bool {
+  // The warning is on from 20 seconds before any predator arrives until it has gone, and only then.
+  claim result == visits.any(visit => visit.arrives - 20 <= time <= visit.arrives + visit.stays)
+
+  visits.any(visit => visit.arrives - head_start <= time <= visit.leaves())
 }
 
 test "visits may overlap, and needn't be in order" {
@@ -30,6 +31,6 @@ test "visits may overlap, and needn't be in order" {
     Visit { predator: :shark, arrives: 130, stays: 30, is_from_left: true },
     Visit { predator: :grouper, arrives: 100, stays: 40, is_from_left: true },
   ]
-  expect [79, 80, 141, 160, 161].map(time => threat(visits, time))
-    == [none, :grouper, :shark, :shark, none]
+  expect [79, 80, 141, 160, 161].map(time => is_warning(visits, time))
+    == [false, true, true, true, false]
 }

@@ -88,9 +88,7 @@ pub fn Story.tick(edit self) {
   claim every material: Material { @tank.grains(material) == (old @tank).grains(material) }
   claim tank.has_same_stones(old @tank.cells, @tank.cells)
   claim @tank.shrimp.distance(old @tank.shrimp) <= 1
-  claim if lookout.threat(@visits, @time) is not none and (old @tank).is_hidden() {
-    @tank.is_hidden()
-  }
+  claim if lookout.is_warning(@visits, @time) and (old @tank).is_hidden() { @tank.is_hidden() }
 
   // The open water never comes to count as burrow.
   claim tank.keeps_zones(old @tank.zones, @tank.zones)
@@ -104,7 +102,7 @@ pub fn Story.tick(edit self) {
   }
 
   // The warning follows the script, which doesn't change, and no second is skipped.
-  claim @tank.is_warned == (lookout.threat(@visits, @time) is not none)
+  claim @tank.is_warned == lookout.is_warning(@visits, @time)
   claim @visits == old @visits and @time == old @time + 1
 
   // Each predator gets one alarm, which says where the shrimp was as that second began.
@@ -202,18 +200,26 @@ fn Story.note_once(edit self, take event: Event) {
 
 fn Story.keep_lookout(edit self) {
   proved require @is_sound()
-  claim @is_sound() and @tank.is_warned == (lookout.threat(@visits, @time) is not none)
+  claim @is_sound() and @tank.is_warned == lookout.is_warning(@visits, @time)
   claim @tank.cells == old @tank.cells and @tank.zones == old @tank.zones
   claim @tank.shrimp == old @tank.shrimp and @tank.load == old @tank.load
   claim if (old self).is_past_alarms() { identical(self, old self) }
+  claim alarms(@entries) == alarms(old @entries) + alarms_due(@visits, @time, @tank.is_hidden())
 
-  threat = lookout.threat(@visits, @time)
+  for index in 0..@visits.size {
+    // The script's predators so far have had the alarms that are due.
+    invariant alarms(@entries)
+      == alarms(old @entries) + alarms_due(@visits[..index], @time, @tank.is_hidden())
+
+    visit = @visits[index]
+    if visit.is_spotted(@time) { @note(:warned(visit.predator, @tank.is_hidden())) }
+  }
+
   was_warned = @tank.is_warned
-  @tank.set_warning(threat is not none)
-  if threat is some(predator) and not was_warned {
-    @note(:warned(predator, @tank.is_hidden()))
+  @tank.set_warning(lookout.is_warning(@visits, @time))
+  if @tank.is_warned and not was_warned {
     @digger.interrupt()
-  } else if threat is none and was_warned {
+  } else if was_warned and not @tank.is_warned {
     @note(:all_clear)
     @replan()
   }
