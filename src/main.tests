@@ -1,5 +1,7 @@
 // These tests run the real main on a simulated machine.
-import server/scenarios { CommandResult, read_file, read_file_bytes, run_command, write_file }
+import server/scenarios {
+  CommandResult, main_host, read_file, read_file_bytes, run_command, write_file,
+}
 import ./frames { Frame, Look }
 import ./grid { Spot }
 import ./story { Story }
@@ -78,6 +80,64 @@ test "a title card that's numbered before the first frame is left alone" with sc
     write_file("out/frame-00000.ppm", "mine")
     expect run_command("pit out --frames 1 --scale 1").exit_code == 0
     expect read_file("out/frame-00000.ppm") == "mine"
+  })
+}
+
+// Water down to the shrimp's row, and mud below it.
+fn mudflat(width: Size, water: Size, mud: Size) -> Text {
+  shrimp_row = "~".repeat((width - 1) / 2) + "@" + "~".repeat(width / 2)
+  "{"~".repeat(width)}\n".repeat(water - 1) + "{shrimp_row}\n" + "{"=".repeat(width)}\n".repeat(mud)
+}
+
+// The names of all the folders, and what each file holds.
+fn whole_disk() -> (List<Text>, Map<Text, List<u8>>) {
+  var found = (List<Text>(), Map<Text, List<u8>>())
+  main_host().edit_disk(disk => { found = (disk.folders.keys(), disk.files) })
+  found
+}
+
+// Checks that a run is refused, and neither changes an earlier film's folder nor makes a new one.
+fn check_too_large(drawing: [u8], scale: Int, advice: Str) {
+  write_file("scene", drawing)
+  write_file("old/frame-00001.ppm", "an earlier frame")
+  write_file("old/diary.txt", "an earlier diary")
+  before = whole_disk()
+  for folder in ["old", "new"] {
+    expect run_command("scene {folder} --frames 1 --scale {scale}") == CommandResult {
+      exit_code: 2,
+      stderr: "burrow: the tank would be over 8,192 pixels wide or high: {advice}\n",
+    }
+
+    expect whole_disk() == before
+  }
+}
+
+test "a tank that's over 8,192 pixels wide or high is refused, and costs no film" with scenarios {
+  with_tool(() => {
+    check_too_large(mudflat(1, 1, 8192), 1, "the drawing is too large for any scale")
+    check_too_large(mudflat(8193, 1, 1), 16, "the drawing is too large for any scale")
+    check_too_large(mudflat(8192, 1, 1), 2, "the largest scale that fits is 1")
+    check_too_large(mudflat(8, 5, 28), 249, "the largest scale that fits is 248")
+    check_too_large(lagoon, 158, "the largest scale that fits is 157")
+    check_too_large(mudflat(240, 45, 90), 256, "the largest scale that fits is 34")
+  })
+}
+
+test "a tank of just 8,192 pixels is filmed, though its caption makes it higher" with scenarios {
+  with_tool(() => {
+    write_file("scene", mudflat(1, 1, 2047))
+    expect run_command("scene out --frames 1 --scale 4").exit_code == 0
+    expect read_file_bytes("out/frame-00001.ppm")?.starts_with("P6\n4 8228\n") == true
+  })
+}
+
+test "a mistake in the scene comes before its size" with scenarios {
+  with_tool(() => {
+    write_file("scene", mudflat(8193, 1, 1) + "==")
+    expect run_command("scene out") == CommandResult {
+      exit_code: 1,
+      stderr: "burrow: line 3: this row isn't as wide as the first one\n",
+    }
   })
 }
 
