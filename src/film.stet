@@ -65,6 +65,8 @@ pub fn shoot<E>(
   scale: picture.Scale,
   show: fn(Int, Canvas) fails E,
 ) -> Story uses nothing {
+  proved require picture.fits(scene.cells, scale)
+
   var story = Story.new(scene, seed), camera = Camera.new(scale, story.tank)
   for index, time in frame_times(running_interest(scene, seed), count) {
     invariant story.is_sound()

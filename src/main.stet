@@ -24,6 +24,9 @@ Options is cli.Cli { scene as "SCENE", folder as "FOLDER" }
 
 type Failure = bad_scene(Text) | unreadable(Text) | unsaved(Text)
 
+// Only `save_story` changes the disk, and it's never called for a tank that's too large.
+claim never uses files except [files.read, save_story]
+
 fn read_scene(path: Path) -> Scene {
   text = io.read_text(path) catch e { fail Failure.unreadable("{e}") }
   scene.parse(text) catch mistake {
@@ -40,6 +43,8 @@ fn is_output(name: Str) -> Bool {
 }
 
 fn save_story(drawn: Scene, options: Options) {
+  proved require picture.fits(drawn.cells, options.scale)
+
   folder = options.folder.path()
   io.make_folders(folder)
   earlier = io.list_names(folder).filter(name => is_output(name))

@@ -3,7 +3,8 @@ import shading { Rgba, Vec2, sin, vec2 }
 import ./animals
 import ./canvas { Canvas, Pose, color }
 import ./caption
-import ./grid { Direction, Spot }
+import ./cell { Cell }
+import ./grid { Direction, Grid, Spot }
 import ./lookout { Visit }
 import ./story { Story }
 import ./tank { Tank }
@@ -11,6 +12,11 @@ import ./terrain
 
 // Pixels to a cell.
 pub type Scale = Int where 1 <= it <= 256, "must be from 1 to 256"
+
+// Whether a tank, without its caption, is small enough to film.
+pub spec fn fits(cells: Grid<Cell>, scale: Int) -> Bool {
+  cells.width * scale <= 8192 and cells.height * scale <= 8192
+}
 
 const silt = color(0xf4e3b8)
 const dust_seconds = 10
@@ -28,6 +34,8 @@ pub type Camera {
 
 // Weed grows on the stones that stand in open water at the start.
 pub fn Camera.new(scale: Scale, tank: Tank) -> Camera {
+  proved require fits(tank.cells, scale)
+
   tops = List.filled_by(tank.cells.width, x => Spot { x, y: surface(tank, x) })
   Camera { scale, weed_roots: tops.filter(spot => tank.cells.get(spot) == :stone) }
 }
