@@ -32,6 +32,7 @@
 13. The diary breaks ground once at most.
 14. Every predator that passes has had exactly one alarm of its own, which tells truly where the
     shrimp was.
+15. A run that's refused for its size leaves the folder as it was.
 
 ## Other rules
 - The burrow is every cell below the seabed, which is the first solid cell of each column of the

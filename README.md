@@ -16,9 +16,12 @@ of any frames and diary that were there**. They play well at 12 frames a second.
 | `--scale N` | 16 | How many pixels wide a cell is. Captions need a picture about 400 wide. |
 | `--seed N` | 1 | Another number gives another story. |
 
-It exits with 1 for a mistake in the scene, 2 for a wrong option or a scene that can't be read, and
-3 if the output can't be saved. A burrow that can't be finished still makes a film, and exits with 0.
-The line that's printed and the diary say why.
+The tank can be **8,192 pixels wide and high at most**, without the caption. A larger one is refused
+before the folder is touched, and the message gives the largest scale that fits, if any does.
+
+It exits with 1 for a mistake in the scene, 2 for a wrong option, a scene that can't be read or a
+tank that's too large, and 3 if the output can't be saved. A burrow that can't be finished still
+makes a film, and exits with 0. The line that's printed and the diary say why.
 
 ## Drawing a scene
 
@@ -93,9 +96,12 @@ For any scene that has been read, any seed, and every second of its story from 0
 - After a fall, more grains only go uncounted while there's something left to clear or to carry out,
   give or take a second.
 
+The size check refuses exactly the tanks that are over 8,192 pixels wide or high, and no file or
+folder is made, changed or removed for one. Its message and exit code are only tested.
+
 The compiler also checks that the film and the diary read no clock and no fresh random numbers.
 
-The proofs stop at the story: they don't cover reading the scene, the diary's words or the pictures.
+Otherwise the proofs stop at the story: they don't cover reading the scene, the diary's words or the pictures.
 They don't say that a burrow ever gets finished. Nor do they rule out a panic for another reason
 than a bad move, such as an overflow, which is checked at run time. A panic would count as an end.
 

@@ -22,7 +22,7 @@ data Options {
 
 Options is cli.Cli { scene as "SCENE", folder as "FOLDER" }
 
-type Failure = bad_scene(Text) | unreadable(Text) | unsaved(Text)
+type Failure = bad_scene(Text) | unreadable(Text) | too_large(Text) | unsaved(Text)
 
 // Only `save_story` changes the disk, and it's never called for a tank that's too large.
 claim never uses files except [files.read, save_story]
@@ -33,6 +33,19 @@ fn read_scene(path: Path) -> Scene {
     line = if mistake.line is some(number) { "line {number}: " } else { "" }
     fail Failure.bad_scene("{line}{mistake.problem.message}")
   }
+}
+
+fn check_size(drawn: Scene, scale: picture.Scale) {
+  claim succeeds == picture.fits(drawn.cells, scale)
+
+  largest = picture.largest_scale(drawn.cells)
+  if scale <= largest { return }
+  problem = "the tank would be over {picture.max_side.with_commas()} pixels wide or high"
+  if largest == 0 {
+    fail Failure.too_large("{problem}: the drawing is too large for any scale")
+  }
+
+  fail Failure.too_large("{problem}: the largest scale that fits is {largest}")
 }
 
 // Whether a file has one of the names that this program saves.
@@ -70,6 +83,7 @@ fn save_story(drawn: Scene, options: Options) {
 
 fn run(options: Options) {
   drawn = read_scene(options.scene.path())
+  check_size(drawn, options.scale)
   save_story(drawn, options) catch io.Error(e) { fail Failure.unsaved("{e}") }
 }
 
@@ -82,7 +96,7 @@ fn main() -> u8 {
   run(options) catch failure {
     return match failure {
       :bad_scene(message) => report(1, message)
-      :unreadable(message) => report(2, message)
+      :unreadable(message) | :too_large(message) => report(2, message)
       :unsaved(message) => report(3, message)
     }
   }

@@ -13,9 +13,18 @@ import ./terrain
 // Pixels to a cell.
 pub type Scale = Int where 1 <= it <= 256, "must be from 1 to 256"
 
-// Whether a tank, without its caption, is small enough to film.
+// The most pixels that a tank may be wide or high, without its caption.
+pub const max_side = 8192
+
 pub spec fn fits(cells: Grid<Cell>, scale: Int) -> Bool {
   cells.width * scale <= 8192 and cells.height * scale <= 8192
+}
+
+// It's 0 for a drawing that's too large for any scale.
+pub fn largest_scale(cells: Grid<Cell>) -> Int {
+  claim every scale: Int { fits(cells, scale) == (scale <= result) }
+
+  max_side / max(cells.width, cells.height)
 }
 
 const silt = color(0xf4e3b8)

@@ -52,3 +52,10 @@ assert film(small, "first", 24, 8) == film(small, "again", 24, 8)
 # This fills a high-definition screen.
 large = layered_scene(240, 45, 90, [(30, 25, 30, 10), (110, 55, 30, 10), (180, 35, 30, 10)])
 film(large, "large", 3, 8)
+
+# A tank may be 8,192 pixels wide, and no wider.
+Path("wide").write_text(f"{'~' * 32}\n{'~' * 15}@{'~' * 16}\n{'=' * 32}\n{'=' * 14}mm{'=' * 16}\n")
+command = [os.environ["PROGRAM"], "wide", "widest", "--frames=1", "--scale=256"]
+printed = subprocess.run(command, check=True, capture_output=True, text=True).stdout
+assert printed == "0:26 The burrow is finished.\n", printed
+assert Path("widest/frame-00001.ppm").read_bytes().startswith(b"P6\n8192 ")
