@@ -42,6 +42,12 @@ fn Pixel.look(self) -> Look {
   if not is_yellowish and red > 85 { :mud } else { :hollow }
 }
 
+// The pixels that have exactly this color, which is written as 0xrrggbb.
+pub fn Frame.pixels_of(self, hex: Int) -> List<Spot> {
+  wanted = Pixel { red: hex >> 16, green: (hex >> 8) & 255, blue: hex & 255 }
+  @pixels.spots().filter(spot => @pixels.at(spot) == wanted)
+}
+
 // The dots of the letter that has its top left corner here.
 fn dots_at(corner: Spot, is_lit: fn(Spot) -> Bool) -> List<Bool> {
   List.filled_by(35, dot => is_lit(corner.offset(dot % 5, dot / 5)))

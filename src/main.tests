@@ -293,8 +293,7 @@ test "each saved frame shows the ground, counts and news of the time on its cloc
 
     var story = Story.new(scene.parse(shallows), 1), clocks = List<Text>()
     for number in 1..=12 {
-      saved = read_file_bytes("out/frame-{number.zero_pad(5)}.ppm") else panic("a frame is missing")
-      frame = Frame.from_ppm(saved, 12)
+      frame = saved_frame(number, 12)
       caption = frame.caption(12)
       clock = caption[0].cut(' ').0
       while diary.clock(story.time) != clock and story.ending is none { story.tick() }
@@ -310,5 +309,46 @@ test "each saved frame shows the ground, counts and news of the time on its cloc
     }
 
     expect clocks[0] == "0:00" and clocks[11] == "8:59" and Set.of(clocks).size == 12
+  })
+}
+
+fn saved_frame(number: Int, scale: Size) -> Frame {
+  saved = read_file_bytes("out/frame-{number.zero_pad(5)}.ppm") else panic("a frame is missing")
+  Frame.from_ppm(saved, scale)
+}
+
+const lookout_yellow = 0xffd93b
+const alarm_red = 0xe02d2d
+
+const edge = """
+  predator shark at 0:40 for 0:20 from left
+  ~~~~~~~~~~~~~~~~~~~~~~~~~~~~
+  ~~~~~~~~~~~~~~~~~~~~~~~~~~~~
+  ~~~~~~~~~~~~~~~~~~~~~~~~~~~~
+  ~~~~~~~~~~~~~~~~~~~~~~~~~~~~
+  ~~~~~~~~~~~~~~~~~~~~~~~~~~~~
+  ~~~~~~~~~~~~~~~~~~~~~~~~~~~@
+  ============================
+  ============================
+  ============================
+  =======================mmmm=
+  ============================
+  """
+
+test "the lookout and its mark are to the left of an entrance in the last column" with scenarios {
+  with_tool(() => {
+    write_file("scene", edge)
+    expect run_command("scene out --frames 20 --scale 8")
+      == CommandResult { stdout: "2:01 The burrow is finished.\n" }
+
+    var marked_columns = Set<Int>()
+    for number in 1..=20 {
+      frame = saved_frame(number, 8)
+      fish_columns = frame.pixels_of(lookout_yellow).map(pixel => pixel.x / 8)
+      expect fish_columns.has(25) and fish_columns.has(26)
+      marked_columns.extend(frame.pixels_of(alarm_red).map(pixel => pixel.x / 8))
+    }
+
+    expect marked_columns == Set.of([26, 27])
   })
 }
