@@ -29,3 +29,48 @@ test "a predator comes in from its own side" {
   (left, right) = (color_at(canvas, vec2(1.5, 2.0)), color_at(canvas, vec2(8.5, 2.0)))
   expect (left.r > left.b) == is_from_left and (right.r > right.b) != is_from_left
 }
+
+// The lookout alone, on black. The seabed is stone, and a boulder may lie on it at `boulder`.
+fn lookout_at(width: Size, entrance: Int, boulder: Int, is_alarmed: Bool) -> Canvas {
+  symbols =
+    List.filled_by(width, x => if x == entrance { "@" } else if x == boulder { "#" } else { "~" })
+  var drawn = scene_of("{"~".repeat(width)} ".repeat(5) + "{symbols.join("")} {"#".repeat(width)}")
+  if is_alarmed {
+    drawn.visits.push(Visit { predator: :shark, arrives: 10, stays: 10, is_from_left: true })
+  }
+
+  var story = Story.new(drawn, 1), canvas = Canvas(4 * width, 4 * 7, 4.0)
+  story.tick()
+  paint_lookout(edit canvas, story, 0.0)
+  canvas
+}
+
+fn brightness(canvas: Canvas) -> F32 { canvas.pixels.sum(pixel => pixel.r) }
+
+test "in a tank of six columns or more, the glass cuts off none of the lookout or its mark" {
+  (width, is_alarmed) = (each(6..=9), each(false, true))
+  whole = brightness(lookout_at(20, 10, -1, is_alarmed))
+  expect whole > 10.0
+  for entrance in 0..width {
+    expect (brightness(lookout_at(width, entrance, -1, is_alarmed)) - whole).abs() < 0.01
+  }
+}
+
+test "the lookout is mirrored in the last three columns, unless they're among the first three" {
+  (width, is_alarmed) = (each(1..=8), each(false, true))
+  for entrance in 0..width {
+    is_mirrored = [1, 2, 3].has(width - entrance) and not [0, 1, 2].has(entrance)
+    for boulder in 0..width {
+      shown = lookout_at(width, entrance, boulder, is_alarmed)
+
+      // The same ground, or its mirror image, in the middle of a wide tank.
+      offset = if is_mirrored { entrance - boulder } else { boulder - entrance }
+      usual = lookout_at(20, 10, 10 + offset, is_alarmed)
+      for index, pixel in shown.pixels {
+        (x, y) = (index % shown.width - 4 * entrance, index / shown.width)
+        expected = usual.pixels[y * usual.width + 40 + if is_mirrored { 3 - x } else { x }]
+        expect (pixel.r - expected.r).abs() < 0.001 and (pixel.b - expected.b).abs() < 0.001
+      }
+    }
+  }
+}
