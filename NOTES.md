@@ -7,8 +7,6 @@
 - **Is any cell of the burrow good enough as cover?** Today it is, so the diary can call the shrimp
   inside when it's under a single stone drawn in mid-water, or in a pit whose walls have slid away.
   Cover could instead need walls on both sides.
-- **Should the lookout change sides?** It hovers to the right of the entrance, so an entrance in the
-  last column puts it almost out of the picture. It could move to the left there.
 
 ## Rules that must always hold
 1. No grain appears or vanishes: there's always as much sand, mud and stone as was drawn, counting
@@ -67,6 +65,8 @@
 - It gives up after digging more grains than the tank has cells without making the burrow larger.
 - Unless it gives up, the story runs until the last predator has gone. A script's times are under
   24 hours.
+- The lookout and its alarm mark are to the right of the entrance. While that's in one of the last
+  three columns, and not one of the first three, both are mirrored to its left.
 - The film slows down for the first digging, for alarms and for falls of sand, and skips waiting.
 - A caption has the entries of the last second that had any, or as many of the latest as fit.
 - There are 1 to 99,999 frames, and a cell is 1 to 256 pixels wide.

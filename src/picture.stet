@@ -135,13 +135,17 @@ fn predator_pose(story: Story, visit: Visit) -> Pose {
 fn paint_lookout(edit canvas: Canvas, story: Story, beat: F32) {
   Spot { x, y } = story.plan.entrance
   is_alarmed = story.tank.is_warned
-  floor = min(y, min(surface(story.tank, x + 2), surface(story.tank, x + 3)))
+
+  // It takes up three columns. They're on the entrance's right, unless only the left has room.
+  is_on_left = x >= story.tank.cells.width - 3 and x >= 3
+  side = if is_on_left { -1 } else { 1 }
+  floor = min(y, min(surface(story.tank, x + 2 * side), surface(story.tank, x + 3 * side)))
   height = if is_alarmed { 0.5 } else { 1.3 + 0.15 * sin(0.2 * beat) }
-  origin = vec2(F32(x) + 1.9, F32(floor) - height)
-  pose = Pose { origin, across: vec2(-0.98, -0.2), down: vec2(-0.2, 0.98) }
+  origin = vec2(F32(x) + if is_on_left { -0.9 } else { 1.9 }, F32(floor) - height)
+  pose = Pose { origin, across: vec2(-0.98 * F32(side), -0.2), down: vec2(-0.2 * F32(side), 0.98) }
   animals.goby(edit canvas, pose, is_alarmed, beat)
   if is_alarmed {
-    animals.alarm(edit canvas, Pose { origin: origin + vec2(-0.9, -1.9) })
+    animals.alarm(edit canvas, Pose { origin: origin + vec2(-0.9 * F32(side), -1.9) })
   }
 }
 
