@@ -352,3 +352,20 @@ test "the lookout and its mark are to the left of an entrance in the last column
     expect marked_columns == Set.of([26, 27])
   })
 }
+
+const three = """
+  predator shark at 0:15 for 0:20 from left
+  predator barracuda at 3:00 for 0:20 from right
+  predator grouper at 6:00 for 0:20 from left
+  {sandbank}
+  """
+
+test "an alarm says where the shrimp was" with scenarios {
+  with_tool(() => {
+    expect diary_lines(three, "12:14", "Alarm!") == [
+      "0:01  Alarm! The lookout spots a shark. The shrimp runs for cover.",
+      "2:40  Alarm! The lookout spots a barracuda. The shrimp stays inside.",
+      "5:40  Alarm! The lookout spots a grouper. The shrimp stays inside.",
+    ]
+  })
+}
