@@ -48,6 +48,11 @@ pub fn Frame.pixels_of(self, hex: Int) -> List<Spot> {
   @pixels.spots().filter(spot => @pixels.at(spot) == wanted)
 }
 
+pub const lookout_yellow = 0xffd93b
+pub const alarm_red = 0xe02d2d
+
+pub fn Frame.has_alarm_mark(self) -> Bool { not @pixels_of(alarm_red).is_empty() }
+
 // The dots of the letter that has its top left corner here.
 fn dots_at(corner: Spot, is_lit: fn(Spot) -> Bool) -> List<Bool> {
   List.filled_by(35, dot => is_lit(corner.offset(dot % 5, dot / 5)))

@@ -2,7 +2,7 @@
 import server/scenarios {
   CommandResult, main_host, read_file, read_file_bytes, run_command, write_file,
 }
-import ./frames { Frame, Look }
+import ./frames { Frame, Look, alarm_red, lookout_yellow }
 import ./grid { Spot }
 import ./story { Story }
 
@@ -317,9 +317,6 @@ fn saved_frame(number: Int, scale: Size) -> Frame {
   Frame.from_ppm(saved, scale)
 }
 
-const lookout_yellow = 0xffd93b
-const alarm_red = 0xe02d2d
-
 const edge = """
   predator shark at 0:40 for 0:20 from left
   ~~~~~~~~~~~~~~~~~~~~~~~~~~~~
@@ -367,5 +364,31 @@ test "an alarm says where the shrimp was" with scenarios {
       "2:40  Alarm! The lookout spots a barracuda. The shrimp stays inside.",
       "5:40  Alarm! The lookout spots a grouper. The shrimp stays inside.",
     ]
+  })
+}
+
+// The first line of a caption starts with the clock, as in 2:40.
+fn seconds_on_clock(frame: Frame, rows: Size) -> Int {
+  (minutes, some(seconds)) =
+    frame.caption(rows)[0].cut(' ').0.cut(':') else panic("it has no clock")
+  60 * (minutes.to_int() else panic("bad minutes")) + (seconds.to_int() else panic("bad seconds"))
+}
+
+// A film of `three`, with the time of each frame.
+fn film_three() -> List<(Int, Frame)> {
+  write_file("scene", three)
+  expect run_command("scene out --frames 60 --scale 6")
+    == CommandResult { stdout: "12:14 The burrow is finished.\n" }
+  List.filled_by(60, index => {
+    frame = saved_frame(index + 1, 6)
+    (seconds_on_clock(frame, 12), frame)
+  })
+}
+
+test "a saved frame has the alarm mark exactly when the warning is on" with scenarios {
+  with_tool(() => {
+    for (time, frame) in film_three() {
+      expect frame.has_alarm_mark() == (time is 1..=35 | 160..=200 | 340..=380)
+    }
   })
 }

@@ -1,5 +1,6 @@
 import shading { Rgb }
 import ./drawings { scene_of }
+import ./frames { Frame }
 
 const drawing =
   "~~~~~~~~~~ ~~~~~~~~~~ ~~~~~~~~~~ ~~~~~~~~~~ ~~~~~~~~~~ ~~~@~~~~~~ ========== ===mm====="
@@ -28,6 +29,19 @@ test "a predator comes in from its own side" {
   canvas = camera.shoot(story)
   (left, right) = (color_at(canvas, vec2(1.5, 2.0)), color_at(canvas, vec2(8.5, 2.0)))
   expect (left.r > left.b) == is_from_left and (right.r > right.b) != is_from_left
+}
+
+test "the alarm mark comes and goes in the same second as the warning" {
+  var drawn = scene_of(drawing)
+  drawn.visits.push(Visit { predator: :shark, arrives: 0, stays: 2, is_from_left: true })
+  drawn.visits.push(Visit { predator: :grouper, arrives: 24, stays: 5, is_from_left: true })
+  drawn.visits.push(Visit { predator: :shark, arrives: 25, stays: 1, is_from_left: false })
+  var story = Story.new(drawn, 1), camera = Camera.new(8, story.tank)
+  for time in 0..33 {
+    frame = Frame.from_ppm(camera.shoot(story).to_ppm(), 8)
+    expect frame.has_alarm_mark() == (time is 1..=2 | 4..=29)
+    story.tick()
+  }
 }
 
 // The lookout alone, on black. The seabed is stone, and a boulder may lie on it at `boulder`.
