@@ -120,6 +120,8 @@ than a bad move, such as an overflow, which is checked at run time. A panic woul
   is blocked" of a shrimp that's shut in.
 - A caption ends with the latest entry, and has only whole ones. It's still cut off if one entry is
   too long for the picture.
+- A frame shows the predators that the script names, and has the alarm mark exactly when the warning
+  is on, given enough water above the entrance to hold it.
 - The lookout changes sides at the right edge, so the sides of a tank of six columns or more cut off
   neither it nor its alarm mark.
 - The shrimp gets inside before the lagoon's predators are overhead. In another scene it may be too

@@ -3,6 +3,7 @@ import shading
 import ./canvas { Canvas }
 import ./font
 import ./grid { Grid, Spot }
+import ./lookout { Predator }
 
 type Pixel { red: Int, green: Int, blue: Int }
 
@@ -52,6 +53,17 @@ pub const lookout_yellow = 0xffd93b
 pub const alarm_red = 0xe02d2d
 
 pub fn Frame.has_alarm_mark(self) -> Bool { not @pixels_of(alarm_red).is_empty() }
+
+table back_color(predator: Predator) -> Int {
+  :shark     => 0x4a6076
+  :grouper   => 0x8c3f3a
+  :barracuda => 0x7d97a3
+}
+
+// Each kind is known by the color of its back.
+pub fn Frame.predators(self) -> List<Predator> {
+  Predator.all.filter(predator => not @pixels_of(back_color(predator)).is_empty())
+}
 
 // The dots of the letter that has its top left corner here.
 fn dots_at(corner: Spot, is_lit: fn(Spot) -> Bool) -> List<Bool> {

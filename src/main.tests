@@ -4,6 +4,7 @@ import server/scenarios {
 }
 import ./frames { Frame, Look, alarm_red, lookout_yellow }
 import ./grid { Spot }
+import ./lookout { Predator }
 import ./story { Story }
 
 const pit = "~~~~~~~~\n@~~~~~~~\n=#######\nm#######\n"
@@ -390,5 +391,28 @@ test "a saved frame has the alarm mark exactly when the warning is on" with scen
     for (time, frame) in film_three() {
       expect frame.has_alarm_mark() == (time is 1..=35 | 160..=200 | 340..=380)
     }
+  })
+}
+
+test "a film shows the predators that its script names, each in its own time" with scenarios {
+  with_tool(() => {
+    var seen = List<Predator>()
+    for (time, frame) in film_three() {
+      scripted: List<Predator> = match time {
+        15..=35 => [:shark]
+        180..=200 => [:barracuda]
+        360..=380 => [:grouper]
+        else => []
+      }
+
+      // As it arrives and leaves, it's beyond the glass.
+      is_crossing = time is 18..=32 | 183..=197 | 363..=377
+      shown = frame.predators()
+      expect shown == scripted or (shown == [] and not is_crossing)
+      seen.extend(shown)
+    }
+
+    seen.dedup()
+    expect seen == [:shark, :barracuda, :grouper]
   })
 }

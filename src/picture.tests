@@ -1,6 +1,7 @@
 import shading { Rgb }
 import ./drawings { scene_of }
 import ./frames { Frame }
+import ./lookout { Predator }
 
 const drawing =
   "~~~~~~~~~~ ~~~~~~~~~~ ~~~~~~~~~~ ~~~~~~~~~~ ~~~~~~~~~~ ~~~@~~~~~~ ========== ===mm====="
@@ -29,6 +30,17 @@ test "a predator comes in from its own side" {
   canvas = camera.shoot(story)
   (left, right) = (color_at(canvas, vec2(1.5, 2.0)), color_at(canvas, vec2(8.5, 2.0)))
   expect (left.r > left.b) == is_from_left and (right.r > right.b) != is_from_left
+}
+
+test "two predators that pass together are each drawn as their own kind" {
+  var drawn = scene_of(drawing)
+  (first, second) = (each(Predator.all), each(Predator.all))
+  drawn.visits.push(Visit { predator: first, arrives: 0, stays: 10, is_from_left: true })
+  drawn.visits.push(Visit { predator: second, arrives: 0, stays: 10, is_from_left: false })
+  var story = Story.new(drawn, 1), camera = Camera.new(16, story.tank)
+  for _ in 0..3 { story.tick() }
+  expect Set.of(Frame.from_ppm(camera.shoot(story).to_ppm(), 16).predators())
+    == Set.of([first, second])
 }
 
 test "the alarm mark comes and goes in the same second as the warning" {
