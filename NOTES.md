@@ -1,12 +1,9 @@
 # Notes
 
 ## Open questions
-- **Should the shrimp always be inside before a predator is overhead?** It gets 20 seconds' warning,
-  however far out it is. On a 240 by 135 tank it was still in the open for 13 of 70 sharks, and the
-  diary says so. The warning could instead grow with the tank, or the shrimp could dig in sooner.
-- **Is any cell of the burrow good enough as cover?** Today it is, so the diary can call the shrimp
-  inside when it's under a single stone drawn in mid-water, or in a pit whose walls have slid away.
-  Cover could instead need walls on both sides.
+- **Should the lookout keep below the top of the picture?** It and its alarm mark need about five
+  rows of water over the entrance and the ground beside it. With fewer the mark can be cut off, and
+  with two or less it may not show at all. It could instead be drawn lower, over the ground.
 
 ## Rules that must always hold
 1. No grain appears or vanishes: there's always as much sand, mud and stone as was drawn, counting
@@ -36,7 +33,7 @@
 - The burrow is every cell below the seabed, which is the first solid cell of each column of the
   drawing. A hollow that sliding sand leaves in the seabed becomes outside, as does the top of a
   shaft that loses a wall. A heap of spoil is outside too. A drawn cave, or the water under an
-  overhang, counts as burrow.
+  overhang, counts as burrow. Any cell of the burrow is cover.
 - Mud and stones stay where they're drawn, as if wedged between the panes. Mud that has been dug is
   a loose pellet, and slides as sand does.
 - A shrimp that's shut in, or whose way around is longer than it likes, wriggles through, passing
@@ -61,6 +58,7 @@
 - An alarm says "stays inside" if the shrimp is in the burrow as that second begins, and otherwise
   "runs for cover". The all-clear only comes when no predator's warning is left.
 - During a warning it does no work. With no burrow to run to, it digs in. It's never eaten.
+- The shrimp gets 20 seconds' warning however far out it is, so a predator may pass it in the open.
 - The first second ends at 0:01, so no warning is on at 0:00.
 - It gives up after digging more grains than the tank has cells without making the burrow larger.
 - Unless it gives up, the story runs until the last predator has gone. A script's times are under

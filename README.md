@@ -52,7 +52,11 @@ makes a film, and exits with 0. The line that's printed and the diary say why.
 
 A predator is a `shark`, a `grouper` or a `barracuda`, and comes from the `left` or the `right`. Its
 times are on the story's clock, where each step takes a second. Leave open seabed on both sides of
-the entrance, since the shrimp stops when every place for spoil would roll it back in.
+the entrance, since the shrimp stops when every place for spoil would roll it back in. Leave five
+rows of water or more above it, or the top of the picture may cut off the lookout's alarm mark.
+
+**Water that's drawn under a stone or an overhang counts as burrow, and is painted dark.** The shrimp
+is "inside" there, even if the stone is in mid-water.
 
 ## What's proved
 For any scene that has been read, any seed, and every second of its story from 0:01:
