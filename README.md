@@ -76,9 +76,9 @@ For any scene that has been read, any seed, and every second of its story from 0
 - If the shrimp was in the burrow and the lookout's warning is on, it's still in the burrow. The
   warning is on from 20 seconds before each predator arrives until it has gone.
 - Each predator gets exactly one alarm entry, in the first second of its own warning (0:01 at the
-  earliest), which records whether the shrimp was in the burrow as that second began. Alarms that
-  share a second are in the script's order. The entries for a passing and the all-clear are only
-  tested.
+  earliest), if the story lasts until then. It records whether the shrimp was in the burrow as that
+  second began. Alarms that share a second are in the script's order. The entries for a passing and
+  the all-clear are only tested.
 - At the start, the outside is exactly the water above the seabed, and the rest is burrow. None of
   the outside ever becomes burrow.
 - A cell of the burrow only becomes outside as the sand slides, and only if it has open water of the
@@ -105,9 +105,9 @@ folder is made, changed or removed for one. Its message and exit code are only t
 
 The compiler also checks that the film and the diary read no clock and no fresh random numbers.
 
-Otherwise the proofs stop at the story: they don't cover reading the scene, the diary's words or the pictures.
-They don't say that a burrow ever gets finished. Nor do they rule out a panic for another reason
-than a bad move, such as an overflow, which is checked at run time. A panic would count as an end.
+The proofs don't cover reading the scene, the diary's words or what the pictures show. They don't
+say that a burrow ever gets finished. Nor do they rule out a panic for another reason than a bad
+move, such as an overflow, which is checked at run time. A panic would count as an end.
 
 ## What's only tested
 - Reading the scene, where sand slides to, collapses and repairs, and the diary's words.
