@@ -278,6 +278,8 @@ fn Story.move_sand(edit self) {
     @plan.distrust(spot)
   }
 
+  prove alarms(@entries) == alarms(old @entries)  // Stated early, for a steadier proof.
+
   // In most seconds the sand is at rest, and a large tank is slow to sweep.
   if breach is not none or @could_sand_move() { @slides = @tank.slide(edit @rng) }
   if not @slides.is_empty() and @digger.is_idle { @digger.interrupt() }
