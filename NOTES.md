@@ -1,9 +1,9 @@
 # Notes
 
 ## Open questions
-- **Should the lookout keep below the top of the picture?** It and its alarm mark need about five
-  rows of water over the entrance and the ground beside it. With fewer the mark can be cut off, and
-  with two or less it may not show at all. It could instead be drawn lower, over the ground.
+- **Should a show be refused if there's no room for a label?** A very wide, low screen such as
+  2400x220 leaves under 7 pixels above the strip, which is less than a letter. The ticket's refusals
+  don't cover it, so a tank that fits there gets a show with no labels.
 
 ## Rules that must always hold
 1. No grain appears or vanishes: there's always as much sand, mud and stone as was drawn, counting
@@ -27,7 +27,10 @@
 13. The diary breaks ground once at most.
 14. Every predator that passes has had exactly one alarm of its own, which tells truly where the
     shrimp was.
-15. A run that's refused for its size leaves the folder as it was.
+15. A run that's refused for its size or its length leaves the folder as it was.
+16. A show's saved frames give every diary entry whole, in order, for at least the frames it needs.
+17. A show's clock never runs backward, and each frame pictures the ground, the counts and the
+    shrimp's load as they are at that time.
 
 ## Other rules
 - The burrow is every cell below the seabed, which is the first solid cell of each column of the
@@ -64,8 +67,21 @@
 - Unless it gives up, the story runs until the last predator has gone. A script's times are under
   24 hours.
 - The lookout and its alarm mark are to the right of the entrance. While that's in one of the last
-  three columns, and not one of the first three, both are mirrored to its left.
+  three columns, and not one of the first three, both are mirrored to its left. In shallow water
+  they stay where they are, even if that's above the top of the tank.
 - The film slows down for the first digging, for alarms and for falls of sand, and skips waiting.
-- A caption has the entries of the last second that had any, or as many of the latest as fit.
+- A film's caption has the entries of the last second that had any, or as many of the latest as fit.
+- Each frame of the film with the same `--frames` counts toward a show's last caption at or before
+  its time. A caption gets that count or its need, whichever is more.
+- A caption's first frame is at its own second, and the rest stop short of the next caption's. If
+  there's only waiting between the two, the clock stands still and then jumps.
+- Spaces around a title or a name don't count toward its length.
+- A label's letters are as large as the caption's, unless there's little room above the strip.
+- A chamber's label is put where the shrimp never goes, if there's such a place beside the chamber.
+  Otherwise it steps aside as the shrimp comes. With nowhere to go, it's drawn behind the shrimp, as
+  the ring always is.
+- If the lookout is above the top of the tank, its label points to the nearest place in the tank.
+- The ring is for the diary's entries, so a title that names a column and row gets none. At the edge
+  of the frame it's made smaller, or moved in, so that it stays whole.
 - There are 1 to 99,999 frames, and a cell is 1 to 256 pixels wide.
 - The diary is saved after the frames, so a run that's cut short leaves none.
