@@ -8,6 +8,8 @@ pub data Scene {
   chambers: List<List<Spot>>,  // Each is a group of marked cells that touch, in reading order.
   start: Spot,
   visits: List<Visit>,
+  title: Text?,
+  names: Map<Size, Text>,  // By the chamber's index.
 }
 
 pub table Problem | message: Str {
@@ -22,12 +24,24 @@ pub table Problem | message: Str {
   bad_predator    | "a predator is a shark, a grouper or a barracuda"
   bad_time        | "a time is written as 8:00 or 1:08:00, and is under 24 hours"
   brief_visit     | "a predator needs at least a second to pass"
+  bad_title       | "a title has 1 to 40 characters, from A to Z, digits, spaces and . , : ! - '"
+  second_title    | "there's more than one title"
+  bad_chamber     | "expected a line like: chamber 2 Nursery"
+  bad_name        | "a name has 1 to 20 characters, from A to Z, digits, spaces and . , : ! - '"
+  second_name     | "this chamber already has a name"
+  unknown_chamber | "the drawing has no chamber with this number"
 }
 
 // `line` is none if the mistake is in the scene as a whole.
 pub data Mistake { line: Int?, problem: Problem }
 
 type Row { line: Int, symbols: Str }
+
+// A line that names a chamber. Its number can't be checked until the drawing has been read.
+type Naming { line: Int, number: Int, name: Str }
+
+const max_title = 40
+const max_name = 20
 
 table cell_for(symbol: u8) -> Cell? {
   '~' or '@' => :water
@@ -38,18 +52,56 @@ table cell_for(symbol: u8) -> Cell? {
 }
 
 pub fn parse(text: Str) -> Scene {
-  var rows = List<Row>(), visits = List<Visit>()
+  var rows = List<Row>(), visits = List<Visit>(), namings = List<Naming>()
+  var title: Text? = none
   for index, whole_line in text.trim_prefix("\u{feff}").lines() {
     line = whole_line.cut_text("//").0.trim()
+    (keyword, rest) = cut_word(line)
     if line.starts_with("predator") {
       visits.push(read_visit(line) catch problem { fail Mistake { line: index + 1, problem } })
+    } else if keyword == "title" {
+      if not is_wording(rest, max_title) { fail Mistake { line: index + 1, problem: :bad_title } }
+      if title is not none { fail Mistake { line: index + 1, problem: :second_title } }
+      title = rest
+    } else if keyword == "chamber" {
+      namings.push(read_naming(index + 1, rest))
     } else if not line.is_empty() {
       rows.push(Row { line: index + 1, symbols: line })
     }
   }
 
   cells = read_cells(rows)
-  Scene { cells, chambers: find_chambers(rows, cells), start: find_start(rows, cells), visits }
+  (chambers, start) = (find_chambers(rows, cells), find_start(rows, cells))
+  Scene { cells, chambers, start, visits, title, names: match_names(namings, chambers.size) }
+}
+
+// The first word of a trimmed line, and what follows it.
+fn cut_word(line: Str) -> (Str, Str) {
+  word = line.words().first() else ""
+  (word, line.trim_prefix(word).trim())
+}
+
+fn is_wording(text: Str, max_size: Size) -> Bool {
+  1 <= text.size <= max_size
+    and text.bytes.all(byte => byte.is_letter() or byte.is_digit() or " .,:!-'".has(byte))
+}
+
+fn read_naming(line: Int, text: Str) -> Naming {
+  (digits, name) = cut_word(text)
+  number = digits.parse_digits(10) else fail Mistake { line, problem: :bad_chamber }
+  if not is_wording(name, max_name) { fail Mistake { line, problem: :bad_name } }
+  Naming { line, number, name }
+}
+
+fn match_names(namings: [Naming], chamber_count: Size) -> Map<Size, Text> {
+  var names = Map<Size, Text>()
+  for Naming { line, number, name } in namings {
+    if not 1 <= number <= chamber_count { fail Mistake { line, problem: :unknown_chamber } }
+    if names.has(number - 1) { fail Mistake { line, problem: :second_name } }
+    names[number - 1] = name
+  }
+
+  names
 }
 
 fn read_visit(line: Str) -> Visit {

@@ -43,7 +43,52 @@ test "a time that isn't on a clock is refused" {
   expect problem_with("shark at {time} for 0:40 from left") == :bad_time
 }
 
-const sample = "predator shark at 1:00 for 0:40 from left\n// A tank\n~~@~\n.s.#\n=mm=\n"
+test "a scene may have a title, and names for its chambers" {
+  scene = parse("chamber 2  Dad's den // Right\n@~~\nm=m\n\ttitle\tLife, at 9:00 - go. Go! \r\n")
+  expect scene.title == "Life, at 9:00 - go. Go!"
+  expect scene.names == Map.of_pairs([(1, "Dad's den")])
+  expect parse("@~~\nm=m").title is none and parse("@~~\nm=m").names.is_empty()
+}
+
+// The lines go under a drawing of two chambers, and any mistake has to be on the last of them.
+fn problem_in(lines: Str) -> Problem? {
+  _ = parse("@~~\nm=m\n{lines}") catch mistake {
+    expect mistake.line == 2 + lines.lines().size
+    return mistake.problem
+  }
+
+  none
+}
+
+test "a title has 1 to 40 characters, and a name 1 to 20" {
+  size = each(0..=41)
+  expect problem_in("title {"a".repeat(size)}") == if size is 1..=40 { none } else { :bad_title }
+  expect problem_in("chamber 1 {"a".repeat(size)}") == if size is 1..=20 { none } else { :bad_name }
+}
+
+test "a title and a name only have the characters that are listed" {
+  listed = "ABCDEFGHIJKLMNOPQRSTUVWXYZabcdefghijklmnopqrstuvwxyz0123456789 .,:!-'"
+  for code in 0..=255 {
+    letter = "{Char(u8(code))}"
+    if letter == "\n" { continue }
+    is_listed = listed.contains(letter)
+    expect problem_in("title a{letter}z") == if is_listed { none } else { :bad_title }
+    expect problem_in("chamber 1 a{letter}z") == if is_listed { none } else { :bad_name }
+  }
+}
+
+expect problem_in("title One\ntitle One") == :second_title
+expect problem_in("chamber 1 Den\nchamber 2 Den") is none
+expect problem_in("chamber 1 Den\nchamber 01 Hall") == :second_name
+expect problem_in("chamber {each(0, 3)} Den") == :unknown_chamber
+
+expect problem_in("chamber {each("", "Den", "-1 Den", "1Den", "99999999999999999999 Den")}")
+  == :bad_chamber
+
+expect problem_in(each("titleDen", "Title Den", "chamber1 Den")) == :unknown_symbol
+
+const sample =
+  "title A\nchamber 1 B\npredator shark at 1:00 for 0:40 from left\n// A tank\n~~@~\n.s.#\n=mm=\n"
 
 test "a damaged scene is read or refused, without a panic" (position: u8, byte: u8?) {
   var bytes = copy sample.bytes
