@@ -1,7 +1,7 @@
 // The strip under the picture, with the clock, a count of the grains and the diary's latest news.
 import ./canvas { Canvas, color }
 import ./cell { Material }
-import ./diary
+import ./diary { Entry }
 import ./font
 import ./story { Story }
 
@@ -13,20 +13,53 @@ const urgent = color(0xff8f73)
 const margin = 4  // In the font's dots.
 const news_lines = 2
 
+// How many pixels wide a dot of the font is, in a strip of this width.
+fn zoom_for(width: Size) -> Size { max(width / 400, 1) }
+
+fn columns_for(width: Size) -> Int { (width / zoom_for(width) - 2 * margin) / font.letter_width }
+
+pub fn strip_height(width: Size) -> Size {
+  (2 * margin + (1 + news_lines) * font.line_height - 2) * zoom_for(width)
+}
+
+// A film's strip, which has the latest news.
 pub fn strip(story: Story, width: Size) -> Canvas {
-  zoom = max(width / 400, 1)
-  height = (2 * margin + (1 + news_lines) * font.line_height - 2) * zoom
+  columns = columns_for(width)
+  strip_with(wrap(news(story, columns), columns).first_items(news_lines), story, width)
+}
+
+pub fn strip_with(lines: [Text], story: Story, width: Size) -> Canvas {
+  (zoom, height) = (zoom_for(width), strip_height(width))
   var canvas = Canvas { width, height, scale: 1.0, pixels: List.filled(width * height, paper) }
   font.write(edit canvas, status(story), margin * zoom, margin * zoom, zoom, figures)
 
   ink = if story.tank.is_warned or story.is_collapsing() { urgent } else { calm }
-  columns = (width / zoom - 2 * margin) / font.letter_width
-  for index, line in wrap(news(story, columns), columns).first_items(news_lines) {
+  for index, line in lines {
     top = margin + (index + 1) * font.line_height
     font.write(edit canvas, line, margin * zoom, top * zoom, zoom, ink)
   }
 
   canvas
+}
+
+// What a show's strip says, from this second until the next caption.
+pub data Caption { time: Size, lines: List<Text> }
+
+pub fn Caption.word_count(self) -> Int { @lines.sum(line => line.words().count()) }
+
+// The title, and then each entry. One that's too long for the strip becomes several captions.
+pub fn for_show(title: Str?, entries: [Entry], width: Size) -> List<Caption> {
+  columns = columns_for(width)
+  var captions: List<Caption> = [
+    Caption { time: 0, lines: wrap(title else "Burrow Behind Glass", columns) },
+  ]
+  for entry in entries {
+    for lines in wrap(entry.event.sentence(), columns).chunks(news_lines) {
+      captions.push(Caption { time: entry.time, lines })
+    }
+  }
+
+  captions
 }
 
 fn status(story: Story) -> Text {
