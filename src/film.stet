@@ -1,5 +1,6 @@
 // Chooses the seconds that become frames, and plays a story through them.
 import ./canvas { Canvas }
+import ./diary { Entry }
 import ./picture { Camera }
 import ./scene { Scene }
 import ./story { Story }
@@ -14,8 +15,13 @@ fn interest(story: Story) -> Size {
   if story.tank.is_warned or story.time <= 30 { 8 } else { 1 }
 }
 
-// For each second from 0, the interest so far.
-fn running_interest(scene: Scene, seed: Int) -> List<Int> {
+// What has to be known of a story before it can be paced.
+pub data Rehearsal {
+  totals: List<Int>,  // For each second from 0, the interest so far.
+  entries: List<Entry>,
+}
+
+pub fn rehearse(scene: Scene, seed: Int) -> Rehearsal {
   // Every story ends, whatever the scene and the seed.
   claim terminates
 
@@ -42,11 +48,11 @@ fn running_interest(scene: Scene, seed: Int) -> List<Int> {
     totals.push(totals[totals.size - 1] + interest(story))
   }
 
-  totals
+  Rehearsal { totals, entries: story.entries }
 }
 
 // Spreads the frames evenly over the interest. The last one is always the story's end.
-fn frame_times(totals: [Int], count: FrameCount) -> List<Int> {
+pub fn frame_times(totals: [Int], count: FrameCount) -> List<Int> {
   end = totals.size - 1
   List.filled_by(count, frame => {
     if frame == count - 1 { return end }
@@ -68,7 +74,7 @@ pub fn shoot<E>(
   proved require picture.fits(scene.cells, scale)
 
   var story = Story.new(scene, seed), camera = Camera.new(scale, story.tank)
-  for index, time in frame_times(running_interest(scene, seed), count) {
+  for index, time in frame_times(rehearse(scene, seed).totals, count) {
     invariant story.is_sound()
 
     while story.time < time {
