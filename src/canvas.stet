@@ -79,6 +79,17 @@ fn beside(point: Vec2, from: Vec2, to: Vec2) -> F32 {
   (point - from).cross(to - from) / (to - from).length()
 }
 
+// Copies another canvas onto this one, with its top left corner at the pixel that's given.
+pub fn Canvas.paste(edit self, other: Canvas, left: Size, top: Size) {
+  require left + other.width <= @width and top + other.height <= @height
+
+  for y in 0..other.height {
+    for x in 0..other.width {
+      @pixels[(top + y) * @width + left + x] = other.pixels[y * other.width + x]
+    }
+  }
+}
+
 // Adds another canvas under this one.
 pub fn Canvas.append(edit self, below: Canvas) {
   require below.width == @width

@@ -22,6 +22,11 @@ pub fn strip_height(width: Size) -> Size {
   (2 * margin + (1 + news_lines) * font.line_height - 2) * zoom_for(width)
 }
 
+// A canvas in the strip's color, whose shapes are measured in pixels.
+pub fn blank(width: Size, height: Size) -> Canvas {
+  Canvas { width, height, scale: 1.0, pixels: List.filled(width * height, paper) }
+}
+
 // A film's strip, which has the latest news.
 pub fn strip(story: Story, width: Size) -> Canvas {
   columns = columns_for(width)
@@ -29,8 +34,8 @@ pub fn strip(story: Story, width: Size) -> Canvas {
 }
 
 pub fn strip_with(lines: [Text], story: Story, width: Size) -> Canvas {
-  (zoom, height) = (zoom_for(width), strip_height(width))
-  var canvas = Canvas { width, height, scale: 1.0, pixels: List.filled(width * height, paper) }
+  zoom = zoom_for(width)
+  var canvas = blank(width, strip_height(width))
   font.write(edit canvas, status(story), margin * zoom, margin * zoom, zoom, figures)
 
   ink = if story.tank.is_warned or story.is_collapsing() { urgent } else { calm }

@@ -2,6 +2,32 @@
 import ./scene { Scene }
 import ./tank { Tank }
 
+// A scene with a title, a name, all three materials, two chambers and a predator.
+pub const den = """
+  title A shrimp's first home
+  chamber 2 Nursery  // the one on the right
+  predator shark at 1:00 for 0:20 from left
+
+  ~~~~~~~~~~~~~~~~~~~~~~~~~~~~
+  ~~~~~~~~~~~~~~~~~~~~~~~~~~~~
+  ~~~~~~~~~~~~~~~~~~~~~~~~~~~~
+  ~~~~~~~~~~~~~~~~~~~~~~~~~~~~
+  ~~~~~~~~~~~~~~~~~~~~~~~~~~~~
+  ~~~~~~~~~~~~~@~~~~~~~~~~~~~~
+  =====================.......
+  ============###======.......
+  ============================
+  =======mmm=======mmm========
+  ============================
+  """
+
+// A row of 24 chambers that stones wall in, so that the diary's last entry is a long one.
+pub fn walled() -> Text {
+  (water, stones) = ("~".repeat(49), "#".repeat(49))
+  "{water}\n".repeat(5)
+    + "{water[..24]}@{water[..24]}\n{"=".repeat(49)}\n{stones}\n{"#m".repeat(24)}#\n{stones}\n"
+}
+
 // The rows are separated by spaces.
 pub fn scene_of(drawing: Str) -> Scene {
   scene.parse(drawing.replace(" ", "\n")) catch e { panic("a bad drawing: {e}") }

@@ -77,11 +77,7 @@ pub fn shoot<E>(
   for index, time in frame_times(rehearse(scene, seed).totals, count) {
     invariant story.is_sound()
 
-    while story.time < time {
-      story.tick()
-      camera.follow(story)
-    }
-
+    camera.play_until(edit story, time)
     show(index + 1, camera.shoot(story))
   }
 

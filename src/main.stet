@@ -4,10 +4,13 @@
 import cli
 import io
 import system
+import ./canvas { Canvas }
 import ./diary
 import ./film
 import ./picture
 import ./scene { Scene }
+import ./screen { Screen }
+import ./show { Show }
 import ./tank { Tank }
 
 // Makes a cutaway time-lapse of a shrimp digging the burrow that's drawn in SCENE. It saves PPM
@@ -16,15 +19,22 @@ data Options {
   scene: cli.File,
   folder: cli.File,
   frames: film.FrameCount = 360,  // how many frames to make
-  scale: picture.Scale = 16,      // how many pixels wide a cell is
+  scale: picture.Scale?,          // how many pixels wide a cell is (16 by default)
+  screen: Screen?,                // make a show for visitors, with frames of this size
   seed: Int = 1,                  // another number gives another story
+} where scale is none or screen is none, "--scale can't be given with --screen"
+
+Options is cli.Cli {
+  scene as "SCENE", folder as "FOLDER", screen as "--screen WxH"
 }
 
-Options is cli.Cli { scene as "SCENE", folder as "FOLDER" }
+const default_scale = 16
+
+type Format = film(picture.Scale) | show(Show)
 
 type Failure = bad_scene(Text) | unreadable(Text) | too_large(Text) | unsaved(Text)
 
-// Only `save_story` changes the disk, and it's never called for a tank that's too large.
+// Only `save_story` changes the disk, and it's never called for a run that's too large.
 claim never uses files except [files.read, save_story]
 
 fn read_scene(path: Path) -> Scene {
@@ -48,6 +58,23 @@ fn check_size(drawn: Scene, scale: picture.Scale) {
   fail Failure.too_large("{problem}: the largest scale that fits is {largest}")
 }
 
+fn plan_show(drawn: Scene, options: Options, size: Screen) -> Show {
+  Show.new(drawn, options.seed, options.frames, size) catch refusal {
+    fail Failure.too_large(match refusal {
+      :tank_too_large => "the tank doesn't fit above the caption on a {size} screen at any scale"
+      :too_long(frames) =>
+        "the show would have {frames.with_commas()} frames, and 99,999 is the most"
+    })
+  }
+}
+
+fn choose_format(drawn: Scene, options: Options) -> Format {
+  if options.screen is some(size) { return :show(plan_show(drawn, options, size)) }
+  scale = options.scale else default_scale
+  check_size(drawn, scale)
+  :film(scale)
+}
+
 // Whether a file has one of the names that this program saves.
 fn is_output(name: Str) -> Bool {
   if name == "diary.txt" { return true }
@@ -55,8 +82,12 @@ fn is_output(name: Str) -> Bool {
   number.size == 5 and number.parse_digits(10) is some(frame) and frame >= 1
 }
 
-fn save_story(drawn: Scene, options: Options) {
-  proved require picture.fits(drawn.cells, options.scale)
+fn save_frame(folder: Path, number: Int, frame: Canvas) {
+  io.save("{folder}/frame-{number.zero_pad(5)}.ppm", frame.to_ppm(), durable: false)
+}
+
+fn save_story(drawn: Scene, options: Options, format: Format) {
+  proved require if format is :film(scale) { picture.fits(drawn.cells, scale) }
 
   folder = options.folder.path()
   io.make_folders(folder)
@@ -68,9 +99,12 @@ fn save_story(drawn: Scene, options: Options) {
   // A longer film's last frames would otherwise be played after this one. The diary is saved last,
   // so a folder that has one has all of its frames.
   for name in earlier { io.remove("{folder}/{name}", durable: false) }
-  told = film.shoot(drawn, options.seed, options.frames, options.scale, (number, frame) => {
-    io.save("{folder}/frame-{number.zero_pad(5)}.ppm", frame.to_ppm(), durable: false)
-  })
+  told = match format {
+    :film(scale) => film.shoot(drawn, options.seed, options.frames, scale, (number, frame) => {
+      save_frame(folder, number, frame)
+    })
+    :show(planned) => planned.shoot((number, frame) => save_frame(folder, number, frame))
+  }
 
   io.save(
     "{folder}/diary.txt",
@@ -79,12 +113,14 @@ fn save_story(drawn: Scene, options: Options) {
   if told.ending is some(ending) {
     Console.print("{diary.clock(told.time)} {ending.sentence()}")
   }
+
+  if format is :show(planned) { Console.print(planned.summary()) }
 }
 
 fn run(options: Options) {
   drawn = read_scene(options.scene.path())
-  check_size(drawn, options.scale)
-  save_story(drawn, options) catch io.Error(e) { fail Failure.unsaved("{e}") }
+  format = choose_format(drawn, options)
+  save_story(drawn, options, format) catch io.Error(e) { fail Failure.unsaved("{e}") }
 }
 
 fn report(exit_code: u8, message: Str) -> u8 {

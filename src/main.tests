@@ -2,6 +2,7 @@
 import server/scenarios {
   CommandResult, main_host, read_file, read_file_bytes, run_command, write_file,
 }
+import ./drawings { den, walled }
 import ./frames { Frame, Look, alarm_red, lookout_yellow }
 import ./grid { Spot }
 import ./lookout { Predator }
@@ -414,5 +415,66 @@ test "a film shows the predators that its script names, each in its own time" wi
 
     seen.dedup()
     expect seen == [:shark, :barracuda, :grouper]
+  })
+}
+
+test "a show's length is printed, and its diary is the film's" with scenarios {
+  set_time_limit(120s)
+  (options, frames, length) = each(("400x225 --frames 1", 564, "0:47"), ("480x200", 687, "0:58"))
+  with_tool(() => {
+    write_file("den", den)
+    expect run_command("den film --frames 1")
+      == CommandResult { stdout: "4:25 The burrow is finished.\n" }
+    expect run_command("den show --screen {options}") == CommandResult {
+      stdout: "4:25 The burrow is finished.\n{frames} frames at scale 14, lasting {length}.\n",
+    }
+
+    expect read_file("show/diary.txt") == read_file("film/diary.txt")
+    expect read_file_bytes("show/frame-{frames.zero_pad(5)}.ppm") is not none
+    expect read_file_bytes("show/frame-{(frames + 1).zero_pad(5)}.ppm") is none
+  })
+}
+
+test "a show gives a long entry time for each of its captions" with scenarios {
+  set_time_limit(120s)
+  with_tool(() => {
+    write_file("walled", walled())
+    numbers = List.filled_by(24, index => "{index + 1}").join(", ")
+    ending = "The shrimp has dug all that it can. Stones block every way to chambers {numbers}."
+    expect run_command("walled show --screen 800x220 --frames 1")
+      == CommandResult { stdout: "0:01 {ending}\n240 frames at scale 14, lasting 0:20.\n" }
+  })
+}
+
+// Checks that a run prints only its message, and neither changes a folder nor makes a new one.
+fn check_refused(drawing: Str, options: Str, exit_code: u8, message: Str) {
+  write_file("scene", drawing)
+  write_file("old/frame-00001.ppm", "an earlier frame")
+  write_file("old/diary.txt", "an earlier diary")
+  before = whole_disk()
+  for folder in ["old", "new"] {
+    result = run_command("scene {folder} {options}")
+    expect (result.exit_code, result.stdout) == (exit_code, "")
+    expect result.stderr.contains(message)
+    expect whole_disk() == before
+  }
+}
+
+test "a show that's refused costs no film" with scenarios {
+  with_tool(() => {
+    check_refused(den, "--screen 400", 2, "must be like 1920x1080")
+    check_refused(den, "--screen 399x225", 2, "from 400x200 to 3840x2160")
+    check_refused(den, "--screen 400x225 --scale 16", 2, "--scale can't be given with --screen")
+    check_refused(den, "--screen 3840x200", 2, "on a 3840x200 screen at any scale")
+    check_refused(mudflat(401, 1, 1), "--screen 400x225", 2, "at any scale")
+    check_refused(den, "--screen 400x225 --frames 99999", 2, "frames, and 99,999 is the most")
+  })
+}
+
+test "a bad title or name is a mistake, before any trouble with a show's size" with scenarios {
+  options = each("--frames 1", "--screen 400x225 --frames 99999", "--screen 3840x200")
+  with_tool(() => {
+    check_refused(den.replace("chamber 2", "chamber 3"), options, 1, "line 2: the drawing has no")
+    check_refused(den.replace("home", "home?"), options, 1, "line 1: a title has")
   })
 }

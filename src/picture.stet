@@ -49,8 +49,21 @@ pub fn Camera.new(scale: Scale, tank: Tank) -> Camera {
   Camera { scale, weed_roots: tops.filter(spot => tank.cells.get(spot) == :stone) }
 }
 
+// Runs the story on to `time`, watching each second.
+pub fn Camera.play_until(edit self, edit story: Story, time: Int) {
+  proved require story.is_sound()
+  claim story.is_sound()
+
+  while story.time < time {
+    invariant story.is_sound()
+
+    story.tick()
+    @follow(story)
+  }
+}
+
 // Call this after each second of the story.
-pub fn Camera.follow(edit self, story: Story) {
+fn Camera.follow(edit self, story: Story) {
   for slide in story.slides { @dust[slide.from] = story.time }
   @dust.retain((_, time) => story.time - time < dust_seconds)
   match story.move {
@@ -72,7 +85,15 @@ fn Camera.turn(edit self, direction: Direction) {
   if direction.dx != 0 { @is_facing_left = direction.dx < 0 }
 }
 
+// A film's frame.
 pub fn Camera.shoot(edit self, story: Story) -> Canvas {
+  var canvas = @picture(story)
+  canvas.append(caption.strip(story, canvas.width))
+  canvas
+}
+
+// The tank alone.
+pub fn Camera.picture(edit self, story: Story) -> Canvas {
   cells = story.tank.cells
   var canvas = Canvas(cells.width * @scale, cells.height * @scale, F32(@scale))
 
@@ -92,7 +113,6 @@ pub fn Camera.shoot(edit self, story: Story) -> Canvas {
   belly = @heading.perpendicular() * if @is_facing_left { -1.0 } else { 1.0 }
   pose = Pose { origin: middle(story.tank.shrimp), across: @heading * 1.15, down: belly * 1.15 }
   animals.shrimp(edit canvas, pose, story.tank.load, beat)
-  canvas.append(caption.strip(story, canvas.width))
 
   @frames += 1
   @trail.clear()

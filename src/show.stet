@@ -1,0 +1,56 @@
+// A story's frames for visitors to read, all of one size, with one caption at a time.
+import ./canvas { Canvas }
+import ./caption
+import ./diary
+import ./film
+import ./pace { Shot }
+import ./picture { Camera }
+import ./scene { Scene }
+import ./screen { Screen }
+import ./story { Story }
+
+const frames_per_second = 12
+
+pub type Show { scene: Scene, seed: Int, screen: Screen, scale: picture.Scale, shots: List<Shot> }
+
+pub type Refusal = tank_too_large | too_long(frames: Int)
+
+// Works out every frame's time and caption, so that a show can be refused before any is saved.
+pub fn Show.new(scene: Scene, seed: Int, film_frames: film.FrameCount, screen: Screen) -> Show {
+  scale = screen.scale_for(scene.cells) else fail Refusal.tank_too_large
+  rehearsal = film.rehearse(scene, seed)
+  captions = caption.for_show(scene.title, rehearsal.entries, screen.width)
+  shots = pace.shots(captions, rehearsal.totals, film_frames)
+  show = Show { scene, seed, screen, scale, shots }
+  if film.FrameCount.of(show.frame_count()) is none { fail Refusal.too_long(show.frame_count()) }
+  show
+}
+
+fn Show.frame_count(self) -> Int { @shots.sum(shot => shot.times.size) }
+
+pub fn Show.summary(self) -> Text {
+  length = diary.clock(@frame_count().ceil_div(frames_per_second))
+  "{@frame_count()} frames at scale {@scale}, lasting {length}."
+}
+
+// Passes each frame to `save` with its number, which counts from 1, and returns the ended story.
+pub fn Show.shoot<E>(self, save: fn(Int, Canvas) fails E) -> Story uses nothing {
+  var story = Story.new(@scene, @seed), camera = Camera.new(@scale, story.tank), number = 0
+  for shot in @shots {
+    for time in shot.times {
+      camera.play_until(edit story, time)
+      number += 1
+      save(number, @frame(edit camera, story, shot.caption))
+    }
+  }
+
+  story
+}
+
+fn Show.frame(self, edit camera: Camera, story: Story, words: caption.Caption) -> Canvas {
+  (left, top) = @screen.corner_for(@scene.cells, @scale)
+  var frame = caption.blank(@screen.width, @screen.room())
+  frame.paste(camera.picture(story), left, top)
+  frame.append(caption.strip_with(words.lines, story, @screen.width))
+  frame
+}
