@@ -58,6 +58,12 @@ pub fn Canvas.dot(edit self, pose: Pose, center: Vec2, radius: F32, paint: Rgba)
   @ellipse(pose, center, vec2(radius, radius), paint)
 }
 
+// The outline of a circle around the pose's origin.
+pub fn Canvas.circle(edit self, pose: Pose, radius: F32, thickness: F32, paint: Rgba) {
+  reach = vec2(radius + thickness, radius + thickness)
+  @fill(pose, -reach, reach, paint, point => (point.length() - radius).abs() - thickness / 2.0)
+}
+
 // A line with round ends, between two different points.
 pub fn Canvas.stroke(edit self, pose: Pose, from: Vec2, to: Vec2, radius: F32, paint: Rgba) {
   margin = vec2(radius, radius)
@@ -86,6 +92,17 @@ pub fn Canvas.paste(edit self, other: Canvas, left: Size, top: Size) {
   for y in 0..other.height {
     for x in 0..other.width {
       @pixels[(top + y) * @width + left + x] = other.pixels[y * other.width + x]
+    }
+  }
+}
+
+// The reverse of `paste`: fills another canvas from this one.
+pub fn Canvas.copy_into(self, edit other: Canvas, left: Size, top: Size) {
+  require left + other.width <= @width and top + other.height <= @height
+
+  for y in 0..other.height {
+    for x in 0..other.width {
+      other.pixels[y * other.width + x] = @pixels[(top + y) * @width + left + x]
     }
   }
 }

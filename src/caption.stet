@@ -3,18 +3,19 @@ import ./canvas { Canvas, color }
 import ./cell { Material }
 import ./diary { Entry }
 import ./font
+import ./grid { Spot }
 import ./story { Story }
 
-const paper = color(0x10222e)
+pub const paper = color(0x10222e)
 const figures = color(0x8fc4d4)
-const calm = color(0xf4e9cf)
+pub const calm = color(0xf4e9cf)
 const urgent = color(0xff8f73)
 
 const margin = 4  // In the font's dots.
 const news_lines = 2
 
 // How many pixels wide a dot of the font is, in a strip of this width.
-fn zoom_for(width: Size) -> Size { max(width / 400, 1) }
+pub fn zoom_for(width: Size) -> Size { max(width / 400, 1) }
 
 fn columns_for(width: Size) -> Int { (width / zoom_for(width) - 2 * margin) / font.letter_width }
 
@@ -48,7 +49,11 @@ pub fn strip_with(lines: [Text], story: Story, width: Size) -> Canvas {
 }
 
 // What a show's strip says, from this second until the next caption.
-pub data Caption { time: Size, lines: List<Text> }
+pub data Caption {
+  time: Size,
+  lines: List<Text>,
+  spot: Spot? = none,  // The cell that it names.
+}
 
 pub fn Caption.word_count(self) -> Int { @lines.sum(line => line.words().count()) }
 
@@ -60,7 +65,7 @@ pub fn for_show(title: Str?, entries: [Entry], width: Size) -> List<Caption> {
   ]
   for entry in entries {
     for lines in wrap(entry.event.sentence(), columns).chunks(news_lines) {
-      captions.push(Caption { time: entry.time, lines })
+      captions.push(Caption { time: entry.time, lines, spot: entry.event.spot() })
     }
   }
 

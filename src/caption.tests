@@ -82,3 +82,14 @@ test "a show's strips give every word of every entry, in order" (entries: List<E
 
   expect shown == told
 }
+
+test "a caption has a cell exactly when it names a column and row" (event: Event) {
+  for caption in for_show(none, [Entry { time: 1, event }], 400) {
+    words = caption.lines.join(" ")
+    if caption.spot is some(spot) {
+      expect words.contains("column {i128(spot.x) + 1}, row {i128(spot.y) + 1}.")
+    } else {
+      expect not words.contains("column")
+    }
+  }
+}

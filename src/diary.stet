@@ -75,6 +75,14 @@ pub fn Event.sentence(self) -> Text {
   }
 }
 
+// The cell whose column and row are in the sentence.
+pub fn Event.spot(self) -> Spot? {
+  match self {
+    :broke_ground(spot) | :gave_way(spot) => spot
+    else => none
+  }
+}
+
 pub fn Ending.sentence(self) -> Text {
   match self {
     :finished => "The burrow is finished."

@@ -87,13 +87,14 @@ fn Camera.turn(edit self, direction: Direction) {
 
 // A film's frame.
 pub fn Camera.shoot(edit self, story: Story) -> Canvas {
-  var canvas = @picture(story)
+  var canvas = @scenery(story)
+  @finish(edit canvas, story)
   canvas.append(caption.strip(story, canvas.width))
   canvas
 }
 
-// The tank alone.
-pub fn Camera.picture(edit self, story: Story) -> Canvas {
+// The tank, with everything but the shrimp.
+pub fn Camera.scenery(self, story: Story) -> Canvas {
   cells = story.tank.cells
   var canvas = Canvas(cells.width * @scale, cells.height * @scale, F32(@scale))
 
@@ -104,21 +105,27 @@ pub fn Camera.picture(edit self, story: Story) -> Canvas {
   paint_plan(edit canvas, story)
   @paint_motion(edit canvas)
 
-  beat = F32(@frames) * 0.9
+  beat = @beat()
   for visit in story.visits.filter(visit => visit.is_in_view(story.time)) {
     animals.predator(edit canvas, predator_pose(story, visit), visit.predator, beat)
   }
 
   paint_lookout(edit canvas, story, beat)
+  canvas
+}
+
+// Paints the shrimp in front of all else, and moves on to the next frame.
+pub fn Camera.finish(edit self, edit canvas: Canvas, story: Story) {
   belly = @heading.perpendicular() * if @is_facing_left { -1.0 } else { 1.0 }
   pose = Pose { origin: middle(story.tank.shrimp), across: @heading * 1.15, down: belly * 1.15 }
-  animals.shrimp(edit canvas, pose, story.tank.load, beat)
+  animals.shrimp(edit canvas, pose, story.tank.load, @beat())
 
   @frames += 1
   @trail.clear()
   @dust.clear()
-  canvas
 }
+
+fn Camera.beat(self) -> F32 { F32(@frames) * 0.9 }
 
 // A fading streak where the shrimp has been, and a cloud where sand has slid.
 fn Camera.paint_motion(self, edit canvas: Canvas) {

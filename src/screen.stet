@@ -1,4 +1,5 @@
 // The size of a show's frames, and where the tank goes in them.
+import shading { Vec2, vec2 }
 import ./caption
 import ./cell { Cell }
 import ./grid { Grid }
@@ -26,14 +27,38 @@ pub Screen is FromText {
 }
 
 // The height above the strip. It's negative if the strip is higher than the screen.
-pub fn Screen.room(self) -> Int { @height - caption.strip_height(@width) }
+fn Screen.room(self) -> Int { @height - caption.strip_height(@width) }
 
 // The largest scale at which the tank fits above the strip, if there's one.
 pub fn Screen.scale_for(self, cells: Grid<Cell>) -> picture.Scale? {
   picture.Scale.of(min(min(@width / cells.width, @room() / cells.height), 256))
 }
 
-// The pixel at the tank's top left corner, when the tank is centered above the strip.
-pub fn Screen.corner_for(self, cells: Grid<Cell>, scale: picture.Scale) -> (Size, Size) {
-  ((@width - cells.width * scale) / 2, (@room() - cells.height * scale) / 2)
+// The part of a frame that's above the strip, with the tank in its middle. It's all in pixels.
+pub data Stage {
+  width: Size,
+  height: Size,
+  left: Size,  // Of the tank.
+  top: Size,
+  scale: picture.Scale,
+  zoom: Size,  // How wide a dot of a label is.
+}
+
+// Labels are as large as the caption, unless the stage would be fewer dots high than this.
+const least_dots = 60
+
+pub fn Screen.stage(self, cells: Grid<Cell>, scale: picture.Scale) -> Stage {
+  Stage {
+    width: @width,
+    height: @room(),
+    left: (@width - cells.width * scale) / 2,
+    top: (@room() - cells.height * scale) / 2,
+    scale,
+    zoom: (@room() / least_dots).clamp(1, caption.zoom_for(@width)),
+  }
+}
+
+// Where a point of the tank is, given in cells.
+pub fn Stage.pixel_at(self, point: Vec2) -> Vec2 {
+  vec2(F32(@left), F32(@top)) + point * F32(@scale)
 }

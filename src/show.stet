@@ -5,13 +5,14 @@ import ./diary
 import ./film
 import ./pace { Shot }
 import ./picture { Camera }
+import ./ring { Ring }
 import ./scene { Scene }
-import ./screen { Screen }
+import ./screen { Screen, Stage }
 import ./story { Story }
 
 const frames_per_second = 12
 
-pub type Show { scene: Scene, seed: Int, screen: Screen, scale: picture.Scale, shots: List<Shot> }
+pub type Show { scene: Scene, seed: Int, stage: Stage, shots: List<Shot> }
 
 pub type Refusal = tank_too_large | too_long(frames: Int)
 
@@ -21,7 +22,7 @@ pub fn Show.new(scene: Scene, seed: Int, film_frames: film.FrameCount, screen: S
   rehearsal = film.rehearse(scene, seed)
   captions = caption.for_show(scene.title, rehearsal.entries, screen.width)
   shots = pace.shots(captions, rehearsal.totals, film_frames)
-  show = Show { scene, seed, screen, scale, shots }
+  show = Show { scene, seed, stage: screen.stage(scene.cells, scale), shots }
   if film.FrameCount.of(show.frame_count()) is none { fail Refusal.too_long(show.frame_count()) }
   show
 }
@@ -30,12 +31,12 @@ fn Show.frame_count(self) -> Int { @shots.sum(shot => shot.times.size) }
 
 pub fn Show.summary(self) -> Text {
   length = diary.clock(@frame_count().ceil_div(frames_per_second))
-  "{@frame_count()} frames at scale {@scale}, lasting {length}."
+  "{@frame_count()} frames at scale {@stage.scale}, lasting {length}."
 }
 
 // Passes each frame to `save` with its number, which counts from 1, and returns the ended story.
 pub fn Show.shoot<E>(self, save: fn(Int, Canvas) fails E) -> Story uses nothing {
-  var story = Story.new(@scene, @seed), camera = Camera.new(@scale, story.tank), number = 0
+  var story = Story.new(@scene, @seed), camera = Camera.new(@stage.scale, story.tank), number = 0
   for shot in @shots {
     for time in shot.times {
       camera.play_until(edit story, time)
@@ -48,9 +49,14 @@ pub fn Show.shoot<E>(self, save: fn(Int, Canvas) fails E) -> Story uses nothing 
 }
 
 fn Show.frame(self, edit camera: Camera, story: Story, words: caption.Caption) -> Canvas {
-  (left, top) = @screen.corner_for(@scene.cells, @scale)
-  var frame = caption.blank(@screen.width, @screen.room())
-  frame.paste(camera.picture(story), left, top)
-  frame.append(caption.strip_with(words.lines, story, @screen.width))
+  var frame = caption.blank(@stage.width, @stage.height), tank = camera.scenery(story)
+  frame.paste(tank, @stage.left, @stage.top)
+  if words.spot is some(spot) { Ring.around(spot, @stage).paint(edit frame) }
+
+  // The shrimp goes on last, so that nothing hides it, and on the tank, whose glass cuts it off.
+  frame.copy_into(edit tank, @stage.left, @stage.top)
+  camera.finish(edit tank, story)
+  frame.paste(tank, @stage.left, @stage.top)
+  frame.append(caption.strip_with(words.lines, story, @stage.width))
   frame
 }
