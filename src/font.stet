@@ -2,6 +2,8 @@
 import shading { Rgb }
 import ./canvas { Canvas }
 
+pub const letter_height = 7
+
 // The room that a letter takes, with its gaps.
 pub const letter_width = 6
 pub const line_height = 10
@@ -55,11 +57,11 @@ table glyph(letter: u8) -> Str? {
 }
 
 // `left` and `top` are in pixels, and each dot of a letter is `zoom` pixels wide. Text that runs
-// off the canvas is cut off. Only the program's own words are written, so each letter has a glyph.
+// off the canvas is cut off. A scene's title and names are checked, so each letter has a glyph.
 pub fn write(edit canvas: Canvas, text: Str, left: Size, top: Size, zoom: Size, ink: Rgb) {
   for index, letter in text.upper_ascii().bytes {
     rows = glyph(letter) else panic("the font lacks a letter that a caption uses")
-    for dy in 0..7 * zoom {
+    for dy in 0..letter_height * zoom {
       for dx in 0..5 * zoom {
         (x, y) = (left + index * letter_width * zoom + dx, top + dy)
         if rows[dy / zoom * 6 + dx / zoom] == '#' and x < canvas.width and y < canvas.height {
