@@ -1,6 +1,7 @@
 // Chooses the seconds that become frames, and plays a story through them.
 import ./canvas { Canvas }
 import ./diary { Entry }
+import ./grid { Spot }
 import ./picture { Camera }
 import ./scene { Scene }
 import ./story { Story }
@@ -15,17 +16,18 @@ fn interest(story: Story) -> Size {
   if story.tank.is_warned or story.time <= 30 { 8 } else { 1 }
 }
 
-// What has to be known of a story before it can be paced.
+// What has to be known of a story before it can be paced and labeled.
 pub data Rehearsal {
   totals: List<Int>,  // For each second from 0, the interest so far.
   entries: List<Entry>,
+  visited: Set<Spot>,  // Every cell that the shrimp is ever in.
 }
 
 pub fn rehearse(scene: Scene, seed: Int) -> Rehearsal {
   // Every story ends, whatever the scene and the seed.
   claim terminates
 
-  var story = Story.new(scene, seed), totals: List<Int> = [0]
+  var story = Story.new(scene, seed), totals: List<Int> = [0], visited = Set.of([scene.start])
   while story.ending is none {
     spec left = story.countdown()
 
@@ -46,9 +48,10 @@ pub fn rehearse(scene: Scene, seed: Int) -> Rehearsal {
 
     story.tick()
     totals.push(totals[totals.size - 1] + interest(story))
+    visited.add(story.tank.shrimp)
   }
 
-  Rehearsal { totals, entries: story.entries }
+  Rehearsal { totals, entries: story.entries, visited }
 }
 
 // Spreads the frames evenly over the interest. The last one is always the story's end.

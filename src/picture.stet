@@ -30,6 +30,9 @@ pub fn largest_scale(cells: Grid<Cell>) -> Int {
 const silt = color(0xf4e3b8)
 const dust_seconds = 10
 
+// How far the shrimp is drawn from the middle of its cell, in cells.
+pub const shrimp_reach: F32 = 1.8
+
 // A frame stands for many seconds, so the camera remembers what has moved since the last one.
 pub type Camera {
   scale: Scale,
@@ -159,20 +162,26 @@ fn predator_pose(story: Story, visit: Visit) -> Pose {
 }
 
 // The lookout isn't in the grid. It hovers over the entrance, and ducks while it gives its warning.
-fn paint_lookout(edit canvas: Canvas, story: Story, beat: F32) {
+pub fn lookout_pose(story: Story, beat: F32) -> Pose {
   Spot { x, y } = story.plan.entrance
-  is_alarmed = story.tank.is_warned
 
   // It takes up three columns. They're on the entrance's right, unless only the left has room.
   is_on_left = x >= story.tank.cells.width - 3 and x >= 3
   side = if is_on_left { -1 } else { 1 }
   floor = min(y, min(surface(story.tank, x + 2 * side), surface(story.tank, x + 3 * side)))
-  height = if is_alarmed { 0.5 } else { 1.3 + 0.15 * sin(0.2 * beat) }
+  height = if story.tank.is_warned { 0.5 } else { 1.3 + 0.15 * sin(0.2 * beat) }
   origin = vec2(F32(x) + if is_on_left { -0.9 } else { 1.9 }, F32(floor) - height)
-  pose = Pose { origin, across: vec2(-0.98 * F32(side), -0.2), down: vec2(-0.2 * F32(side), 0.98) }
-  animals.goby(edit canvas, pose, is_alarmed, beat)
-  if is_alarmed {
-    animals.alarm(edit canvas, Pose { origin: origin + vec2(-0.9 * F32(side), -1.9) })
+  Pose { origin, across: vec2(-0.98 * F32(side), -0.2), down: vec2(-0.2 * F32(side), 0.98) }
+}
+
+// The alarm mark is over its head.
+fn paint_lookout(edit canvas: Canvas, story: Story, beat: F32) {
+  pose = lookout_pose(story, beat)
+  animals.goby(edit canvas, pose, story.tank.is_warned, beat)
+  if story.tank.is_warned {
+    animals.alarm(edit canvas, Pose {
+      origin: pose.origin + vec2(0.9 * pose.across.x.sign(), -1.9),
+    })
   }
 }
 
@@ -185,7 +194,7 @@ fn surface(tank: Tank, x: Int) -> Int {
   tank.cells.height
 }
 
-fn middle(spot: Spot) -> Vec2 { vec2(F32(spot.x) + 0.5, F32(spot.y) + 0.5) }
+pub fn middle(spot: Spot) -> Vec2 { vec2(F32(spot.x) + 0.5, F32(spot.y) + 0.5) }
 
 fn vector(direction: Direction) -> Vec2 { vec2(F32(direction.dx), F32(direction.dy)) }
 

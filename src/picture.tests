@@ -100,3 +100,17 @@ test "the lookout is mirrored in the last three columns, unless they're among th
     }
   }
 }
+
+test "the shrimp is drawn within its reach, whichever way it heads" {
+  var story = Story.new(scene_of(drawing), 1), camera = Camera.new(10, story.tank)
+  while story.ending is none {
+    camera.play_until(edit story, story.time + 1)
+    var canvas = Canvas(100, 80, 10.0)
+    camera.finish(edit canvas, story)
+    for index, pixel in canvas.pixels {
+      point = vec2(F32(index % 100) + 0.5, F32(index / 100) + 0.5) / 10.0
+      offset = point - middle(story.tank.shrimp)
+      if max(offset.x.abs(), offset.y.abs()) > shrimp_reach { expect pixel.r == 0.0 }
+    }
+  }
+}

@@ -3,6 +3,8 @@ import ./canvas { Canvas }
 import ./caption
 import ./diary
 import ./film
+import ./grid { Spot }
+import ./labels { Labels }
 import ./pace { Shot }
 import ./picture { Camera }
 import ./ring { Ring }
@@ -12,7 +14,7 @@ import ./story { Story }
 
 const frames_per_second = 12
 
-pub type Show { scene: Scene, seed: Int, stage: Stage, shots: List<Shot> }
+pub type Show { scene: Scene, seed: Int, stage: Stage, shots: List<Shot>, visited: Set<Spot> }
 
 pub type Refusal = tank_too_large | too_long(frames: Int)
 
@@ -22,7 +24,14 @@ pub fn Show.new(scene: Scene, seed: Int, film_frames: film.FrameCount, screen: S
   rehearsal = film.rehearse(scene, seed)
   captions = caption.for_show(scene.title, rehearsal.entries, screen.width)
   shots = pace.shots(captions, rehearsal.totals, film_frames)
-  show = Show { scene, seed, stage: screen.stage(scene.cells, scale), shots }
+  show = Show {
+    scene,
+    seed,
+    stage: screen.stage(scene.cells, scale),
+    shots,
+    visited: rehearsal.visited,
+  }
+
   if film.FrameCount.of(show.frame_count()) is none { fail Refusal.too_long(show.frame_count()) }
   show
 }
@@ -37,26 +46,35 @@ pub fn Show.summary(self) -> Text {
 // Passes each frame to `save` with its number, which counts from 1, and returns the ended story.
 pub fn Show.shoot<E>(self, save: fn(Int, Canvas) fails E) -> Story uses nothing {
   var story = Story.new(@scene, @seed), camera = Camera.new(@stage.scale, story.tank), number = 0
+  usual_labels = Labels.new(@scene, @visited, @stage)
   for shot in @shots {
+    ring = shot.caption.spot.map(spot => Ring.around(spot, @stage))
+
+    // A label that has stepped aside goes back when the caption changes.
+    var labels = copy usual_labels
     for time in shot.times {
       camera.play_until(edit story, time)
+      labels.make_way(story, ring)
+      var frame = @picture(edit camera, story, labels, ring)
+      frame.append(caption.strip_with(shot.caption.lines, story, @stage.width))
       number += 1
-      save(number, @frame(edit camera, story, shot.caption))
+      save(number, frame)
     }
   }
 
   story
 }
 
-fn Show.frame(self, edit camera: Camera, story: Story, words: caption.Caption) -> Canvas {
+// All that's above the strip.
+fn Show.picture(self, edit camera: Camera, story: Story, labels: Labels, ring: Ring?) -> Canvas {
   var frame = caption.blank(@stage.width, @stage.height), tank = camera.scenery(story)
   frame.paste(tank, @stage.left, @stage.top)
-  if words.spot is some(spot) { Ring.around(spot, @stage).paint(edit frame) }
+  if ring is some(shown) { shown.paint(edit frame) }
+  labels.paint(edit frame)
 
   // The shrimp goes on last, so that nothing hides it, and on the tank, whose glass cuts it off.
   frame.copy_into(edit tank, @stage.left, @stage.top)
   camera.finish(edit tank, story)
   frame.paste(tank, @stage.left, @stage.top)
-  frame.append(caption.strip_with(words.lines, story, @stage.width))
   frame
 }
