@@ -2,8 +2,9 @@
 import shading { Vec2, vec2 }
 import ./canvas { Canvas, Pose }
 import ./caption
+import ./cell { Material }
 import ./font
-import ./grid { Spot }
+import ./grid { Direction, Spot }
 import ./layout { Layout, Place, Rect, Tally }
 import ./picture
 import ./ring { Ring }
@@ -14,26 +15,27 @@ import ./story { Story }
 pub type Labels {
   stage: Stage,
   layout: Layout,
-  haunts: Tally,  // The chambers, and wherever the shrimp is ever drawn.
+  landmarks: Tally,  // The chambers, and a sample of each material.
+  haunts: Tally,     // Those, and wherever the shrimp is ever drawn.
 }
 
 // Labels each chamber. `visited` has every cell that the shrimp will be in, so that the labels can
 // keep out of its way from the start.
-pub fn Labels.new(scene: Scene, visited: Set<Spot>, stage: Stage) -> Labels {
+pub fn Labels.new(scene: Scene, opening: Story, visited: Set<Spot>, stage: Stage) -> Labels {
   (width, height) = (stage.width / stage.zoom, stage.height / stage.zoom)
-  var haunts = Tally.new(width, height)
-  for spot in visited { haunts.add(shrimp_rect(stage, spot)) }
-  for chamber in scene.chambers {
-    for spot in chamber { haunts.add(cell_rect(stage, spot)) }
-  }
-
   var placed = Layout.new(width, height, near: 2 * stage.scale / stage.zoom)
+  var landmarks = Tally.new(width, height)
+  samples = Material.all.filter_map(material => sample_of(material, opening, stage, placed))
+  for spot in scene.chambers.join([]) + samples { landmarks.add(cell_rect(stage, spot)) }
+  var haunts = copy landmarks
+  for spot in visited { haunts.add(shrimp_rect(stage, spot)) }
+
   for index, chamber in scene.chambers {
     text = if scene.names.get(index) is some(name) { "{index + 1} {name}" } else { "{index + 1}" }
     placed.add(text, chamber.map(spot => cell_rect(stage, spot)), [], haunts)
   }
 
-  Labels { stage, layout: placed, haunts }
+  Labels { stage, layout: placed, landmarks, haunts }
 }
 
 // Moves any label that would cover the shrimp, the lookout, its alarm mark or the ring.
@@ -44,6 +46,40 @@ pub fn Labels.make_way(edit self, story: Story, ring: Ring?) {
   }
 
   @layout.step_aside(actors, @haunts)
+}
+
+// These labels, and the title's: one for each material that the tank has, and one for each animal.
+pub fn Labels.with_key(self, story: Story) -> Labels {
+  var placed = copy @layout
+  actors = animal_rects(@stage, story)
+  for material in Material.all {
+    spot = sample_of(material, story, @stage, placed) else continue
+    Spot { x, y } = cell_rect(@stage, spot).middle()
+    placed.add(material.name, [Rect { left: x, top: y, right: x, bottom: y }], actors, @landmarks)
+  }
+
+  placed.add("shrimp", [cell_rect(@stage, story.tank.shrimp)], actors, @landmarks)
+
+  // In shallow water or a narrow tank, the lookout may be beyond the glass.
+  size = vec2(F32(story.tank.cells.width), F32(story.tank.cells.height))
+  lookout = picture.lookout_pose(story, 0.0).origin
+  (low, high) = (lookout - vec2(1.2, 0.5), lookout + vec2(1.2, 0.5))
+  seen = tank_rect(@stage, low.max(Vec2.zero()).min(size), high.max(Vec2.zero()).min(size))
+  placed.add("lookout", [seen], actors, @landmarks)
+  Labels { ..self, layout: placed }
+}
+
+// The cell that shows a material best: in plain view, and among others like it. Where several do,
+// the materials' samples are spread across the tank.
+fn sample_of(material: Material, story: Story, stage: Stage, placed: Layout) -> Spot? {
+  (cells, actors) = (story.tank.cells, animal_rects(stage, story))
+  column = cells.width * (2 * Int(material) + 1) / 6
+  cells.spots().filter(spot => cells.at(spot).material == material).min_by(spot => {
+    rect = cell_rect(stage, spot)
+    is_hidden = rect.overlap(actors) > 0 or placed.covers(rect)
+    alike = Direction.all.count(way => cells.get(spot.toward(way))?.material == material)
+    (is_hidden, story.plan.is_in_chamber(spot), -alike, (spot.x - column).abs())
+  })
 }
 
 fn animal_rects(stage: Stage, story: Story) -> List<Rect> {

@@ -8,7 +8,8 @@ const lagoon: [u8] = embed "../scenes/lagoon.txt"
 fn labels_for(drawn: Scene, size: Str, seed: Int = 1) -> Labels {
   display = Screen.read(size) else panic("a bad size")
   scale = display.scale_for(drawn.cells) else panic("the tank doesn't fit")
-  Labels.new(drawn, film.rehearse(drawn, seed).visited, display.stage(drawn.cells, scale))
+  visited = film.rehearse(drawn, seed).visited
+  Labels.new(drawn, Story.new(drawn, seed), visited, display.stage(drawn.cells, scale))
 }
 
 fn Labels.texts(self) -> List<Text> { @layout.labels.map(label => label.text) }
@@ -88,4 +89,44 @@ test "a label that has no quiet place gets out of the shrimp's way" {
 test "in a crowded scene, every chamber still has its label" {
   labels = labels_for(scene.parse(walled()), each("400x200", "800x220", "3840x340"))
   expect labels.texts() == List.filled_by(24, index => "{index + 1}")
+}
+
+// The cell under the tip of a label's line.
+fn Labels.pointed_at(self, text: Str) -> Spot {
+  label = @layout.labels.first_where(label => label.text == text) else panic("no such label")
+  Stage { left, top, scale, zoom, .. } = @stage
+  Spot { x: (label.place.tip.x * zoom - left) / scale, y: (label.place.tip.y * zoom - top) / scale }
+}
+
+test "the lagoon's title points out the animals and the materials, and no labels overlap" {
+  drawn = scene.parse(lagoon.utf8_lossy())
+  story = Story.new(drawn, 1)
+  labels = labels_for(drawn, each("640x360", "1280x720", "1920x1080"), each(1..=5)).with_key(story)
+  expect labels.texts()[3..] == ["sand", "mud", "stone", "shrimp", "lookout"]
+  labels.check_clear(story)
+  expect labels.pointed_at("shrimp").distance(drawn.start) <= 1
+  expect labels.pointed_at("lookout").distance(drawn.start.offset(1, -2)) <= 2
+  for material in Material.all {
+    expect drawn.cells.at(labels.pointed_at(material.name)).material == material
+  }
+}
+
+test "the title only points out the materials that the scene has" {
+  (ground, names) =
+    each(("~~~", ""), ("=m=", "mud"), ("#s#", "sand stone"), (".=#", "sand mud stone"))
+  drawn = scene.parse("~@~\n{ground}")
+  labels = labels_for(drawn, "400x200").with_key(Story.new(drawn, 1))
+  expect labels.texts()[drawn.chambers.size..].join(" ") == "{names} shrimp lookout".trim()
+  for name in names.words() {
+    expect drawn.cells.at(labels.pointed_at(name)).material == Material.from_name(name)
+  }
+}
+
+test "no label hides the only stone, though it's just under the shrimp" {
+  drawn = scene.parse(den)
+  story = Story.new(drawn, 1)
+  labels = labels_for(drawn, each("400x225", "480x200", "800x400", "1920x1080")).with_key(story)
+  labels.check_clear(story)
+  expect labels.pointed_at("stone") == Spot { x: 13, y: 7 }
+  expect cell_rect(labels.stage, Spot { x: 13, y: 7 }).overlap(labels.plates()) == 0
 }

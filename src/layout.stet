@@ -5,7 +5,7 @@ import ./grid { Direction, Grid, Spot }
 // `right` and `bottom` are just past its last dots.
 pub data Rect { left: Int, top: Int, right: Int, bottom: Int }
 
-fn Rect.middle(self) -> Spot { Spot { x: (@left + @right) / 2, y: (@top + @bottom) / 2 } }
+pub fn Rect.middle(self) -> Spot { Spot { x: (@left + @right) / 2, y: (@top + @bottom) / 2 } }
 
 fn Rect.grown(self, by: Int) -> Rect {
   Rect { left: @left - by, top: @top - by, right: @right + by, bottom: @bottom + by }
@@ -78,18 +78,23 @@ const shortest_line = 4
 
 pub type Layout {
   pub readonly labels: List<Label> = [],
-  cover: Tally,  // The labels' plates and lines.
-  near: Int,     // A label with a line this long still looks to be beside its subject.
+  plates: Tally,
+  lines: Tally,
+  near: Int,  // A label with a line this long still looks to be beside its subject.
 }
 
 pub fn Layout.new(width: Size, height: Size, near: Int) -> Layout {
-  Layout { cover: Tally.new(width, height), near: shortest_line + near }
+  Layout {
+    plates: Tally.new(width, height),
+    lines: Tally.new(width, height),
+    near: shortest_line + near,
+  }
 }
 
 // `actors` mustn't be covered, and `sights` are better left in view. A stage that's lower than a
 // letter gets no labels.
 pub fn Layout.add(edit self, text: Str, subject: [Rect], actors: [Rect], sights: Tally) {
-  if @cover.counts.height < font.letter_height { return }
+  if @plates.counts.height < font.letter_height { return }
   place = @best_place(text, subject, actors, sights)
   @mark(place, 1)
   @labels.push(Label { text, subject, place })
@@ -106,9 +111,13 @@ pub fn Layout.step_aside(edit self, actors: [Rect], sights: Tally) {
   }
 }
 
+pub fn Layout.covers(self, rect: Rect) -> Bool {
+  @plates.taken_in(rect) + @lines.taken_in(rect) > 0
+}
+
 fn Layout.mark(edit self, place: Place, amount: Int) {
-  @cover.add(place.plate.grown(1), amount)
-  @cover.add(place.line(), amount)
+  @plates.add(place.plate.grown(1), amount)
+  @lines.add(place.line(), amount)
 }
 
 fn Layout.best_place(self, text: Str, subject: [Rect], actors: [Rect], sights: Tally) -> Place {
@@ -118,7 +127,8 @@ fn Layout.best_place(self, text: Str, subject: [Rect], actors: [Rect], sights: T
     // The earlier of these matter more.
     (
       place.plate.overlap(actors),
-      @cover.taken_in(place.plate) + @cover.taken_in(place.line()),
+      @plates.taken_in(place.plate),
+      @lines.taken_in(place.plate) + @plates.taken_in(place.line()) + @lines.taken_in(place.line()),
       max(length - @near, 0),
       sights.taken_in(place.plate),
       max(length, shortest_line),
@@ -131,7 +141,7 @@ fn Layout.best_place(self, text: Str, subject: [Rect], actors: [Rect], sights: T
 // Places on each side of the subject, out to twice as far as is near, with the centered ones first.
 fn Layout.places_for(self, text: Str, subject: [Rect]) -> List<Place> {
   width = text.size * font.letter_width - 1 + 2 * padding
-  height = min(font.letter_height + 2 * padding, @cover.counts.height)
+  height = min(font.letter_height + 2 * padding, @plates.counts.height)
   sides = Direction.all.map(side => (side, tip_on(side, subject)))
   var places = List<Place>()
   for slide in [0, -1, 1, -2, 2] {
@@ -145,7 +155,7 @@ fn Layout.places_for(self, text: Str, subject: [Rect]) -> List<Place> {
           :right => (tip.x + gap, tip.y - height * (2 + slide) / 4)
         }
 
-        places.push(Place { plate: moved_inside(left, top, width, height, @cover.bounds()), tip })
+        places.push(Place { plate: moved_inside(left, top, width, height, @plates.bounds()), tip })
       }
     }
   }

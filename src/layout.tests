@@ -2,7 +2,7 @@ fn square(left: Int, top: Int, side: Int) -> Rect {
   Rect { left, top, right: left + side, bottom: top + side }
 }
 
-fn Layout.plates(self) -> List<Rect> { @labels.map(label => label.place.plate) }
+fn Layout.placed(self) -> List<Rect> { @labels.map(label => label.place.plate) }
 
 test "a label is centered under its subject, unless there's something to see there" {
   var layout = Layout.new(400, 200, 20), sights = Tally.new(400, 200)
@@ -31,8 +31,8 @@ test "labels of neighbors keep apart" {
     layout.add("1 Nursery", [square(x, 100, 10)], [], Tally.new(400, 200))
   }
 
-  for plate in layout.plates() {
-    expect plate.overlap(layout.plates()) == plate.overlap([plate])
+  for plate in layout.placed() {
+    expect plate.overlap(layout.placed()) == plate.overlap([plate])
   }
 }
 
@@ -40,13 +40,13 @@ test "a label steps aside for an actor, and then stays where it is" (x: u8, y: u
   sights = Tally.new(400, 260)
   var layout = Layout.new(400, 260, 20)
   layout.add("1 Nursery", [square(x, y, 10)], [], sights)
-  Rect { left, top, .. } = layout.plates()[0]
+  Rect { left, top, .. } = layout.placed()[0]
   actor = square(left - 10, top - 10, 35)
   layout.step_aside([actor], sights)
-  moved = layout.plates()
+  moved = layout.placed()
   expect moved[0].overlap([actor]) == 0
   layout.step_aside([], sights)
-  expect layout.plates() == moved
+  expect layout.placed() == moved
 }
 
 test "a plate is whole on any stage that's as high as a letter" (x: u8, y: u8) {
@@ -54,7 +54,7 @@ test "a plate is whole on any stage that's as high as a letter" (x: u8, y: u8) {
   var layout = Layout.new(400, height, 20)
   layout.add("9".repeat(26), [square(2 * Int(x), y, 3)], [], Tally.new(400, height))
   expect layout.labels.size == if height < 7 { 0 } else { 1 }
-  for Rect { left, top, right, bottom } in layout.plates() {
+  for Rect { left, top, right, bottom } in layout.placed() {
     expect 0 <= left and right == left + 159 and right <= 400
     expect 0 <= top and bottom == top + min(height, 11) and bottom <= height
   }

@@ -45,7 +45,7 @@ pub data Stage {
 }
 
 // Labels are as large as the caption, unless the stage would be fewer dots high than this.
-const least_dots = 60
+const least_dots = 100
 
 pub fn Screen.stage(self, cells: Grid<Cell>, scale: picture.Scale) -> Stage {
   Stage {

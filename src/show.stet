@@ -46,14 +46,15 @@ pub fn Show.summary(self) -> Text {
 // Passes each frame to `save` with its number, which counts from 1, and returns the ended story.
 pub fn Show.shoot<E>(self, save: fn(Int, Canvas) fails E) -> Story uses nothing {
   var story = Story.new(@scene, @seed), camera = Camera.new(@stage.scale, story.tank), number = 0
-  usual_labels = Labels.new(@scene, @visited, @stage)
-  for shot in @shots {
+  usual_labels = Labels.new(@scene, story, @visited, @stage)
+  for index, shot in @shots {
     ring = shot.caption.spot.map(spot => Ring.around(spot, @stage))
 
     // A label that has stepped aside goes back when the caption changes.
     var labels = copy usual_labels
     for time in shot.times {
       camera.play_until(edit story, time)
+      if index == 0 { labels = usual_labels.with_key(story) }
       labels.make_way(story, ring)
       var frame = @picture(edit camera, story, labels, ring)
       frame.append(caption.strip_with(shot.caption.lines, story, @stage.width))
