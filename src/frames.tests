@@ -18,6 +18,41 @@ pub fn Frame.from_ppm(bytes: [u8], scale: Size) -> Frame {
   Frame { pixels: Grid { width, height, items }, scale }
 }
 
+pub fn Frame.part(self, left: Size, top: Size, width: Size, height: Size) -> Frame {
+  items = List.filled_by(width * height, i => @pixels.at(Spot {
+    x: left + i % width,
+    y: top + i / width,
+  }))
+
+  Frame { pixels: Grid { width, height, items }, scale: @scale }
+}
+
+pub fn Frame.size(self) -> (Size, Size) { (@pixels.width, @pixels.height) }
+
+// Where it differs from another of the same size.
+pub fn Frame.differences(self, other: Frame) -> List<Spot> {
+  @spots_where(index => @pixels.items[index] != other.pixels.items[index])
+}
+
+fn Frame.spots_where(self, is_wanted: fn(Int) -> Bool) -> List<Spot> {
+  var found = List<Spot>()
+  for index in 0..@pixels.items.size {
+    if is_wanted(index) {
+      found.push(Spot { x: index % @pixels.width, y: index / @pixels.width })
+    }
+  }
+
+  found
+}
+
+// Every second pixel of every second row, for reading letters of twice the least size.
+pub fn Frame.halved(self) -> Frame {
+  (width, height) = (@pixels.width / 2, @pixels.height / 2)
+  items =
+    List.filled_by(width * height, i => @pixels.at(Spot { x: i % width * 2, y: i / width * 2 }))
+  Frame { pixels: Grid { width, height, items }, scale: @scale / 2 }
+}
+
 pub type Look = sea | hollow | sand | mud | stone
 
 // What most of a cell's middle looks like. Its corners are rounded off, and it may have a chalk
@@ -43,12 +78,20 @@ fn Pixel.look(self) -> Look {
   if not is_yellowish and red > 85 { :mud } else { :hollow }
 }
 
-// The pixels that have exactly this color, which is written as 0xrrggbb.
-pub fn Frame.pixels_of(self, hex: Int) -> List<Spot> {
-  wanted = Pixel { red: hex >> 16, green: (hex >> 8) & 255, blue: hex & 255 }
-  @pixels.spots().filter(spot => @pixels.at(spot) == wanted)
+// A color is written as 0xrrggbb.
+fn pixel_for(hex: Int) -> Pixel {
+  Pixel { red: hex >> 16, green: (hex >> 8) & 255, blue: hex & 255 }
 }
 
+pub fn Frame.has_color(self, spot: Spot, hex: Int) -> Bool { @pixels.get(spot) == pixel_for(hex) }
+
+pub fn Frame.pixels_of(self, hex: Int) -> List<Spot> {
+  wanted = pixel_for(hex)
+  @spots_where(index => @pixels.items[index] == wanted)
+}
+
+pub const strip_blue = 0x10222e
+pub const label_cream = 0xf4e9cf
 pub const lookout_yellow = 0xffd93b
 pub const alarm_red = 0xe02d2d
 
@@ -89,4 +132,20 @@ pub fn Frame.caption(self, rows: Size) -> List<Text> {
 
     text.trim()
   })
+}
+
+// The top left corner of a label that has just these words, whole, in letters of the least size.
+pub fn Frame.find_label(self, text: Str) -> Spot? {
+  var page = Canvas(6 * text.size + 3, 11, 1.0)
+  font.write(edit page, text, 2, 2, 1, shading.white)
+  wanted = Grid {
+    width: page.width,
+    height: page.height,
+    items: page.pixels.map(pixel => if pixel.r > 0.5 { label_cream } else { strip_blue }),
+  }
+
+  dots = wanted.spots().sorted_by(dot => wanted.at(dot) != label_cream)
+  @pixels_of(label_cream)
+    .map(lit => lit.offset(-dots[0].x, -dots[0].y))
+    .first_where(corner => dots.all(dot => @has_color(corner.offset(dot.x, dot.y), wanted.at(dot))))
 }

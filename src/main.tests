@@ -3,9 +3,10 @@ import server/scenarios {
   CommandResult, main_host, read_file, read_file_bytes, run_command, write_file,
 }
 import ./drawings { den, walled }
-import ./frames { Frame, Look, alarm_red, lookout_yellow }
+import ./frames { Frame, Look, alarm_red, label_cream, lookout_yellow, strip_blue }
 import ./grid { Spot }
 import ./lookout { Predator }
+import ./picture { Camera }
 import ./story { Story }
 
 const pit = "~~~~~~~~\n@~~~~~~~\n=#######\nm#######\n"
@@ -441,8 +442,19 @@ test "a show gives a long entry time for each of its captions" with scenarios {
     write_file("walled", walled())
     numbers = List.filled_by(24, index => "{index + 1}").join(", ")
     ending = "The shrimp has dug all that it can. Stones block every way to chambers {numbers}."
-    expect run_command("walled show --screen 800x220 --frames 1")
+    expect run_command("walled out --screen 800x220 --frames 1")
       == CommandResult { stdout: "0:01 {ending}\n240 frames at scale 14, lasting 0:20.\n" }
+
+    strips = List.filled_by(240, index => {
+      strip = saved_frame(index + 1, 14).part(0, 148, 800, 72).halved().caption(0)
+      strip[1..].filter(line => not line.is_empty()).join(" ")
+    })
+
+    told = ending.upper_ascii()
+    (first, some(rest)) = told.cut_text(" 17,") else panic("it has no 17")
+    expect strips[..60].all(words => words == "BURROW BEHIND GLASS")
+    expect strips[60..180].all(words => words == first)
+    expect strips[180..].all(words => words == "17,{rest}")
   })
 }
 
@@ -476,5 +488,109 @@ test "a bad title or name is a mistake, before any trouble with a show's size" w
   with_tool(() => {
     check_refused(den.replace("chamber 2", "chamber 3"), options, 1, "line 2: the drawing has no")
     check_refused(den.replace("home", "home?"), options, 1, "line 1: a title has")
+  })
+}
+
+// The den's show at 400x225 has its tank at scale 14, and its strip 189 pixels down.
+fn each_den_frame(look: fn(Frame, List<Text>)) {
+  write_file("den", den)
+  expect run_command("den out --screen 400x225 --frames 1").stdout.contains("564 frames")
+  for number in 1..=564 {
+    frame = saved_frame(number, 14)
+    expect frame.size() == (400, 225)
+    look(frame.part(0, 0, 400, 189), frame.part(0, 189, 400, 36).caption(0))
+  }
+}
+
+test "a show's saved frames give each entry of the saved diary, with time to read it"
+    with scenarios {
+  set_time_limit(120s)
+  with_tool(() => {
+    var shown = List<(Text, Text)>(), counts = List<Int>()
+    each_den_frame((_, strip) => {
+      words = strip[1..].join(" ").trim()
+      if shown.last()?.1 != words {
+        shown.push((strip[0].cut(' ').0, words))
+        counts.push(0)
+      }
+
+      counts[counts.size - 1] += 1
+    })
+
+    var told: List<(Text, Text)> = [("0:00", "A SHRIMP'S FIRST HOME")]
+    for line in (read_file("out/diary.txt") else panic("there's no diary")).lines() {
+      if line.trim().cut_text("  ") is (clock, some(sentence)) and clock.has(':') {
+        told.push((clock, sentence.upper_ascii()))
+      }
+    }
+
+    expect shown == told and told.size > 10
+    for index, (_, words) in told {
+      least = if index == 0 or index == told.size - 1 { 60 } else { 24 }
+      expect counts[index] == max(4 * words.split(' ').count(), least)
+    }
+  })
+}
+
+// The middle of the cell that a caption names, in the pixels of the den's show.
+fn named_pixel(words: Str) -> Spot? {
+  (column, row) = (try words.cut_text("COLUMN ").1).trim_suffix(".").cut_text(", ROW ")
+  Spot { x: 4 + 14 * try column.to_int() - 7, y: 17 + 14 * try (try row).to_int() - 7 }
+}
+
+test "a show's frame is the tank at the time on its clock, under its labels and ring"
+    with scenarios {
+  set_time_limit(300s)
+  with_tool(() => {
+    var story = Story.new(scene.parse(den), 1), camera = Camera.new(14, story.tank)
+    var previous_stage: Frame? = none, rings = 0, loads = Set<Int>()
+    each_den_frame((stage, strip) => {
+      // The story only goes forward, so it would end without meeting a clock that went back.
+      clock = strip[0].cut(' ').0
+      while diary.clock(story.time) != clock and story.ending is none {
+        camera.play_until(edit story, story.time + 1)
+      }
+
+      load = story.tank.load.size
+      expect strip[0] == "{diary.clock(story.time)}    SAND 14  MUD 123  STONE 3  CARRYING {load}"
+      loads.add(load)
+
+      // The water sways even while the clock stands still.
+      if previous_stage is some(earlier) { expect not stage.differences(earlier).is_empty() }
+      previous_stage = stage
+
+      var marked = List<(Spot, Spot)>()
+      for text in ["1", "2 NURSERY", "SAND", "MUD", "STONE", "SHRIMP", "LOOKOUT"] {
+        found = stage.find_label(text)
+        expect (found is not none) == (text[0].is_digit() or strip[1] == "A SHRIMP'S FIRST HOME")
+        if found is some(corner) {
+          marked.push((corner.offset(-24, -24), corner.offset(6 * text.size + 27, 35)))
+        }
+      }
+
+      if named_pixel(strip[1..].join(" ").trim()) is some(center) {
+        around = [
+          center.offset(-16, 0),
+          center.offset(15, 0),
+          center.offset(0, 15),
+          center.offset(0, -16),
+        ]
+        expect around.count(spot => stage.has_color(spot, label_cream)) >= 2
+        marked.push((center.offset(-19, -19), center.offset(19, 19)))
+        rings += 1
+      }
+
+      // All else is what a film's camera would see, on the strip's color.
+      var plain = Canvas(400, 189, 1.0)
+      for edit pixel in plain.pixels { pixel = canvas.color(strip_blue) }
+      var tank = camera.scenery(story)
+      camera.finish(edit tank, story)
+      plain.paste(tank, 4, 17)
+      for Spot { x, y } in stage.differences(Frame.from_ppm(plain.to_ppm(), 14)) {
+        expect marked.any(((low, high)) => low.x <= x < high.x and low.y <= y < high.y)
+      }
+    })
+
+    expect story.ending is not none and rings >= 24 and loads.size == 4
   })
 }
