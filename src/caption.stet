@@ -57,14 +57,31 @@ pub data Caption {
 
 pub fn Caption.word_count(self) -> Int { @lines.sum(line => line.words().count()) }
 
+pub spec fn are_in_order(captions: [Caption]) -> Bool {
+  every i in 1..captions.size { captions[i - 1].time <= captions[i].time }
+}
+
+spec fn ends_by(captions: [Caption], time: Int) -> Bool { (captions.last()?.time else 0) <= time }
+
 // The title, and then each entry. One that's too long for the strip becomes several captions.
 pub fn for_show(title: Str?, entries: [Entry], width: Size) -> List<Caption> {
+  claim if diary.are_in_order(entries) { are_in_order(result) }
+
   columns = columns_for(width)
   var captions: List<Caption> = [
     Caption { time: 0, lines: wrap(title else "Burrow Behind Glass", columns) },
   ]
-  for entry in entries {
+  for index, entry in entries {
+    invariant if diary.are_in_order(entries) {
+      are_in_order(captions)
+        and ends_by(captions, if index == 0 { 0 } else { entries[index - 1].time })
+    }
+
     for lines in wrap(entry.event.sentence(), columns).chunks(news_lines) {
+      invariant if diary.are_in_order(entries) {
+        are_in_order(captions) and ends_by(captions, entry.time)
+      }
+
       captions.push(Caption { time: entry.time, lines, spot: entry.event.spot() })
     }
   }

@@ -31,6 +31,10 @@ pub type Ending = finished | walled_in(chambers: List<Size>) | no_room | worn_ou
 
 pub data Entry { time: Size, event: Event }
 
+pub spec fn are_in_order(entries: [Entry]) -> Bool {
+  every i in 1..entries.size { entries[i - 1].time <= entries[i].time }
+}
+
 // Seconds as 4:05, or 1:04:05.
 pub fn clock(time: Size) -> Text {
   (hours, minutes, seconds) = (time / 3600, time / 60 % 60, (time % 60).zero_pad(2))

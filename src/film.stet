@@ -26,6 +26,7 @@ pub data Rehearsal {
 pub fn rehearse(scene: Scene, seed: Int) -> Rehearsal {
   // Every story ends, whatever the scene and the seed.
   claim terminates
+  claim diary.are_in_order(result.entries)
 
   var story = Story.new(scene, seed), totals: List<Int> = [0], visited = Set.of([scene.start])
   while story.ending is none {

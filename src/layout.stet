@@ -164,6 +164,10 @@ fn Layout.places_for(self, text: Str, subject: [Rect]) -> List<Place> {
 }
 
 fn moved_inside(x: Int, y: Int, width: Int, height: Int, bounds: Rect) -> Rect {
+  claim result.right - result.left == width and result.bottom - result.top == height
+  claim bounds.left <= result.left and result.right <= bounds.right
+  claim bounds.top <= result.top and result.bottom <= bounds.bottom
+
   left = x.clamp(bounds.left, bounds.right - width)
   top = y.clamp(bounds.top, bounds.bottom - height)
   Rect { left, top, right: left + width, bottom: top + height }

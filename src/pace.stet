@@ -5,6 +5,33 @@ import ./film
 // A caption, with the time of each frame that has it.
 pub data Shot { caption: Caption, times: List<Size> }
 
+// It starts at its caption's own second, and its clock doesn't go back.
+pub spec fn Shot.goes_forward(self) -> Bool {
+  @times.size > 0
+    and @times[0] == @caption.time
+    and every i in 1..@times.size { @times[i - 1] <= @times[i] }
+}
+
+// The clock never goes back, within a shot or from one to the next.
+pub spec fn go_forward(shots: [Shot]) -> Bool {
+  (every shot in shots { shot.goes_forward() }) and every i in 1..shots.size {
+    every time in shots[i - 1].times { time <= shots[i].caption.time }
+  }
+}
+
+spec fn is_paced(shot: Shot, captions: [Caption], index: Int) -> Bool {
+  own = captions[index]
+  is_last = index == captions.size - 1
+  count = shot.times.size
+  shot.caption == own
+    and shot.goes_forward()
+    and count >= 4 * own.word_count()
+    and count >= (if index == 0 or is_last { 60 } else { 24 })
+    and every time in shot.times {
+      time == own.time or (not is_last and time < captions[index + 1].time)
+    }
+}
+
 const frames_per_word = 4
 const least_frames = 24
 const least_frames_at_ends = 60
@@ -12,9 +39,16 @@ const least_frames_at_ends = 60
 // `totals` has the interest so far for each second, and `film_frames` is the length of the film
 // whose pace the show keeps wherever there's time to read.
 pub fn shots(captions: [Caption], totals: [Int], film_frames: film.FrameCount) -> List<Shot> {
+  // Each caption is shown in its turn, for as long as it takes to read, and its clock stops short
+  // of the next one's second.
+  claim result.size == captions.size and every i, shot in result { is_paced(shot, captions, i) }
+  claim if caption.are_in_order(captions) { go_forward(result) }
+
   film_times = film.frame_times(totals, film_frames)
-  var result = List<Shot>()
+  var paced = List<Shot>()
   for index, caption in captions {
+    invariant paced.size == index and every i, shot in paced { is_paced(shot, captions, i) }
+
     is_last = index == captions.size - 1
 
     // The last caption is at the story's last second.
@@ -22,10 +56,10 @@ pub fn shots(captions: [Caption], totals: [Int], film_frames: film.FrameCount) -
     filmed = film_times.partition_point(time => time < until)
       - film_times.partition_point(time => time < caption.time)
     count = max(filmed, need(caption, is_at_end: index == 0 or is_last))
-    result.push(Shot { caption, times: spread(totals, caption.time, until, count) })
+    paced.push(Shot { caption, times: spread(totals, caption.time, until, count) })
   }
 
-  result
+  paced
 }
 
 // How many frames it takes to read a caption.
@@ -37,11 +71,20 @@ fn need(caption: Caption, is_at_end: Bool) -> Int {
 // Shares out frames by interest, among the seconds from `from` to just before `until`. The first
 // frame is at `from`, however dull that second is.
 fn spread(totals: [Int], from: Size, until: Size, count: Size) -> List<Size> {
+  claim result.size == count and (count == 0 or result[0] == from)
+  claim every i in 1..count { result[i - 1] <= result[i] }
+  claim every time in result { time == from or time < until }
+
   if until <= from { return List.filled(count, from) }
   before = if from == 0 { 0 } else { totals[from - 1] }
   interest = totals[until - 1] - before
   var times = List<Size>(), time = from
   for frame in 0..count {
+    invariant times.size == frame and from <= time < until
+    invariant if frame == 0 { time == from } else { times[0] == from }
+    invariant every earlier in times { earlier <= time }
+    invariant every i in 1..frame { times[i - 1] <= times[i] }
+
     if frame > 0 and interest > 0 {
       share = before + interest * frame / count
       while time + 1 < until and totals[time] <= share { time += 1 }

@@ -55,10 +55,10 @@ pub fn Camera.new(scale: Scale, tank: Tank) -> Camera {
 // Runs the story on to `time`, watching each second.
 pub fn Camera.play_until(edit self, edit story: Story, time: Int) {
   proved require story.is_sound()
-  claim story.is_sound()
+  claim story.is_sound() and story.time == max(old story.time, time)
 
   while story.time < time {
-    invariant story.is_sound()
+    invariant story.is_sound() and old story.time <= story.time <= max(old story.time, time)
 
     story.tick()
     @follow(story)

@@ -31,6 +31,13 @@ fn Screen.room(self) -> Int { @height - caption.strip_height(@width) }
 
 // The largest scale at which the tank fits above the strip, if there's one.
 pub fn Screen.scale_for(self, cells: Grid<Cell>) -> picture.Scale? {
+  claim every scale in 1..=256 {
+    (result is some(largest) and scale <= largest)
+      == (cells.width * scale <= @width and cells.height * scale <= @height - 36 * (@width / 400))
+  }
+
+  claim if result is some(scale) { picture.fits(cells, scale) }
+
   picture.Scale.of(min(min(@width / cells.width, @room() / cells.height), 256))
 }
 

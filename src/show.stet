@@ -15,6 +15,9 @@ import ./story { Story }
 const frames_per_second = 12
 
 pub type Show { scene: Scene, seed: Int, stage: Stage, shots: List<Shot>, visited: Set<Spot> }
+  // A show that's too long or too large can't be made, so it can't be saved.
+  claim @shots.sum(shot => shot.times.size) <= 99_999 and picture.fits(@scene.cells, @stage.scale)
+  claim pace.go_forward(@shots)
 
 pub type Refusal = tank_too_large | too_long(frames: Int)
 
@@ -24,16 +27,9 @@ pub fn Show.new(scene: Scene, seed: Int, film_frames: film.FrameCount, screen: S
   rehearsal = film.rehearse(scene, seed)
   captions = caption.for_show(scene.title, rehearsal.entries, screen.width)
   shots = pace.shots(captions, rehearsal.totals, film_frames)
-  show = Show {
-    scene,
-    seed,
-    stage: screen.stage(scene.cells, scale),
-    shots,
-    visited: rehearsal.visited,
-  }
-
-  if film.FrameCount.of(show.frame_count()) is none { fail Refusal.too_long(show.frame_count()) }
-  show
+  count = shots.sum(shot => shot.times.size)
+  if film.FrameCount.of(count) is none { fail Refusal.too_long(count) }
+  Show { scene, seed, stage: screen.stage(scene.cells, scale), shots, visited: rehearsal.visited }
 }
 
 fn Show.frame_count(self) -> Int { @shots.sum(shot => shot.times.size) }
@@ -45,14 +41,23 @@ pub fn Show.summary(self) -> Text {
 
 // Passes each frame to `save` with its number, which counts from 1, and returns the ended story.
 pub fn Show.shoot<E>(self, save: fn(Int, Canvas) fails E) -> Story uses nothing {
+  // The story is never past a frame's time, so it's pictured at just that second.
+  claim before Camera.play_until(_, told, time) { told.time <= time }
+
   var story = Story.new(@scene, @seed), camera = Camera.new(@stage.scale, story.tank), number = 0
   usual_labels = Labels.new(@scene, story, @visited, @stage)
   for index, shot in @shots {
+    invariant story.is_sound()
+    invariant index == @shots.size or story.time <= @shots[index].caption.time
+
     ring = shot.caption.spot.map(spot => Ring.around(spot, @stage))
 
     // A label that has stepped aside goes back when the caption changes.
     var labels = copy usual_labels
-    for time in shot.times {
+    for done, time in shot.times {
+      invariant story.is_sound()
+      invariant story.time <= shot.times[max(done - 1, 0)]
+
       camera.play_until(edit story, time)
       if index == 0 { labels = usual_labels.with_key(story) }
       labels.make_way(story, ring)

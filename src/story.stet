@@ -32,6 +32,9 @@ pub type Story {
   // The diary breaks ground once at most.
   claim @entries.count(entry => entry.event is :broke_ground(_)) <= 1
 
+  // The diary's times never go back.
+  claim diary.are_in_order(@entries) and (@entries.last()?.time else 0) <= @time
+
   // Only the lookout gives alarms.
   claim every method except [tick, keep_lookout, note, note_once] {
     alarms(@entries) == alarms(old @entries)
