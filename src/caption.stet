@@ -67,17 +67,29 @@ spec fn ends_by(captions: [Caption], time: Int) -> Bool { (captions.last()?.time
 pub fn for_show(title: Str?, entries: [Entry], width: Size) -> List<Caption> {
   claim if diary.are_in_order(entries) { are_in_order(result) }
 
+  // After the title come all the lines of all the entries, in order, and no more than fit at once.
+  claim every caption in result[1..] { 1 <= caption.lines.size <= 2 }
+  claim result[1..].flat_map(caption => caption.lines)
+    == entries.flat_map(entry => wrap(entry.event.sentence(), columns_for(width)))
+
   columns = columns_for(width)
   var captions: List<Caption> = [
     Caption { time: 0, lines: wrap(title else "Burrow Behind Glass", columns) },
   ]
   for index, entry in entries {
+    invariant captions.size > 0
+      and captions[1..].flat_map(caption => caption.lines)
+        == entries[..index].flat_map(entry => wrap(entry.event.sentence(), columns))
     invariant if diary.are_in_order(entries) {
       are_in_order(captions)
         and ends_by(captions, if index == 0 { 0 } else { entries[index - 1].time })
     }
 
     for lines in wrap(entry.event.sentence(), columns).chunks(news_lines) {
+      invariant captions.size > 0
+        and captions[1..].flat_map(caption => caption.lines)
+            + _rest.remaining().flat_map(part => part)
+          == entries[..index + 1].flat_map(told => wrap(told.event.sentence(), columns))
       invariant if diary.are_in_order(entries) {
         are_in_order(captions) and ends_by(captions, entry.time)
       }

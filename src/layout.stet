@@ -11,6 +11,10 @@ fn Rect.grown(self, by: Int) -> Rect {
   Rect { left: @left - by, top: @top - by, right: @right + by, bottom: @bottom + by }
 }
 
+spec fn Rect.is_within(self, other: Rect) -> Bool {
+  other.left <= @left and @right <= other.right and other.top <= @top and @bottom <= other.bottom
+}
+
 // The point of it that's nearest to a spot.
 pub fn Rect.nearest(self, spot: Spot) -> Spot {
   Spot { x: spot.x.clamp(@left, @right), y: spot.y.clamp(@top, @bottom) }
@@ -82,6 +86,8 @@ pub type Layout {
   lines: Tally,
   near: Int,  // A label with a line this long still looks to be beside its subject.
 }
+  // Each label's plate is whole on the stage.
+  claim every label in @labels { label.place.plate.is_within(@plates.bounds()) }
 
 pub fn Layout.new(width: Size, height: Size, near: Int) -> Layout {
   Layout {
@@ -121,6 +127,8 @@ fn Layout.mark(edit self, place: Place, amount: Int) {
 }
 
 fn Layout.best_place(self, text: Str, subject: [Rect], actors: [Rect], sights: Tally) -> Place {
+  claim result.plate.is_within(@plates.bounds())
+
   best = @places_for(text, subject).min_by(place => {
     length = place.tip.distance(place.plate.nearest(place.tip))
 
@@ -140,6 +148,8 @@ fn Layout.best_place(self, text: Str, subject: [Rect], actors: [Rect], sights: T
 
 // Places on each side of the subject, out to twice as far as is near, with the centered ones first.
 fn Layout.places_for(self, text: Str, subject: [Rect]) -> List<Place> {
+  claim every place in result { place.plate.is_within(@plates.bounds()) }
+
   width = text.size * font.letter_width - 1 + 2 * padding
   height = min(font.letter_height + 2 * padding, @plates.counts.height)
   sides = Direction.all.map(side => (side, tip_on(side, subject)))
@@ -165,8 +175,7 @@ fn Layout.places_for(self, text: Str, subject: [Rect]) -> List<Place> {
 
 fn moved_inside(x: Int, y: Int, width: Int, height: Int, bounds: Rect) -> Rect {
   claim result.right - result.left == width and result.bottom - result.top == height
-  claim bounds.left <= result.left and result.right <= bounds.right
-  claim bounds.top <= result.top and result.bottom <= bounds.bottom
+  claim result.is_within(bounds)
 
   left = x.clamp(bounds.left, bounds.right - width)
   top = y.clamp(bounds.top, bounds.bottom - height)
