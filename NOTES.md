@@ -76,10 +76,10 @@
 - A caption's first frame is at its own second, and the rest stop short of the next caption's. If
   there's only waiting between the two, the clock stands still and then jumps.
 - Spaces around a title or a name don't count toward its length.
-- A label's letters are as large as the caption's, unless there's little room above the strip.
+- A label's letters are as large as the caption's, or smaller on a low, wide screen.
 - A chamber's label is put where the shrimp never goes, if there's such a place beside the chamber.
-  Otherwise it steps aside as the shrimp comes. With nowhere to go, it's drawn behind the shrimp, as
-  the ring always is.
+  It steps aside for the shrimp, the lookout or the ring, and goes back at the next caption. With
+  nowhere to go, it's drawn behind the shrimp, as the ring always is.
 - If the lookout is above the top of the tank, its label points to the nearest place in the tank.
 - The ring is for the diary's entries, so a title that names a column and row gets none. At the edge
   of the frame it's made smaller, or moved in, so that it stays whole.

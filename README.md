@@ -14,18 +14,51 @@ of any frames and diary that were there**. They play well at 12 frames a second.
 |-|-|-|
 | `--frames N` | 360 | How many frames to make. `--frames 1` gives just the final picture. |
 | `--scale N` | 16 | How many pixels wide a cell is. Captions need a picture about 400 wide. |
+| `--screen WxH` | | Makes a show for visitors, from 400x200 to 3840x2160. Not with `--scale`. |
 | `--seed N` | 1 | Another number gives another story. |
 
 The tank can be **8,192 pixels wide and high at most**, without the caption. A larger one is refused
 before the folder is touched, and the message gives the largest scale that fits, if any does.
 
-It exits with 1 for a mistake in the scene, 2 for a wrong option, a scene that can't be read or a
-tank that's too large, and 3 if the output can't be saved. A burrow that can't be finished still
-makes a film, and exits with 0. The line that's printed and the diary say why.
+It exits with 1 for a mistake in the scene, 2 for a wrong option, a scene that can't be read, a
+tank that's too large or a show that's too long, and 3 if the output can't be saved. A burrow that
+can't be finished still makes a film, and exits with 0. The line that's printed and the diary say
+why.
+
+## A show for visitors
+
+    tmp/main scenes/lagoon.txt tmp/show --screen 1920x1080
+    51:49 The burrow is finished.
+    1637 frames at scale 32, lasting 2:17.
+
+A show has the same story and diary as the film, with time to read them at 12 frames a second. Each
+frame is exactly the screen's size, and the tank is as large as fits above the caption.
+
+- **Captions.** The title comes first, and then every entry of the diary, one at a time. An entry of
+  over two lines becomes several captions.
+- **Pace.** A caption gets 4 frames a word and 24 at least, or 60 if it's the first or the last. It
+  gets more if the film spends more on that stretch, so a larger `--frames` makes a slower show.
+- **Labels.** Each chamber has its number and name beside it. During the title, labels point out the
+  shrimp, the lookout, and any sand, mud and stone. A ring marks a cell that the caption names.
+  Labels may overlap in a crowded scene, and there are none with under 7 pixels above the strip.
+
+**A show takes a lot of disk:** 3 bytes for each pixel of each frame. The lagoon's 1,637 frames take:
+
+| Screen | A frame | The show |
+|-|-|-|
+| 640x360 | 0.7 MB | 1.1 GB |
+| 1280x720 | 2.8 MB | 4.5 GB |
+| 1920x1080 | 6.2 MB | 10.2 GB |
+| 3840x2160 | 24.9 MB | 40.7 GB |
+
+A show is refused before the folder is touched if its tank fits at no scale, or if it would have
+over 99,999 frames.
 
 ## Drawing a scene
 
     // Two slashes start a comment.
+    title Life under the lagoon
+    chamber 2 Nursery
     predator shark at 2:00 for 0:30 from left
 
     ~~~~~~~~~~~~~~~~~~~~~~~~~~~~
@@ -49,6 +82,10 @@ makes a film, and exits with 0. The line that's printed and the diary say why.
 | `#` | Stone, which can't be dug. |
 | `s`, `m` | Sand and mud to dig out. Marks that share a side make one chamber. |
 | `@` | Where the shrimp starts, with only water above it. The entrance will be near here. |
+
+A scene may have one title, of 1 to 40 characters, and one name for each chamber, of 1 to 20. They
+may use A to Z in either case, digits, spaces and `. , : ! - '`, and only a show uses them. Chambers
+are numbered as in the diary, in the order that you meet them as you read the drawing.
 
 A predator is a `shark`, a `grouper` or a `barracuda`, and comes from the `left` or the `right`. Its
 times are on the story's clock, where each step takes a second. Leave open seabed on both sides of
@@ -100,10 +137,22 @@ For any scene that has been read, any seed, and every second of its story from 0
 - After a fall, more grains only go uncounted while there's something left to clear or to carry out,
   give or take a second.
 
-The size check refuses exactly the tanks that are over 8,192 pixels wide or high, and no file or
-folder is made, changed or removed for one. Its message and exit code are only tested.
+**A show's plan**, from which its frames are drawn
+- After the title, its captions have every line of every entry, in order, two at most at a time.
+  Wrapping an entry into lines, and giving a caption its entry's second, are only tested.
+- Each caption has 4 frames a word and 24 at least, or 60 if it's the first or the last. Counting
+  the words, and the frames that it gets from the film, are only tested.
+- A caption's first frame is at its own second, and the rest never reach a later caption's second.
+  The clock never runs backward, and the story is run to exactly each frame's time.
+- It has 99,999 frames at most. Its scale is the largest that fits above the strip, up to 256, and
+  there's none only if no scale fits.
+- The dark plate that a label is written on lies inside the frame and above the strip.
 
-The compiler also checks that the film and the diary read no clock and no fresh random numbers.
+A film's size check refuses exactly the tanks that are over 8,192 pixels wide or high, and no file or
+folder is made, changed or removed for one, or for a show that's refused. The messages and exit codes
+are only tested.
+
+The compiler also checks that the film, the show and the diary read no clock and no fresh random numbers.
 
 The proofs don't cover reading the scene, the diary's words or what the pictures show. They don't
 say that a burrow ever gets finished. Nor do they rule out a panic for another reason than a bad
@@ -111,7 +160,7 @@ move, such as an overflow, which is checked at run time. A panic would count as 
 
 ## What's only tested
 - Reading the scene, where sand slides to, collapses and repairs, and the diary's words.
-- Each saved frame shows the ground, the grain counts and the news of the time on its clock. One
+- Each saved frame of a film shows the ground, the grain counts and the news of the time on its clock. One
   scene's frames are read back, cell by cell and letter by letter. The last is the story's end.
 - The diary's entries for falls, and their times, agree with a slow model that follows every grain.
 - Routes are the cheapest, by comparison with a slow search.
@@ -122,8 +171,14 @@ move, such as an overflow, which is checked at run time. A panic would count as 
   cell of the tank.
 - The diary tells of each chamber that the shrimp turns from or tunnels to, and only says "The way
   is blocked" of a shrimp that's shut in.
-- A caption ends with the latest entry, and has only whole ones. It's still cut off if one entry is
-  too long for the picture.
+- A film's caption ends with the latest entry, and has only whole ones. It's still cut off if one
+  entry is too long for the picture.
+- A show's saved frames give every entry whole, in order and for long enough. Two scenes' captions
+  are read back letter by letter. For one, each frame has the counts of the time on its clock, and
+  away from its labels and ring it's compared with a film's picture of that time, pixel by pixel.
+- A show's captions are as long as a slow model says, and their frames skip every wait.
+- Labels are whole and beside what they name, and neither they nor the ring hide the shrimp. The
+  lagoon's don't overlap at 640x360, 1280x720 or 1920x1080, in any second of five seeds' stories.
 - A frame shows the predators that the script names, and has the alarm mark exactly when the warning
   is on, given enough water above the entrance to hold it.
 - The lookout changes sides at the right edge, so the sides of a tank of six columns or more cut off

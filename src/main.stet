@@ -34,7 +34,8 @@ type Format = film(picture.Scale) | show(Show)
 
 type Failure = bad_scene(Text) | unreadable(Text) | too_large(Text) | unsaved(Text)
 
-// Only `save_story` changes the disk, and it's never called for a run that's too large.
+// Only `save_story` changes the disk, and it's never called for a run that's too large: a film's
+// tank has to fit, and a Show can't be made otherwise.
 claim never uses files except [files.read, save_story]
 
 fn read_scene(path: Path) -> Scene {
