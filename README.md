@@ -137,7 +137,7 @@ For any scene that has been read, any seed, and every second of its story from 0
 - After a fall, more grains only go uncounted while there's something left to clear or to carry out,
   give or take a second.
 
-**A show's plan**, from which its frames are drawn
+**A show's plan** (that the saved frames follow it is only tested)
 - After the title, its captions have every line of every entry, in order, two at most at a time.
   Wrapping an entry into lines, and giving a caption its entry's second, are only tested.
 - Each caption has 4 frames a word and 24 at least, or 60 if it's the first or the last. Counting
@@ -146,7 +146,8 @@ For any scene that has been read, any seed, and every second of its story from 0
   The clock never runs backward, and the story is run to exactly each frame's time.
 - It has 99,999 frames at most. Its scale is the largest that fits above the strip, up to 256, and
   there's none only if no scale fits.
-- The dark plate that a label is written on lies inside the frame and above the strip.
+- The dark plate that a label is written on is whole within the area for labels. That this lies in
+  the frame and above the strip is checked each time that a label is drawn.
 
 A film's size check refuses exactly the tanks that are over 8,192 pixels wide or high, and no file or
 folder is made, changed or removed for one, or for a show that's refused. The messages and exit codes

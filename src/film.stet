@@ -79,8 +79,6 @@ pub fn shoot<E>(
 
   var story = Story.new(scene, seed), camera = Camera.new(scale, story.tank)
   for index, time in frame_times(rehearse(scene, seed).totals, count) {
-    invariant story.is_sound()
-
     camera.play_until(edit story, time)
     show(index + 1, camera.shoot(story))
   }

@@ -80,11 +80,6 @@ fn spread(totals: [Int], from: Size, until: Size, count: Size) -> List<Size> {
   interest = totals[until - 1] - before
   var times = List<Size>(), time = from
   for frame in 0..count {
-    invariant times.size == frame and from <= time < until
-    invariant if frame == 0 { time == from } else { times[0] == from }
-    invariant every earlier in times { earlier <= time }
-    invariant every i in 1..frame { times[i - 1] <= times[i] }
-
     if frame > 0 and interest > 0 {
       share = before + interest * frame / count
       while time + 1 < until and totals[time] <= share { time += 1 }

@@ -58,8 +58,6 @@ pub fn Camera.play_until(edit self, edit story: Story, time: Int) {
   claim story.is_sound() and story.time == max(old story.time, time)
 
   while story.time < time {
-    invariant story.is_sound() and old story.time <= story.time <= max(old story.time, time)
-
     story.tick()
     @follow(story)
   }

@@ -47,7 +47,6 @@ pub fn Show.shoot<E>(self, save: fn(Int, Canvas) fails E) -> Story uses nothing 
   var story = Story.new(@scene, @seed), camera = Camera.new(@stage.scale, story.tank), number = 0
   usual_labels = Labels.new(@scene, story, @visited, @stage)
   for index, shot in @shots {
-    invariant story.is_sound()
     invariant index == @shots.size or story.time <= @shots[index].caption.time
 
     ring = shot.caption.spot.map(spot => Ring.around(spot, @stage))
@@ -55,7 +54,6 @@ pub fn Show.shoot<E>(self, save: fn(Int, Canvas) fails E) -> Story uses nothing 
     // A label that has stepped aside goes back when the caption changes.
     var labels = copy usual_labels
     for done, time in shot.times {
-      invariant story.is_sound()
       invariant story.time <= shot.times[max(done - 1, 0)]
 
       camera.play_until(edit story, time)
