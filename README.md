@@ -42,7 +42,7 @@ frame is exactly the screen's size, and the tank is as large as fits above the c
   shrimp, the lookout, and any sand, mud and stone. A ring marks a cell that the caption names.
   Labels may overlap in a crowded scene, and there are none with under 7 pixels above the strip.
 
-**A show takes a lot of disk:** 3 bytes for each pixel of each frame. The lagoon's 1,637 frames take:
+**A show takes a lot of disk:** 3 bytes for each pixel of each frame. For the lagoon's 1,637:
 
 | Screen | A frame | The show |
 |-|-|-|
@@ -149,11 +149,12 @@ For any scene that has been read, any seed, and every second of its story from 0
 - The dark plate that a label is written on is whole within the area for labels. That this lies in
   the frame and above the strip is checked each time that a label is drawn.
 
-A film's size check refuses exactly the tanks that are over 8,192 pixels wide or high, and no file or
-folder is made, changed or removed for one, or for a show that's refused. The messages and exit codes
-are only tested.
+A film's size check refuses exactly the tanks that are over 8,192 pixels wide or high, and no file
+or folder is made, changed or removed for one, or for a show that's refused. The messages and exit
+codes are only tested.
 
-The compiler also checks that the film, the show and the diary read no clock and no fresh random numbers.
+The compiler also checks that the film, the show and the diary read no clock and no fresh random
+numbers.
 
 The proofs don't cover reading the scene, the diary's words or what the pictures show. They don't
 say that a burrow ever gets finished. Nor do they rule out a panic for another reason than a bad
@@ -161,8 +162,9 @@ move, such as an overflow, which is checked at run time. A panic would count as 
 
 ## What's only tested
 - Reading the scene, where sand slides to, collapses and repairs, and the diary's words.
-- Each saved frame of a film shows the ground, the grain counts and the news of the time on its clock. One
-  scene's frames are read back, cell by cell and letter by letter. The last is the story's end.
+- Each saved frame of a film shows the ground, the grain counts and the news of the time on its
+  clock. One scene's frames are read back, cell by cell and letter by letter. The last is the
+  story's end.
 - The diary's entries for falls, and their times, agree with a slow model that follows every grain.
 - Routes are the cheapest, by comparison with a slow search.
 - The shrimp walks a long way around rather than wriggle. In the lagoon, it wriggles less than once
