@@ -1,9 +1,10 @@
 # Notes
 
 ## Open questions
-- **Should a show be refused if there's no room for a label?** A very wide, low screen such as
-  2400x220 leaves under 7 pixels above the strip, which is less than a letter. The ticket's refusals
-  don't cover it, so a tank that fits there gets a show with no labels.
+- **May `--length` cut into a caption's reading time?** The ticket takes each frame from the caption
+  that has the most, even if that one needs all it has, which would break rule 16. So a caption
+  that's down to its need is passed over, and a length that's less than all the needs together is
+  refused as one that can't be met. The title isn't a diary entry, but it keeps its need too.
 
 ## Rules that must always hold
 1. No grain appears or vanishes: there's always as much sand, mud and stone as was drawn, counting
@@ -31,6 +32,8 @@
 16. A show's saved frames give every diary entry whole, in order, for at least the frames it needs.
 17. A show's clock never runs backward, and each frame pictures the ground, the counts and the
     shrimp's load as they are at that time.
+18. A show that's saved with `--length` lasts exactly that long.
+19. A show's story and diary are the same with `--length` as without it.
 
 ## Other rules
 - The burrow is every cell below the seabed, which is the first solid cell of each column of the
@@ -72,7 +75,12 @@
 - The film slows down for the first digging, for alarms and for falls of sand, and skips waiting.
 - A film's caption has the entries of the last second that had any, or as many of the latest as fit.
 - Each frame of the film with the same `--frames` counts toward a show's last caption at or before
-  its time. A caption gets that count or its need, whichever is more.
+  its time. Before any `--length`, a caption gets that count or its need, whichever is more.
+- If `--length` calls for more frames, each caption ends at the frame where it would have, times the
+  new total, divided by the old one, rounded down. If it calls for fewer, they come off one at a
+  time, each from the longest caption that has more than it needs, or the earliest of equals.
+- A length of 24 hours or more is malformed, as a predator's time is, so it's refused before the
+  scene is read. A length of 0:00 is well formed, but can't be met.
 - A caption's first frame is at its own second, and the rest stop short of the next caption's. If
   there's only waiting between the two, the clock stands still and then jumps.
 - Spaces around a title or a name don't count toward its length.
