@@ -36,36 +36,50 @@ const frames_per_word = 4
 const least_frames = 24
 const least_frames_at_ends = 60
 
-// `totals` has the interest so far for each second, and `film_frames` is the length of the film
-// whose pace the show keeps wherever there's time to read.
-pub fn shots(captions: [Caption], totals: [Int], film_frames: film.FrameCount) -> List<Shot> {
+// How many frames it takes to read each caption.
+pub fn needs(captions: [Caption]) -> List<Size> {
+  List.filled_by(captions.size, index => {
+    is_at_end = index == 0 or index == captions.size - 1
+    least = if is_at_end { least_frames_at_ends } else { least_frames }
+    max(frames_per_word * captions[index].word_count(), least)
+  })
+}
+
+// How many frames each caption gets. `totals` has the interest so far for each second, and
+// `film_frames` is the length of the film whose pace the show keeps wherever there's time to read.
+pub fn counts(captions: [Caption], totals: [Int], film_frames: film.FrameCount) -> List<Size> {
+  (film_times, needed) = (film.frame_times(totals, film_frames), needs(captions))
+  List.filled_by(captions.size, index => {
+    filmed = film_times.partition_point(time => time < end_of(captions, index))
+      - film_times.partition_point(time => time < captions[index].time)
+    max(filmed, needed[index])
+  })
+}
+
+// The second that a caption's frames stop short of. The last caption is at the story's last second.
+fn end_of(captions: [Caption], index: Int) -> Size {
+  if index == captions.size - 1 { captions[index].time + 1 } else { captions[index + 1].time }
+}
+
+// Gives each caption as many frames as `frame_counts` has for it.
+pub fn shots(captions: [Caption], totals: [Int], frame_counts: [Size]) -> List<Shot> {
+  proved require frame_counts.size == captions.size
+    and every i, need in needs(captions) { frame_counts[i] >= need }
+
   // Each caption is shown in its turn, for as long as it takes to read, and its clock stops short
   // of the next one's second.
   claim result.size == captions.size and every i, shot in result { is_paced(shot, captions, i) }
   claim if caption.are_in_order(captions) { go_forward(result) }
 
-  film_times = film.frame_times(totals, film_frames)
   var paced = List<Shot>()
   for index, caption in captions {
     invariant paced.size == index and every i, shot in paced { is_paced(shot, captions, i) }
 
-    is_last = index == captions.size - 1
-
-    // The last caption is at the story's last second.
-    until = if is_last { caption.time + 1 } else { captions[index + 1].time }
-    filmed = film_times.partition_point(time => time < until)
-      - film_times.partition_point(time => time < caption.time)
-    count = max(filmed, need(caption, is_at_end: index == 0 or is_last))
-    paced.push(Shot { caption, times: spread(totals, caption.time, until, count) })
+    times = spread(totals, caption.time, end_of(captions, index), frame_counts[index])
+    paced.push(Shot { caption, times })
   }
 
   paced
-}
-
-// How many frames it takes to read a caption.
-fn need(caption: Caption, is_at_end: Bool) -> Int {
-  least = if is_at_end { least_frames_at_ends } else { least_frames }
-  max(frames_per_word * caption.word_count(), least)
 }
 
 // Shares out frames by interest, among the seconds from `from` to just before `until`. The first

@@ -20,14 +20,14 @@ fn saying(time: Size, words: Size) -> Caption { Caption { time, lines: ["word ".
 test "a caption needs 4 frames a word and 24 at least, or 60 if it's the first or the last" {
   (words, middle, end) = each((1, 24, 60), (6, 24, 60), (7, 28, 60), (15, 60, 60), (16, 64, 64))
   captions = [saying(0, words), saying(1, words), saying(2, words)]
-  expect shots(captions, [0, 1, 2], 1).map(shot => shot.times.size) == [end, middle, end]
+  expect counts(captions, [0, 1, 2], 1) == [end, middle, end]
 }
 
 test "the film's frames count toward the last of the captions that share a second" {
   captions = [saying(0, 1), saying(0, 1), saying(2, 1), saying(2, 1), saying(2, 1)]
 
   // The film has 1 frame at 0:00, 100 at 0:01 and 100 at 0:02.
-  expect shots(captions, [0, 100, 200], 201).map(shot => shot.times.size) == [60, 101, 24, 24, 100]
+  expect counts(captions, [0, 100, 200], 201) == [60, 101, 24, 24, 100]
 }
 
 // The ticket's words, followed one frame at a time.
@@ -56,7 +56,7 @@ test "a story's shots have the slow model's lengths, go forward and skip every w
   film.Rehearsal { totals, entries, .. } = film.rehearse(drawn, each(1, 43))
   captions = caption.for_show(drawn.title, entries, 400)
   for film_frames in [1, 2, 360, 20_000] {
-    paced = shots(captions, totals, film_frames)
+    paced = shots(captions, totals, counts(captions, totals, film_frames))
     expect paced.map(shot => shot.caption) == captions
     expect paced.map(shot => shot.times.size)
       == slow_counts(captions, film.frame_times(totals, film_frames))
@@ -74,6 +74,7 @@ test "a story's shots have the slow model's lengths, go forward and skip every w
 test "the lagoon's show has 1,637 frames on a screen 1,920 wide" {
   drawn = scene.parse(lagoon.utf8_lossy())
   film.Rehearsal { totals, entries, .. } = film.rehearse(drawn, 1)
-  paced = shots(caption.for_show(drawn.title, entries, 1920), totals, 360)
+  captions = caption.for_show(drawn.title, entries, 1920)
+  paced = shots(captions, totals, counts(captions, totals, 360))
   expect paced.sum(shot => shot.times.size) == 1637
 }

@@ -26,7 +26,8 @@ pub fn Show.new(scene: Scene, seed: Int, film_frames: film.FrameCount, screen: S
   scale = screen.scale_for(scene.cells) else fail Refusal.tank_too_large
   rehearsal = film.rehearse(scene, seed)
   captions = caption.for_show(scene.title, rehearsal.entries, screen.width)
-  shots = pace.shots(captions, rehearsal.totals, film_frames)
+  counts = pace.counts(captions, rehearsal.totals, film_frames)
+  shots = pace.shots(captions, rehearsal.totals, counts)
   count = shots.sum(shot => shot.times.size)
   if film.FrameCount.of(count) is none { fail Refusal.too_long(count) }
   Show { scene, seed, stage: screen.stage(scene.cells, scale), shots, visited: rehearsal.visited }
