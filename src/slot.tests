@@ -1,0 +1,58 @@
+// The captions end at 3, 4 and 7, and then at 30 / 7, 40 / 7 and 70 / 7.
+expect fit([3, 1, 3], [1, 1, 1], 10) == [4, 1, 5]
+expect fit([3, 1, 3], [1, 1, 1], 7) == [3, 1, 3]
+
+// The longest loses frames first, and then the earliest of equals.
+expect fit([5, 9, 7], [1, 1, 1], 19) == [5, 7, 7]
+expect fit([5, 9, 7], [1, 1, 1], 18) == [5, 6, 7]
+expect fit([5, 9, 7], [1, 1, 1], 14) == [4, 5, 5]
+
+// A caption that needs all it has is passed over, even if it's the longest.
+expect fit([5, 9, 7], [1, 8, 1], 18) == [5, 8, 5]
+expect fit([5, 9, 7], [1, 8, 1], 10) == [1, 8, 1]
+
+type Few = Int where 0 <= it <= 40
+
+// The ticket's words for a shorter show, which know nothing of needs.
+fn slow_shorten(counts: [Size], total: Size) -> List<Size> {
+  var left = copy counts
+  while left.sum() > total {
+    most = left.max() else panic("there are no captions")
+    left[left.find(most) else panic("none has the most")] -= 1
+  }
+
+  left
+}
+
+test "every total is met as the ticket says, unless that would cut into a need" (
+  first: (Few, Few),
+  others: List<(Few, Few)>,
+) {
+  captions = [first] + others
+  needs: List<Size> = captions.map(((need, _)) => need + 1)
+  counts: List<Size> = captions.map(((need, spare)) => need + 1 + spare)
+  old_total = counts.sum()
+  for total in needs.sum()..=old_total + 50 {
+    fitted = fit(counts, needs, total)
+    expect fitted.size == counts.size and fitted.sum() == total
+    for index, need in needs { expect fitted[index] >= need }
+
+    if total >= old_total {
+      for done in 1..=counts.size {
+        expect fitted[..done].sum() == counts[..done].sum() * total / old_total
+      }
+    } else {
+      worded = slow_shorten(counts, total)
+      if every i, need in needs { worded[i] >= need } { expect fitted == worded }
+
+      // Even then, one that lost frames is within a frame of any that could have lost more.
+      for cut, kept in fitted {
+        for other, more in fitted {
+          if kept < counts[cut] and more > needs[other] {
+            expect more <= if other < cut { kept } else { kept + 1 }
+          }
+        }
+      }
+    }
+  }
+}
