@@ -10,7 +10,7 @@ import ./film
 import ./picture
 import ./scene { Scene }
 import ./screen { Screen }
-import ./show { Show }
+import ./show { Length, Show }
 import ./tank { Tank }
 
 // Makes a cutaway time-lapse of a shrimp digging the burrow that's drawn in SCENE. It saves PPM
@@ -21,18 +21,21 @@ data Options {
   frames: film.FrameCount = 360,  // how many frames to make
   scale: picture.Scale?,          // how many pixels wide a cell is (16 by default)
   screen: Screen?,                // make a show for visitors, with frames of this size
+  length: Length?,                // how long the show lasts, such as 3:00
   seed: Int = 1,                  // another number gives another story
-} where scale is none or screen is none, "--scale can't be given with --screen"
+}
+  where scale is none or screen is none, "--scale can't be given with --screen",
+    length is none or screen is not none, "--length can only be given with --screen"
 
 Options is cli.Cli {
-  scene as "SCENE", folder as "FOLDER", screen as "--screen WxH"
+  scene as "SCENE", folder as "FOLDER", screen as "--screen WxH", length as "--length TIME"
 }
 
 const default_scale = 16
 
 type Format = film(picture.Scale) | show(Show)
 
-type Failure = bad_scene(Text) | unreadable(Text) | too_large(Text) | unsaved(Text)
+type Failure = bad_scene(Text) | unreadable(Text) | refused(Text) | unsaved(Text)
 
 // Only `save_story` changes the disk, and it's never called for a run that's too large: a film's
 // tank has to fit, and a Show can't be made otherwise.
@@ -53,18 +56,20 @@ fn check_size(drawn: Scene, scale: picture.Scale) {
   if scale <= largest { return }
   problem = "the tank would be over {picture.max_side.with_commas()} pixels wide or high"
   if largest == 0 {
-    fail Failure.too_large("{problem}: the drawing is too large for any scale")
+    fail Failure.refused("{problem}: the drawing is too large for any scale")
   }
 
-  fail Failure.too_large("{problem}: the largest scale that fits is {largest}")
+  fail Failure.refused("{problem}: the largest scale that fits is {largest}")
 }
 
 fn plan_show(drawn: Scene, options: Options, size: Screen) -> Show {
-  Show.new(drawn, options.seed, options.frames, size) catch refusal {
-    fail Failure.too_large(match refusal {
+  Show.new(drawn, options.seed, options.frames, size, options.length) catch refusal {
+    fail Failure.refused(match refusal {
       :tank_too_large => "the tank doesn't fit above the caption on a {size} screen at any scale"
       :too_long(frames) =>
         "the show would have {frames.with_commas()} frames, and 99,999 is the most"
+      :too_short(least) =>
+        "the show needs at least {diary.clock(least)} for its captions to be read"
     })
   }
 }
@@ -133,7 +138,7 @@ fn main() -> u8 {
   run(options) catch failure {
     return match failure {
       :bad_scene(message) => report(1, message)
-      :unreadable(message) | :too_large(message) => report(2, message)
+      :unreadable(message) | :refused(message) => report(2, message)
       :unsaved(message) => report(3, message)
     }
   }

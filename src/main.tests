@@ -491,6 +491,78 @@ test "a bad title or name is a mistake, before any trouble with a show's size" w
   })
 }
 
+test "a show lasts as long as it's asked to, with the story and diary that it would have had"
+    with scenarios {
+  set_time_limit(120s)
+  (film_frames, length, frames) = each((1, "1:00", 720), (1200, "1:10", 840))
+  with_tool(() => {
+    write_file("den", den)
+    expect run_command("den film --frames 1").stdout == "4:25 The burrow is finished.\n"
+    expect run_command("den out --screen 400x225 --frames {film_frames} --length {length}")
+      == CommandResult {
+        stdout: "4:25 The burrow is finished.\n{frames} frames at scale 14, lasting {length}.\n",
+      }
+
+    expect read_file("out/diary.txt") == read_file("film/diary.txt")
+    expect read_file_bytes("out/frame-{frames.zero_pad(5)}.ppm") is not none
+    expect read_file_bytes("out/frame-{(frames + 1).zero_pad(5)}.ppm") is none
+  })
+}
+
+test "the length that a show already has changes none of its files" with scenarios {
+  set_time_limit(120s)
+  with_tool(() => {
+    write_file("den", den)
+    printed = CommandResult {
+      stdout: "4:25 The burrow is finished.\n564 frames at scale 14, lasting 0:47.\n",
+    }
+
+    expect run_command("den plain --screen 400x225 --frames 1") == printed
+    expect run_command("den out --screen 400x225 --frames 1 --length 0:47") == printed
+    expect read_file("out/diary.txt") == read_file("plain/diary.txt")
+    for number in 1..=565 {
+      name = "frame-{number.zero_pad(5)}.ppm"
+      expect read_file_bytes("out/{name}") == read_file_bytes("plain/{name}")
+    }
+  })
+}
+
+test "the limit on frames is on the show that's saved" with scenarios {
+  set_time_limit(120s)
+  with_tool(() => {
+    nook = mudflat(16, 6, 1) + "=======mm=======\n================\n"
+    check_refused(nook, "--screen 400x200 --frames 99999", 2, "99,999 is the most")
+    expect run_command("scene out --screen 400x200 --frames 99999 --length 0:00:45")
+      == CommandResult {
+        stdout: "0:21 The burrow is finished.\n540 frames at scale 18, lasting 0:45.\n",
+      }
+  })
+}
+
+test "a length that's refused costs no film" with scenarios {
+  with_tool(() => {
+    check_refused(den, "--length 1:00", 2, "--length can only be given with --screen")
+    for malformed in ["90", "1:60", "1:5", "3m", "24:00:00"] {
+      check_refused(den, "--screen 400x225 --length {malformed}", 2, "must be like 3:00")
+    }
+
+    check_refused(den, "--screen 400x225 --length 2:18:54", 2, "100,008 frames, and 99,999 is")
+    check_refused(den, "--screen 400x225 --length 23:59:59", 2, "1,036,788 frames")
+    check_refused(den, "--screen 400x225 --length 0:46", 2, "needs at least 0:47 for its captions")
+    check_refused(den, "--screen 400x225 --length 0:00", 2, "needs at least 0:47 for its captions")
+  })
+}
+
+test "a mistake in the scene only comes before a length that can't be met" with scenarios {
+  attic = den.replace("chamber 2 Nursery", "chamber 3 Attic")
+  with_tool(() => {
+    check_refused(attic, "--screen 400x225 --length 2:18:54", 1, "line 2")
+    check_refused(attic, "--screen 400x225 --length 0:00", 1, "line 2")
+    check_refused(attic, "--screen 400x225 --length 90", 2, "must be like 3:00")
+    check_refused(attic, "--length 1:00", 2, "only be given with --screen")
+  })
+}
+
 // The den's show at 400x225 has its tank at scale 14, and its strip 189 pixels down.
 fn each_den_frame(look: fn(Frame, List<Text>)) {
   write_file("den", den)

@@ -119,7 +119,7 @@ fn read_visit(line: Str) -> Visit {
   visit
 }
 
-fn read_time(text: Str) -> Seconds? {
+pub fn read_time(text: Str) -> Seconds? {
   parts = text.split(':').list()
   if parts.size is not 2 | 3 { return none }
   var seconds = 0

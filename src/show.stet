@@ -5,32 +5,63 @@ import ./diary
 import ./film
 import ./grid { Spot }
 import ./labels { Labels }
+import ./lookout { Seconds }
 import ./pace { Shot }
 import ./picture { Camera }
 import ./ring { Ring }
 import ./scene { Scene }
 import ./screen { Screen, Stage }
+import ./slot
 import ./story { Story }
 
 const frames_per_second = 12
+
+// How long a show has to last. It's written like a predator's times.
+pub data Length { seconds: Seconds }
+
+pub Length is Shown {
+  fn text(self) -> Text { diary.clock(@seconds) }
+}
+
+pub Length is FromText {
+  misfit = "must be like 3:00 or 1:08:00, and under 24 hours"
+
+  fn read(text: Str) -> Length? { Length { seconds: try scene.read_time(text) } }
+}
 
 pub type Show { scene: Scene, seed: Int, stage: Stage, shots: List<Shot>, visited: Set<Spot> }
   // A show that's too long or too large can't be made, so it can't be saved.
   claim @shots.sum(shot => shot.times.size) <= 99_999 and picture.fits(@scene.cells, @stage.scale)
   claim pace.go_forward(@shots)
 
-pub type Refusal = tank_too_large | too_long(frames: Int)
+pub type Refusal = tank_too_large | too_long(frames: Int) | too_short(least_seconds: Size)
 
 // Works out every frame's time and caption, so that a show can be refused before any is saved.
-pub fn Show.new(scene: Scene, seed: Int, film_frames: film.FrameCount, screen: Screen) -> Show {
+pub fn Show.new(
+  scene: Scene,
+  seed: Int,
+  film_frames: film.FrameCount,
+  screen: Screen,
+  length: Length? = none,
+) -> Show {
   scale = screen.scale_for(scene.cells) else fail Refusal.tank_too_large
   rehearsal = film.rehearse(scene, seed)
   captions = caption.for_show(scene.title, rehearsal.entries, screen.width)
-  counts = pace.counts(captions, rehearsal.totals, film_frames)
+  var counts = pace.counts(captions, rehearsal.totals, film_frames)
+  if length is some(wanted) { counts = fit_length(counts, pace.needs(captions), wanted) }
   shots = pace.shots(captions, rehearsal.totals, counts)
   count = shots.sum(shot => shot.times.size)
   if film.FrameCount.of(count) is none { fail Refusal.too_long(count) }
   Show { scene, seed, stage: screen.stage(scene.cells, scale), shots, visited: rehearsal.visited }
+}
+
+fn fit_length(counts: [Size], needs: [Size], length: Length) -> List<Size> {
+  total = frames_per_second * length.seconds
+  if total < needs.sum() {
+    fail Refusal.too_short(needs.sum().ceil_div(frames_per_second))
+  }
+
+  slot.fit(counts, needs, total)
 }
 
 fn Show.frame_count(self) -> Int { @shots.sum(shot => shot.times.size) }

@@ -1,7 +1,8 @@
-import ./drawings { scene_of }
+import ./drawings { den, scene_of }
 import ./frames { Frame }
 import ./scene
 
+const lagoon: [u8] = embed "../scenes/lagoon.txt"
 const shrimp_red = 0xf2542d
 
 test "in a tank too small to get out of its way, labels and the ring are behind the shrimp" {
@@ -45,4 +46,35 @@ test "a show's length is rounded up to a second" {
   expect Show.new(drawn, 1, 62, display).summary() == "121 frames at scale 164, lasting 0:11."
   expect Show.new(drawn, 1, 43_141, display).summary()
     == "43200 frames at scale 164, lasting 1:00:00."
+}
+
+expect Length.read(each("3:00", "03:00", "0:03:00")) == Length { seconds: 180 }
+expect Length.read(each("", "180", "-3:00", "3:00 ", "3:00.5")) is none
+
+fn den_show(film_frames: film.FrameCount, seconds: Seconds) -> Show {
+  Show.new(scene.parse(den), 1, film_frames, Screen { width: 400, height: 225 }, Length { seconds })
+}
+
+fn Show.counts(self) -> List<Size> { @shots.map(shot => shot.times.size) }
+
+expect den_show(1, 60).counts()[..4] == [76, 56, 41, 41]
+expect den_show(1200, 70).counts()[..7] == [60, 44, 80, 80, 40, 81, 81]
+
+test "the shortest length leaves each caption just what it needs" {
+  film_frames = each(1, 360, 99_999)
+  expect den_show(film_frames, 47).counts() == den_show(1, 47).counts()
+  expect den_show(film_frames, 46) fails :too_short(47)
+}
+
+test "the longest length is 2:18:53" {
+  film_frames = each(1, 99_999)
+  expect den_show(film_frames, 8333).summary() == "99996 frames at scale 14, lasting 2:18:53."
+  expect den_show(film_frames, 8334) fails :too_long(100_008)
+}
+
+test "the lagoon's show fits a slot of 3:00" {
+  display = Screen { width: 1920, height: 1080 }
+  expect Show.new(scene.parse(lagoon.utf8_lossy()), 1, 360, display, Length { seconds: 180 })
+      .summary()
+    == "2160 frames at scale 32, lasting 3:00."
 }
