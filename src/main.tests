@@ -564,43 +564,60 @@ test "a mistake in the scene only comes before a length that can't be met" with 
 }
 
 // The den's show at 400x225 has its tank at scale 14, and its strip 189 pixels down.
-fn each_den_frame(look: fn(Frame, List<Text>)) {
+fn each_den_frame(options: Str, frames: Size, look: fn(Frame, List<Text>)) {
   write_file("den", den)
-  expect run_command("den out --screen 400x225 --frames 1").stdout.contains("564 frames")
-  for number in 1..=564 {
+  expect run_command("den out --screen 400x225 {options}").stdout.contains("\n{frames} frames")
+  for number in 1..=frames {
     frame = saved_frame(number, 14)
     expect frame.size() == (400, 225)
     look(frame.part(0, 0, 400, 189), frame.part(0, 189, 400, 36).caption(0))
   }
 }
 
+// Checks that the saved frames give the title and then the saved diary. Returns how many frames
+// each caption has, and how many it needs.
+fn read_den_captions(options: Str, frames: Size) -> (List<Int>, List<Int>) {
+  var shown = List<(Text, Text)>(), counts = List<Int>()
+  each_den_frame(options, frames, (_, strip) => {
+    words = strip[1..].join(" ").trim()
+    if shown.last()?.1 != words {
+      shown.push((strip[0].cut(' ').0, words))
+      counts.push(0)
+    }
+
+    counts[counts.size - 1] += 1
+  })
+
+  var told: List<(Text, Text)> = [("0:00", "A SHRIMP'S FIRST HOME")]
+  for line in (read_file("out/diary.txt") else panic("there's no diary")).lines() {
+    if line.trim().cut_text("  ") is (clock, some(sentence)) and clock.has(':') {
+      told.push((clock, sentence.upper_ascii()))
+    }
+  }
+
+  expect shown == told and told.size > 10
+  needs = List.filled_by(told.size, index => {
+    least = if index == 0 or index == told.size - 1 { 60 } else { 24 }
+    max(4 * told[index].1.split(' ').count(), least)
+  })
+
+  (counts, needs)
+}
+
 test "a show's saved frames give each entry of the saved diary, with time to read it"
     with scenarios {
   set_time_limit(120s)
   with_tool(() => {
-    var shown = List<(Text, Text)>(), counts = List<Int>()
-    each_den_frame((_, strip) => {
-      words = strip[1..].join(" ").trim()
-      if shown.last()?.1 != words {
-        shown.push((strip[0].cut(' ').0, words))
-        counts.push(0)
-      }
+    (counts, needs) = read_den_captions("--frames 1", 564)
+    expect counts == needs
+  })
+}
 
-      counts[counts.size - 1] += 1
-    })
-
-    var told: List<(Text, Text)> = [("0:00", "A SHRIMP'S FIRST HOME")]
-    for line in (read_file("out/diary.txt") else panic("there's no diary")).lines() {
-      if line.trim().cut_text("  ") is (clock, some(sentence)) and clock.has(':') {
-        told.push((clock, sentence.upper_ascii()))
-      }
-    }
-
-    expect shown == told and told.size > 10
-    for index, (_, words) in told {
-      least = if index == 0 or index == told.size - 1 { 60 } else { 24 }
-      expect counts[index] == max(4 * words.split(' ').count(), least)
-    }
+test "a show that's cut almost to its needs still gives each entry time to be read" with scenarios {
+  set_time_limit(120s)
+  with_tool(() => {
+    (counts, needs) = read_den_captions("--frames 1200 --length 0:48", 576)
+    for index, need in needs { expect counts[index] >= need }
   })
 }
 
@@ -613,10 +630,11 @@ fn named_pixel(words: Str) -> Spot? {
 test "a show's frame is the tank at the time on its clock, under its labels and ring"
     with scenarios {
   set_time_limit(300s)
+  (options, frames) = each(("--frames 1", 564), ("--frames 1 --length 0:50", 600))
   with_tool(() => {
     var story = Story.new(scene.parse(den), 1), camera = Camera.new(14, story.tank)
     var previous_stage: Frame? = none, rings = 0, loads = Set<Int>()
-    each_den_frame((stage, strip) => {
+    each_den_frame(options, frames, (stage, strip) => {
       // The story only goes forward, so it would end without meeting a clock that went back.
       clock = strip[0].cut(' ').0
       while diary.clock(story.time) != clock and story.ending is none {
