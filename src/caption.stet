@@ -65,6 +65,7 @@ spec fn ends_by(captions: [Caption], time: Int) -> Bool { (captions.last()?.time
 
 // The title, and then each entry. One that's too long for the strip becomes several captions.
 pub fn for_show(title: Str?, entries: [Entry], width: Size) -> List<Caption> {
+  claim result.size > 0
   claim if diary.are_in_order(entries) { are_in_order(result) }
 
   // After the title come all the lines of all the entries, in order, and no more than fit at once.

@@ -95,6 +95,11 @@ fn save_frame(folder: Path, number: Int, frame: Canvas) {
 fn save_story(drawn: Scene, options: Options, format: Format) {
   proved require if format is :film(scale) { picture.fits(drawn.cells, scale) }
 
+  // With --length, all that can be saved is a show of exactly that length.
+  proved require if options.length is some(length) {
+    format is :show(planned) and planned.lasts(length)
+  }
+
   folder = options.folder.path()
   io.make_folders(folder)
   earlier = io.list_names(folder).filter(name => is_output(name))

@@ -1,6 +1,7 @@
 // Gives each of a show's captions its frames, and chooses the second that each frame pictures.
 import ./caption { Caption }
 import ./film
+import ./slot
 
 // A caption, with the time of each frame that has it.
 pub data Shot { caption: Caption, times: List<Size> }
@@ -38,6 +39,8 @@ const least_frames_at_ends = 60
 
 // How many frames it takes to read each caption.
 pub fn needs(captions: [Caption]) -> List<Size> {
+  claim result.size == captions.size and result.sum() >= 24 * captions.size
+
   List.filled_by(captions.size, index => {
     is_at_end = index == 0 or index == captions.size - 1
     least = if is_at_end { least_frames_at_ends } else { least_frames }
@@ -63,17 +66,18 @@ fn end_of(captions: [Caption], index: Int) -> Size {
 
 // Gives each caption as many frames as `frame_counts` has for it.
 pub fn shots(captions: [Caption], totals: [Int], frame_counts: [Size]) -> List<Shot> {
-  proved require frame_counts.size == captions.size
-    and every i, need in needs(captions) { frame_counts[i] >= need }
+  proved require slot.covers(frame_counts, needs(captions))
 
   // Each caption is shown in its turn, for as long as it takes to read, and its clock stops short
   // of the next one's second.
   claim result.size == captions.size and every i, shot in result { is_paced(shot, captions, i) }
   claim if caption.are_in_order(captions) { go_forward(result) }
+  claim result.sum(shot => shot.times.size) == frame_counts.sum()
 
   var paced = List<Shot>()
   for index, caption in captions {
     invariant paced.size == index and every i, shot in paced { is_paced(shot, captions, i) }
+    invariant paced.sum(shot => shot.times.size) == frame_counts[..index].sum()
 
     times = spread(totals, caption.time, end_of(captions, index), frame_counts[index])
     paced.push(Shot { caption, times })

@@ -34,6 +34,10 @@ pub type Show { scene: Scene, seed: Int, stage: Stage, shots: List<Shot>, visite
   claim @shots.sum(shot => shot.times.size) <= 99_999 and picture.fits(@scene.cells, @stage.scale)
   claim pace.go_forward(@shots)
 
+pub spec fn Show.lasts(self, length: Length) -> Bool {
+  @shots.sum(shot => shot.times.size) == 12 * length.seconds
+}
+
 pub type Refusal = tank_too_large | too_long(frames: Int) | too_short(least_seconds: Size)
 
 // Works out every frame's time and caption, so that a show can be refused before any is saved.
@@ -44,6 +48,8 @@ pub fn Show.new(
   screen: Screen,
   length: Length? = none,
 ) -> Show {
+  claim if succeeds and length is some(wanted) { result.lasts(wanted) }
+
   scale = screen.scale_for(scene.cells) else fail Refusal.tank_too_large
   rehearsal = film.rehearse(scene, seed)
   captions = caption.for_show(scene.title, rehearsal.entries, screen.width)
@@ -56,6 +62,14 @@ pub fn Show.new(
 }
 
 fn fit_length(counts: [Size], needs: [Size], length: Length) -> List<Size> {
+  proved require slot.covers(counts, needs) and needs.sum() > 0
+
+  // A length is only too short if the captions couldn't all be read in it.
+  claim fails == (12 * length.seconds < needs.sum())
+  claim if succeeds {
+    result.sum() == 12 * length.seconds and slot.covers(result, needs)
+  }
+
   total = frames_per_second * length.seconds
   if total < needs.sum() {
     fail Refusal.too_short(needs.sum().ceil_div(frames_per_second))

@@ -1,18 +1,36 @@
 // Fits the numbers of frames that a show's captions get to a fixed total.
 
+pub spec fn covers(counts: [Size], needs: [Size]) -> Bool {
+  counts.size == needs.size and every i, need in needs { counts[i] >= need }
+}
+
 // `needs` has the least that each caption may be left with.
 pub fn fit(counts: [Size], needs: [Size], total: Size) -> List<Size> {
-  require counts.size == needs.size and every i, need in needs { 0 < need <= counts[i] }
-  require counts.size > 0 and needs.sum() <= total
+  proved require covers(counts, needs) and 0 < needs.sum() <= total
+
+  // The total is met exactly, and no caption is too brief to read.
+  claim result.sum() == total and covers(result, needs)
 
   if total >= counts.sum() { stretch(counts, total) } else { shorten(counts, needs, total) }
 }
 
 // Scales the frame at which each caption ends, so that the roundings don't add up.
 fn stretch(counts: [Size], total: Size) -> List<Size> {
+  proved require 0 < counts.sum() <= total
+  claim result.sum() == total and covers(result, counts)
+  claim every done in 0..=counts.size {
+    result[..done].sum() == counts[..done].sum() * total / counts.sum()
+  }
+
   old_total = counts.sum()
   var stretched = List<Size>(), old_end = 0, start = 0
-  for count in counts {
+  for index, count in counts {
+    invariant old_end == counts[..index].sum() and start == old_end * total / old_total
+    invariant stretched.sum() == start and covers(stretched, counts[..index])
+    invariant every done in 0..=index {
+      stretched[..done].sum() == counts[..done].sum() * total / old_total
+    }
+
     old_end += count
     end = old_end * total / old_total
     stretched.push(end - start)
@@ -24,14 +42,31 @@ fn stretch(counts: [Size], total: Size) -> List<Size> {
 
 // Takes each frame from the longest caption that can spare one, or the earliest of equals.
 fn shorten(counts: [Size], needs: [Size], total: Size) -> List<Size> {
+  proved require covers(counts, needs) and needs.sum() <= total <= counts.sum()
+  claim result.sum() == total and covers(result, needs)
+
   var left = copy counts
-  for _ in total..counts.sum() { left[longest_with_spare(left, needs)] -= 1 }
+  for taken in 0..counts.sum() - total {
+    invariant left.sum() == counts.sum() - taken and covers(left, needs)
+
+    left[longest_with_spare(left, needs)] -= 1
+  }
+
   left
 }
 
 fn longest_with_spare(counts: [Size], needs: [Size]) -> Size {
+  proved require covers(counts, needs) and needs.sum() < counts.sum()
+  claim result < counts.size and counts[result] > needs[result]
+
   var longest = 0, most = 0
   for index, count in counts {
+    invariant if most == 0 {
+      counts[..index].sum() <= needs[..index].sum()
+    } else {
+      0 <= longest < index and counts[longest] > needs[longest]
+    }
+
     if count > needs[index] and count > most { (longest, most) = (index, count) }
   }
 
