@@ -15,15 +15,16 @@ of any frames and diary that were there**. They play well at 12 frames a second.
 | `--frames N` | 360 | How many frames to make. `--frames 1` gives just the final picture. |
 | `--scale N` | 16 | How many pixels wide a cell is. Captions need a picture about 400 wide. |
 | `--screen WxH` | | Makes a show for visitors, from 400x200 to 3840x2160. Not with `--scale`. |
+| `--length TIME` | | Makes a show last exactly this long, such as `3:00` or `1:08:00`. Needs `--screen`. |
 | `--seed N` | 1 | Another number gives another story. |
 
 The tank can be **8,192 pixels wide and high at most**, without the caption. A larger one is refused
 before the folder is touched, and the message gives the largest scale that fits, if any does.
 
 It exits with 1 for a mistake in the scene, 2 for a wrong option, a scene that can't be read, a
-tank that's too large or a show that's too long, and 3 if the output can't be saved. A burrow that
-can't be finished still makes a film, and exits with 0. The line that's printed and the diary say
-why.
+tank that's too large or a show that's too long or too short, and 3 if the output can't be saved. A
+burrow that can't be finished still makes a film, and exits with 0. The line that's printed and the
+diary say why.
 
 ## A show for visitors
 
@@ -53,6 +54,21 @@ frame is exactly the screen's size, and the tank is as large as fits above the c
 
 A show is refused before the folder is touched if its tank fits at no scale, or if it would have
 over 99,999 frames.
+
+### Fitting a slot
+
+    tmp/main scenes/lagoon.txt tmp/show --screen 1920x1080 --length 3:00
+    51:49 The burrow is finished.
+    2160 frames at scale 32, lasting 3:00.
+
+With `--length`, the show has exactly 12 frames for each second, and the same story and diary. It
+starts from the pace above, with the same `--frames`. A longer show is stretched evenly. A shorter
+one takes frames from its longest captions first, but **never from the time that a caption needs to
+be read**.
+
+So each show has a shortest length, which is 2:15 for the lagoon. Anything less is refused before
+the folder is touched, and the message gives the shortest. The longest is 2:18:53, since the limit
+of 99,999 frames is on the show that's saved, however long it would be without `--length`.
 
 ## Drawing a scene
 
@@ -140,8 +156,13 @@ For any scene that has been read, any seed, and every second of its story from 0
 **A show's plan** (that the saved frames follow it is only tested)
 - After the title, its captions have every line of every entry, in order, two at most at a time.
   Wrapping an entry into lines, and giving a caption its entry's second, are only tested.
-- Each caption has 4 frames a word and 24 at least, or 60 if it's the first or the last. Counting
-  the words, and the frames that it gets from the film, are only tested.
+- Each caption has at least 4 frames a word and 24 in all, or 60 if it's the first or the last,
+  whatever the `--length`. Counting the words, and the frames that it gets from the film, are only
+  tested.
+- With `--length`, it has exactly 12 frames for each second. A length is only refused as too short
+  if it's less than the captions need. When a show is stretched, each caption's end moves in
+  proportion, rounded down. Reading the time, and which captions a shorter show takes its frames
+  from, are only tested.
 - A caption's first frame is at its own second, and the rest never reach a later caption's second.
   The clock never runs backward, and the story is run to exactly each frame's time.
 - It has 99,999 frames at most. Its scale is the largest that fits above the strip, up to 256, and
@@ -179,6 +200,8 @@ move, such as an overflow, which is checked at run time. A panic would count as 
 - A show's saved frames give every entry whole, in order and for long enough. Two scenes' captions
   are read back letter by letter. For one, each frame has the counts of the time on its clock, and
   away from its labels and ring it's compared with a film's picture of that time, pixel by pixel.
+- With `--length`, the diary is the same and the planned number of frames is saved. A shortened
+  show's captions are read back, and a stretched show's pictures.
 - A show's captions are as long as a slow model says, and their frames skip every wait.
 - Labels are whole and beside what they name, and neither they nor the ring hide the shrimp. The
   lagoon's don't overlap at 640x360, 1280x720 or 1920x1080, in any second of five seeds' stories.
