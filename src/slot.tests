@@ -13,6 +13,9 @@ expect fit([5, 9, 7], [1, 8, 1], 10) == [1, 8, 1]
 
 type Few = Int where 0 <= it <= 40
 
+// Each caption's need, less 1, and its spare frames. The list is short, since every total is tried.
+type Captions = List<(Few, Few)> where 1 <= it.size <= 16
+
 // The ticket's words for a shorter show, which know nothing of needs.
 fn slow_shorten(counts: [Size], total: Size) -> List<Size> {
   var left = copy counts
@@ -25,10 +28,8 @@ fn slow_shorten(counts: [Size], total: Size) -> List<Size> {
 }
 
 test "every total is met as the ticket says, unless that would cut into a need" (
-  first: (Few, Few),
-  others: List<(Few, Few)>,
+  captions: Captions,
 ) {
-  captions = [first] + others
   needs: List<Size> = captions.map(((need, _)) => need + 1)
   counts: List<Size> = captions.map(((need, spare)) => need + 1 + spare)
   old_total = counts.sum()
