@@ -156,13 +156,11 @@ For any scene that has been read, any seed, and every second of its story from 0
 **A show's plan** (that the saved frames follow it is only tested)
 - After the title, its captions have every line of every entry, in order, two at most at a time.
   Wrapping an entry into lines, and giving a caption its entry's second, are only tested.
-- Each caption has at least 4 frames a word and 24 in all, or 60 if it's the first or the last,
-  whatever the `--length`. Counting the words, and the frames that it gets from the film, are only
-  tested.
+- Each caption has 4 frames a word and 24 at least, or 60 if it's the first or the last, whatever
+  the `--length`. Counting the words, and the frames that it gets from the film, are only tested.
 - With `--length`, it has exactly 12 frames for each second. A length is only refused as too short
-  if it's less than the captions need. When a show is stretched, each caption's end moves in
-  proportion, rounded down. Reading the time, and which captions a shorter show takes its frames
-  from, are only tested.
+  if it's less than the captions need. Reading the time, and which captions gain or lose the frames,
+  are only tested.
 - A caption's first frame is at its own second, and the rest never reach a later caption's second.
   The clock never runs backward, and the story is run to exactly each frame's time.
 - It has 99,999 frames at most. Its scale is the largest that fits above the strip, up to 256, and

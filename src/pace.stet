@@ -40,6 +40,10 @@ const least_frames_at_ends = 60
 // How many frames it takes to read each caption.
 pub fn needs(captions: [Caption]) -> List<Size> {
   claim result.size == captions.size and result.sum() >= 24 * captions.size
+  claim every i, need in result {
+    need
+      == max(4 * captions[i].word_count(), if i == 0 or i == captions.size - 1 { 60 } else { 24 })
+  }
 
   List.filled_by(captions.size, index => {
     is_at_end = index == 0 or index == captions.size - 1
