@@ -112,7 +112,11 @@ rows of water or more above it, or the top of the picture may cut off the lookou
 is "inside" there, even if the stone is in mid-water.
 
 ## What's proved
-For any scene that has been read, any seed, and every second of its story from 0:01:
+These hold for any scene that has been read, any seed, and every second of its story from 0:01.
+
+They're about the story and a show's plan. **Reading the scene and the options is only tested, and
+so is what gets saved:** the pictures, the diary's words, and that the frames and diary.txt have the
+whole story. Nothing proves that a burrow gets finished, or rules out a crash, as from an overflow.
 
 **Grains**
 - The amounts of sand, mud and stone don't change, counting what the shrimp carries.
@@ -120,64 +124,66 @@ For any scene that has been read, any seed, and every second of its story from 0
 - A load is three grains at most, and is only put down outside.
 
 **The shrimp**
-- It's in an open cell, and has moved by one cell at most, never diagonally.
+- It's always in an open cell, and moves by one cell a second at most, never diagonally.
 - It only gets through a grain by wriggling, and only wriggles during a warning or while it's taking
   a load out. So it has to walk to its work. That it walks around when it can is only tested.
-- It never plans a move that the rules forbid, or a step to a cell that isn't next to it.
+- It never tries a move that these rules forbid.
 
 **The warning**
-- If the shrimp was in the burrow and the lookout's warning is on, it's still in the burrow. The
-  warning is on from 20 seconds before each predator arrives until it has gone.
+- The lookout's warning is on from 20 seconds before each predator arrives until it has gone.
+- A shrimp that's in the burrow stays there while the warning is on. One that's outside may not get
+  back in time.
 - Each predator gets exactly one alarm entry, in the first second of its own warning (0:01 at the
-  earliest), if the story lasts until then. It records whether the shrimp was in the burrow as that
-  second began. Alarms that share a second are in the script's order. The entries for a passing and
-  the all-clear are only tested.
-- At the start, the outside is exactly the water above the seabed, and the rest is burrow. None of
-  the outside ever becomes burrow.
-- A cell of the burrow only becomes outside as the sand slides, and only if it has open water of the
-  outside just above it, and holds no stone, firm mud or shrimp. When sand slides, a hollow that it
-  leaves in the seabed does become outside, and so does an open cell that had lost its roof and a
-  wall. That sand slides whenever it can is only tested.
+  earliest), if the story lasts until then. It tells truly whether the shrimp was in the burrow as
+  that second began. Alarms that share a second are in the script's order. The entries for a passing
+  and the all-clear are only tested.
+
+**What counts as the burrow**
+- At the start, the outside is the water above the first solid cell of each column, and all the rest
+  is burrow. None of the outside ever becomes burrow.
+- A cell of the burrow can only become outside if the open water is just above it. That never
+  happens to a cell with a stone, firm mud or the shrimp in it.
+- When sand slides, a hollow that it leaves in the seabed becomes outside. So does an open cell that
+  had lost its roof and a wall. That sand slides whenever it can is only tested.
 
 **The diary**
-- Every story ends, with a last entry that says how. The proof doesn't say how soon.
-- When it says "finished", the shrimp carries nothing, every chamber is clear, and so is every cell
-  that it has dug or wriggled into and that's still part of the burrow. Open cells lead from the
-  shrimp to each chamber, and to the top of the tank.
+- Unless the program crashes, every story ends, with a last entry that says how. The proof doesn't
+  say how soon.
+- When it says "finished", the shrimp carries nothing, and every chamber is clear. So is every cell
+  that it has dug or wriggled into, unless that's now outside. It could walk to each chamber, and to
+  the top of the tank. The reasons that it gives for not finishing are only tested.
 - It breaks ground once at most. That it does so at the burrow's first cell is only tested.
-- No two grains have the same id, each id follows its grain, and a grain counts as tipped only once
-  the shrimp has put it down outside.
-- A fall's number is the number of different grains that slid into dug cells during it. It's called
-  spoil if, and only if, its first grain came from outside and each had been tipped before it fell.
-  When a fall ends is only tested.
-- After a fall, more grains only go uncounted while there's something left to clear or to carry out,
-  give or take a second.
+- An entry for a fall gives the number of different grains that slid into the cells that the shrimp
+  had dug. It says spoil exactly when the first came from outside, and the shrimp had tipped them
+  all before they fell. When a fall ends, and that each fall gets an entry, are only tested.
+- Grains that slide in after a fall has been told only go uncounted while there's still something to
+  clear or to carry out, give or take a second.
 
-**A show's plan** (that the saved frames follow it is only tested)
-- After the title, its captions have every line of every entry, in order, two at most at a time.
+**A show's plan**
+
+That the plan is made from this story's whole diary, and that each saved frame has its planned
+caption and time, are only tested.
+- After the title, the captions have every line of every entry, in order, two at most at a time.
   Wrapping an entry into lines, and giving a caption its entry's second, are only tested.
-- Each caption has 4 frames a word and 24 at least, or 60 if it's the first or the last, whatever
-  the `--length`. Counting the words, and the frames that it gets from the film, are only tested.
-- With `--length`, it has exactly 12 frames for each second. A length is only refused as too short
-  if it's less than the captions need. Reading the time, and which captions gain or lose the frames,
-  are only tested.
-- A caption's first frame is at its own second, and the rest never reach a later caption's second.
-  The clock never runs backward, and the story is run to exactly each frame's time.
-- It has 99,999 frames at most. Its scale is the largest that fits above the strip, up to 256, and
-  there's none only if no scale fits.
-- The dark plate that a label is written on is whole within the area for labels. That this lies in
-  the frame and above the strip is checked each time that a label is drawn.
+- Whatever the `--length`, each caption gets at least 4 frames a word, and never under 24. The first
+  and the last get at least 60. Counting the words, and any frames beyond those, are only tested.
+- With `--length`, the show has exactly 12 frames for each second. A length is only refused as too
+  short if it's less than the captions need.
+- The clock never runs backward. A caption starts at its own second, and stops short of the next
+  caption's, unless they share a second.
+- The tank is at the largest scale that fits above the caption's strip, up to 256.
 
-A film's size check refuses exactly the tanks that are over 8,192 pixels wide or high, and no file
-or folder is made, changed or removed for one, or for a show that's refused. The messages and exit
-codes are only tested.
+**Refusals**
+- A film is refused for its size exactly when its tank is over 8,192 pixels wide or high.
+- No show has over 99,999 frames. That every other show is accepted, if it fits the screen and has
+  time for its captions, is only tested.
+- A film or a show that's refused makes, changes and removes no file or folder. The messages and
+  exit codes are only tested.
 
-The compiler also checks that the film, the show and the diary read no clock and no fresh random
-numbers.
+The compiler also checks that running the story, drawing the frames and writing the diary use no
+clock and no fresh random numbers. That check leaves out the planning of a show.
 
-The proofs don't cover reading the scene, the diary's words or what the pictures show. They don't
-say that a burrow ever gets finished. Nor do they rule out a panic for another reason than a bad
-move, such as an overflow, which is checked at run time. A panic would count as an end.
+That a label is whole in the frame, and above the strip, is checked each time that one is drawn.
 
 ## What's only tested
 - Reading the scene, where sand slides to, collapses and repairs, and the diary's words.
