@@ -21,6 +21,23 @@ pub const den = """
   ============================
   """
 
+pub const sandbank = """
+  ~~~~~~~~~~~~~~~~~~~~~~~~~~~~
+  ~~~~~~~~~~~~~~~~~~~~~~~~~~~~
+  ~~~~~~~~~~~~~~~~~~~~~~~~~~~~
+  ~~~~~~~~~~~~~~~~~~~~~~~~~~~~
+  ~~~~~~~~~~~~~~~~~~~~~~~~~~~~
+  ~~~~~~~~~~~~~@~~~~~~~~~~~~~~
+  ............................
+  ............###.............
+  ....ssss....................
+  ====mmmm=========mmmmm======
+  =================mmmmm======
+  ============================
+  """
+
+pub const shallows = "predator shark at 2:00 for 0:30 from left\n\n{sandbank}"
+
 // A row of 24 chambers that stones wall in, so that the diary's last entry is a long one.
 pub fn walled() -> Text {
   (water, stones) = ("~".repeat(49), "#".repeat(49))

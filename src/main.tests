@@ -2,7 +2,7 @@
 import server/scenarios {
   CommandResult, main_host, read_file, read_file_bytes, run_command, write_file,
 }
-import ./drawings { den, walled }
+import ./drawings { den, sandbank, shallows, walled }
 import ./frames { Frame, Look, alarm_red, label_cream, lookout_yellow, strip_blue }
 import ./grid { Spot }
 import ./lookout { Predator }
@@ -168,23 +168,6 @@ test "a grain that rolls into the burrow twice is counted once" with scenarios {
   check_diary(lagoon, 12, "1:03:30", ["16:18  Sand falls into the burrow: 2 grains."])
   check_diary(lagoon, 7, "57:16", ["20:44  Sand falls into the burrow: 4 grains."])
 }
-
-const sandbank = """
-  ~~~~~~~~~~~~~~~~~~~~~~~~~~~~
-  ~~~~~~~~~~~~~~~~~~~~~~~~~~~~
-  ~~~~~~~~~~~~~~~~~~~~~~~~~~~~
-  ~~~~~~~~~~~~~~~~~~~~~~~~~~~~
-  ~~~~~~~~~~~~~~~~~~~~~~~~~~~~
-  ~~~~~~~~~~~~~@~~~~~~~~~~~~~~
-  ............................
-  ............###.............
-  ....ssss....................
-  ====mmmm=========mmmmm======
-  =================mmmmm======
-  ============================
-  """
-
-const shallows = "predator shark at 2:00 for 0:30 from left\n\n{sandbank}"
 
 test "a fall with any sand that was never tipped is told as sand" with scenarios {
   check_diary(lagoon, 12, "1:03:30", [

@@ -1,5 +1,5 @@
 import ./cell { Material }
-import ./drawings { scene_of }
+import ./drawings { scene_of, shallows }
 import ./grid { Direction }
 import ./lookout { Predator }
 import ./scene
@@ -167,6 +167,40 @@ fn flood(starts: [Spot], can_enter: fn(Spot) -> Bool) -> Set<Spot> {
   }
 
   found
+}
+
+// The grains that touch no firm mud, stone, floor or side, even through others or at a corner.
+fn hanging_grains(tank: Tank) -> List<Spot> {
+  cells = tank.cells
+  grains = cells.spots().filter(spot => cells.at(spot) != :water)
+  var pending = grains.filter(spot => {
+    is_at_glass = spot.x == 0 or spot.x == cells.width - 1 or spot.y == cells.height - 1
+    is_at_glass or cells.at(spot) is :mud | :stone
+  })
+
+  var held = Set.of(pending)
+  while pending.pop() is some(spot) {
+    for corner in 0..9 {
+      next = spot.offset(corner % 3 - 1, corner / 3 - 1)
+      if cells.has(next) and cells.at(next) != :water and not held.has(next) {
+        held.add(next)
+        pending.push(next)
+      }
+    }
+  }
+
+  grains.filter(spot => not held.has(spot))
+}
+
+test "sand that the shrimp has cut free doesn't hang in the water" {
+  (drawn, seed) = if each(true, false) {
+    (read_scene(lagoon), each(14, 46, 63, 141))
+  } else {
+    (read_scene(shallows), each(36, 79, 161))
+  }
+
+  story = tell(drawn, seed)
+  expect hanging_grains(story.tank) == [] and story.ending == :finished
 }
 
 test "spoil that plugs a tunnel where it crosses a cave is cleared" {
