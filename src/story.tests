@@ -18,7 +18,7 @@ fn tell(drawn: Scene, seed: Int) -> Story {
 
 // Runs a scene, and checks the rules from outside the tank after every second.
 fn watch(drawn: Scene, seed: Int) -> Story {
-  var story = Story.new(drawn, seed), new_digs = List<Entry>()
+  var story = Story.new(drawn, seed), new_digs = List<Entry>(), hanging = hanging_grains(story.tank)
   while story.ending is none {
     before = story.tank
     (chamber, entry_count) = (story.plan.chamber, story.entries.size)
@@ -37,8 +37,13 @@ fn watch(drawn: Scene, seed: Int) -> Story {
     }
 
     expect after.cells.at(after.shrimp) == :water and after.shrimp.distance(before.shrimp) <= 1
+
+    // Packed sand hangs for a second at most, and none hangs once the sand is at rest.
+    hung_packed = hanging.filter(spot => before.cells.at(spot) == :packed_sand)
+    if after.cells != before.cells { hanging = hanging_grains(after) }
+    expect hung_packed.all(spot => not hanging.has(spot) or after.cells.at(spot) != :packed_sand)
     if story.slides.is_empty() {
-      expect not after.cells.spots().any(spot => after.can_slide(spot))
+      expect hanging == [] and not after.cells.spots().any(spot => after.can_slide(spot))
     }
 
     is_passing = drawn.visits.any(visit => 0 <= story.time - visit.arrives <= visit.stays)
@@ -300,6 +305,27 @@ type Depth = Int where 1 <= it <= 16
 
 test "in a cramped tank, the rules hold and the story ends" (seed: u32, depth: Depth, alarm: u8) {
   _ = watch(with_shark(scene_of(jumble(seed, depth, 0)), alarm), seed)
+}
+
+// A bank of sand on mud, with three wide chambers that may be at its surface or just under it. So
+// roofs are thin, and heaps stand at the chambers' edges.
+fn sandy_bank(seed: Int) -> Text {
+  var rng = random.new(seed), ground = Grid.filled<Text>(20, 6, ".")
+  for x in 0..20 { ground.set(Spot { x, y: 5 }, "=") }
+  for _ in 0..3 {
+    (left, top) = (rng.below(15), rng.below(4))
+    for x in left..left + 2 + rng.below(5) {
+      for y in top..top + 1 + rng.below(2) { ground.set(Spot { x, y }, "s") }
+    }
+  }
+
+  sea = "{"~".repeat(20)} ".repeat(7) + "~~~~~~~~~@~~~~~~~~~~"
+  "{sea} {ground.items.chunks(20).map(row => row.join("")).join(" ")}"
+}
+
+test "in a sandy bank, the rules hold and no sand is left hanging" {
+  seed = each(0..60)
+  _ = watch(with_shark(scene_of(sandy_bank(seed)), 5 * seed), seed)
 }
 
 // Times go in steps of five seconds, or one later, so that warnings often overlap, touch or tie.
