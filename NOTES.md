@@ -34,6 +34,7 @@
     shrimp's load as they are at that time.
 18. A show that's saved with `--length` lasts exactly that long.
 19. A show's story and diary are the same with `--length` as without it.
+20. No sand is left hanging: whenever the sand is at rest, every grain is held, as README.md says.
 
 ## Other rules
 - The burrow is every cell below the seabed, which is the first solid cell of each column of the
@@ -52,6 +53,8 @@
   chamber. A chamber whose sand drains into a cave counts as dug, but still gets a tunnel.
 - Digging packs the sand around it. A packed wall may give way soon after new sand is dug, or as a
   predator passes, but each spot starts only one collapse.
+- Packed sand that isn't held gets no "Collapse!" entry. What slides into the burrow is told like
+  any other fall. A packed grain with water on all four sides comes loose too, even if it's held.
 - Now and then the shrimp tips a load at the lip of the entrance, and it slides back in.
 - A fall is the grains that slide into cells that the shrimp has dug, until none has for 8 seconds.
   It gets one entry, with its whole count, unless the shrimp gives up first. What trickles in during

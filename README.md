@@ -99,6 +99,10 @@ of 99,999 frames is on the show that's saved, however long it would be without `
 | `s`, `m` | Sand and mud to dig out. Marks that share a side make one chamber. |
 | `@` | Where the shrimp starts, with only water above it. The entrance will be near here. |
 
+Packed sand only stays put while it's **held**: it has to touch firm mud, stone, or the tank's floor
+or side, directly or through other grains, and corners count. Otherwise it comes loose within a
+second. So a sandy roof that's cut through at both ends falls in, and makes more spoil.
+
 A scene may have one title, of 1 to 40 characters, and one name for each chamber, of 1 to 20. They
 may use A to Z in either case, digits, spaces and `. , : ! - '`, and only a show uses them. Chambers
 are numbered as in the diary, in the order that you meet them as you read the drawing.
@@ -187,6 +191,8 @@ That a label is whole in the frame, and above the strip, is checked each time th
 
 ## What's only tested
 - Reading the scene, where sand slides to, collapses and repairs, and the diary's words.
+- Packed sand that isn't held comes loose within a second, and whenever the sand is at rest, every
+  grain is held. A slow model checks each second of the lagoon's and of generated stories.
 - Each saved frame of a film shows the ground, the grain counts and the news of the time on its
   clock. One scene's frames are read back, cell by cell and letter by letter. The last is the
   story's end.

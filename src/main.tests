@@ -189,9 +189,9 @@ test "the way is only called blocked if the shrimp is shut in" with scenarios {
     "1:03  The way is blocked, so the shrimp wriggles through, passing grains behind it.",
   ])
 
-  // Here a fall has opened the chamber's roof, so the shrimp could have gone around.
-  check_diary(lagoon, 217, "1:08:36", [
-    "26:41  The shrimp wriggles through the ground, passing grains behind it.",
+  // Here the shrimp could have gone around.
+  check_diary(lagoon, 720, "59:34", [
+    "19:52  The shrimp wriggles through the ground, passing grains behind it.",
   ])
 }
 

@@ -12,6 +12,7 @@ import ./grid { Grid, Spot }
 import ./lookout { Visit }
 import ./plan { Plan }
 import ./scene { Scene }
+import ./support
 import ./tank { GrainId, Move, Slide, Tank, Zone }
 
 pub type Story {
@@ -284,10 +285,13 @@ fn Story.move_sand(edit self) {
   prove alarms(@entries) == alarms(old @entries)  // Stated early, for a steadier proof.
 
   // In most seconds the sand is at rest, and a large tank is slow to sweep.
-  if breach is not none or @could_sand_move() { @slides = @tank.slide(edit @rng) }
+  if breach is not none or @could_sand_move() { @slides = support.slide(edit @tank, edit @rng) }
   if not @slides.is_empty() and @digger.is_idle { @digger.interrupt() }
   fallen = @slides.filter(slide => enters_burrow(@tank, slide))
   @walls.jam(edit @tank, fallen)
+
+  // A slide can take away a hold, and a jam can pack a grain in mid-fall.
+  if not @slides.is_empty() { _ = support.loosen_unheld(edit @tank) }
   proof digger.still_fits(@digger, old @tank, :rest, @tank)
   proof ground_wears_down(old @tank.zones, @tank.zones)
 
