@@ -233,6 +233,17 @@ test "a chamber that's dug in the second that a fall is told still gets its entr
     == [:fell_in(1), :dug_chamber(0)]
 }
 
+// Spoil that's tipped on the left of chamber 2 makes a slope, whose foot is in the chamber.
+const slope = "{"~~~~~~~~~~~~~~~~~~~~~ ".repeat(7)}~~~~~~~~~~~~~~~~@~~~~ "
+  + ".ssss.###.....ssss~~~ =ssss=###=====ssss~~~ =.....###...#######~~"
+
+test "the shrimp doesn't keep refilling a chamber from the slope above it" {
+  story = watch(scene_of(slope), 1)
+  expect story.ending == :finished and story.time <= 10 * 60
+  told = events(story)
+  for index in 1..told.size { expect told[index] != told[index - 1] }
+}
+
 test "a seed decides the story" {
   drawn = read_scene(lagoon)
   expect tell(drawn, 1).entries == tell(drawn, 1).entries
