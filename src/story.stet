@@ -33,6 +33,11 @@ pub type Story {
   // The diary breaks ground once at most.
   claim @entries.count(entry => entry.event is :broke_ground(_)) <= 1
 
+  // It never says twice running that the shrimp turns to one chamber.
+  claim every i in 1..@entries.size {
+    @entries[i].event is not :planned(_, 0) or @entries[i].event != @entries[i - 1].event
+  }
+
   // The diary's times never go back.
   claim diary.are_in_order(@entries) and (@entries.last()?.time else 0) <= @time
 
@@ -191,6 +196,7 @@ fn Story.note(edit self, take event: Event) {
 spec fn Story.bears_out(self, event: Event) -> Bool {
   match event {
     :broke_ground(_) => not @entries.any(entry => entry.event is :broke_ground(_))
+    :planned(_, 0) => @entries.last()?.event != event
     :ended(:finished) => @is_finished()
     else => damage.is_told_truly(event, @damage.arrivals)
   }

@@ -493,3 +493,37 @@ test "a fall that needed no repair doesn't hide the next one" {
   falls = story.entries.filter(entry => entry.event is :fell_in(_) | :slid_back(_))
   expect falls.map(entry => diary.clock(entry.time)).first_items(2) == ["0:54", "1:43"]
 }
+
+// Two open pits in a sandy seabed, so that spoil is heaped between them, and then a low shelf with
+// room for all of it.
+fn pits(seed: Int) -> Text {
+  var rng = random.new(seed)
+  (first, gap, second) = (2 + rng.below(4), 3 + rng.below(7), 2 + rng.below(4))
+  top = ".{"s".repeat(first)}{".".repeat(gap)}{"s".repeat(second)}{"~".repeat(16)}"
+  (width, start) = (top.size, 1 + rng.below(first + gap + second))
+  sea = "{"~".repeat(width)} ".repeat(7) + "{"~".repeat(start)}@{"~".repeat(width - start - 1)}"
+  "{sea} {top} {top.replace(".", "=")} {"#".repeat(width)}"
+}
+
+test "once the shrimp has turned back to a dug chamber, nothing that it tips ends up there" {
+  seed = each(0..100)
+  drawn = scene_of(pits(seed))
+  var story = Story.new(drawn, seed), onlooker = Onlooker.new(drawn)
+
+  // The cells of those chambers, and for each grain, the ones that it has to keep out of.
+  var refilled = Set<Spot>(), barred = Map<Spot, Set<Spot>>()
+  while story.ending is none {
+    (shrimp, entry_count) = (story.tank.shrimp, story.entries.size)
+    story.tick()
+    if story.move is :drop(_) and onlooker.carried.last() is some(name) { barred[name] = refilled }
+    onlooker.follow(story, shrimp)
+    for spot, name in onlooker.names { expect barred.get(name)?.has(spot) != true }
+    for entry in story.entries[entry_count..] {
+      if entry.event is :planned(chamber, _) and events(story).has(:dug_chamber(chamber)) {
+        refilled.extend(drawn.chambers[chamber])
+      }
+    }
+  }
+
+  expect story.ending == :finished
+}
