@@ -35,6 +35,7 @@
 18. A show that's saved with `--length` lasts exactly that long.
 19. A show's story and diary are the same with `--length` as without it.
 20. No sand is left hanging: whenever the sand is at rest, every grain is held, as README.md says.
+21. The diary never says twice running that the shrimp turns to one chamber.
 
 ## Other rules
 - The burrow is every cell below the seabed, which is the first solid cell of each column of the
@@ -56,6 +57,11 @@
 - Packed sand that isn't held gets no "Collapse!" entry. What slides into the burrow is told like
   any other fall. A packed grain with water on all four sides comes loose too, even if it's held.
 - Now and then the shrimp tips a load at the lip of the entrance, and it slides back in.
+- Once it has turned back to a chamber that the diary had called dug, it tips no load where that
+  could slide in there, or on a slope that could slump in, unless there's no other room. Repairs
+  alone don't count as turning back.
+- The entry for turning to a chamber that needs no new tunnel is left out if it's the same as the
+  entry just before it. After any other entry, it's written again.
 - A fall is the grains that slide into cells that the shrimp has dug, until none has for 8 seconds.
   It gets one entry, with its whole count, unless the shrimp gives up first. What trickles in during
   repairs gets none.

@@ -157,6 +157,7 @@ whole story. Nothing proves that a burrow gets finished, or rules out a crash, a
   that it has dug or wriggled into, unless that's now outside. It could walk to each chamber, and to
   the top of the tank. The reasons that it gives for not finishing are only tested.
 - It breaks ground once at most. That it does so at the burrow's first cell is only tested.
+- It never says twice running that the shrimp turns to one chamber, "which needs no new tunnel".
 - An entry for a fall gives the number of different grains that slid into the cells that the shrimp
   had dug. It says spoil exactly when the first came from outside, and the shrimp had tipped them
   all before they fell. When a fall ends, and that each fall gets an entry, are only tested.
@@ -201,6 +202,8 @@ That a label is whole in the frame, and above the strip, is checked each time th
 - The shrimp walks a long way around rather than wriggle. In the lagoon, it wriggles less than once
   for each hundred steps.
 - On generated ground with room for the spoil, every chamber that stones don't wall in gets dug.
+- With room elsewhere, nothing that the shrimp tips ends up in a dug chamber that it has already had
+  to turn back to. Each grain is followed in a hundred scenes with open pits.
 - The reason that the diary gives when the shrimp can't finish. "No room" is checked against every
   cell of the tank.
 - The diary tells of each chamber that the shrimp turns from or tunnels to, and only says "The way

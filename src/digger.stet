@@ -118,7 +118,11 @@ fn Digger.set_out(edit self, tank: Tank, plan: Plan) {
     @follow(tank, :dig, spots)
   } else if not tank.load.is_empty() {
     if not is_unloading { @choose_tip_column(plan) }
-    @follow(tank, :haul, @route_to_tip(tank, plan) else [])
+
+    // It only risks filling a chamber yet again if there's no other room.
+    found = @route_to_tip(tank, plan, avoided: spoil.catchment(tank, plan))
+      else @route_to_tip(tank, plan, avoided: Set())
+    @follow(tank, :haul, found else [])
   } else {
     @follow(tank, :go_home, route_home(tank, plan) else [])
   }
@@ -190,7 +194,7 @@ fn work_cost(tank: Tank, plan: Plan, needs_repair: Bool, spot: Spot) -> Size? {
 
 // The route's last spot is where the grain goes. Low spots are better, to keep the heaps from
 // growing up into the predators' path.
-fn Digger.route_to_tip(self, tank: Tank, plan: Plan) -> List<Spot>? {
+fn Digger.route_to_tip(self, tank: Tank, plan: Plan, avoided: Set<Spot>) -> List<Spot>? {
   claim if result is some(spots) {
     is_passable(tank, spots)
       and spots.last() is some(goal)
@@ -203,21 +207,23 @@ fn Digger.route_to_tip(self, tank: Tank, plan: Plan) -> List<Spot>? {
     tank.shrimp,
     (_, to) => step_cost(tank, plan, to),
     spot => {
-      if spot == tank.shrimp or not @would_tip(tank, plan, spot) { return none }
+      if spot == tank.shrimp or not @would_tip(tank, plan, avoided, spot) { return none }
       height = max(plan.entrance.y - spot.y, 0)
       6 * (spot.x - @tip_column).abs() + 5 * height
     },
   )
 
-  if found is not none or not @would_tip(tank, plan, tank.shrimp) { return found }
+  if found is not none or not @would_tip(tank, plan, avoided, tank.shrimp) { return found }
 
   // It's standing in the last place that's left, so it steps aside.
   way = try Direction.all.first_where(way => tank.is_open(tank.shrimp.toward(way)))
   [tank.shrimp.toward(way), tank.shrimp]
 }
 
-fn Digger.would_tip(self, tank: Tank, plan: Plan, spot: Spot) -> Bool {
-  spoil.is_tip(tank, spot) and (@is_hasty or not spoil.could_roll_in(tank, plan, spot))
+fn Digger.would_tip(self, tank: Tank, plan: Plan, avoided: Set<Spot>, spot: Spot) -> Bool {
+  spoil.is_tip(tank, spot)
+    and not avoided.has(spot)
+    and (@is_hasty or not spoil.could_roll_in(tank, plan, spot))
 }
 
 // If there's no burrow yet, or its entrance is blocked, this digs in.

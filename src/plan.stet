@@ -12,6 +12,7 @@ pub type Plan {
   pub readonly tunnel: List<Spot> = [],  // The cells on the way there that hadn't been dug.
   pub readonly entrance: Spot,
   pub readonly start: Spot,
+  pub readonly refilled: Set<Size> = Set(),  // The dug chambers that it has had to turn back to.
   chamber_at: Grid<Size?>,
   is_tunnel: Grid<Bool>,
   reluctance: Grid<Size>,  // An extra cost for each cell. It's uneven, so that tunnels wander.
@@ -95,6 +96,9 @@ pub fn Plan.distrust(edit self, weak: Spot) {
     if spot.distance(weak) <= 4 { @reluctance.set(spot, @reluctance.at(spot) + 40) }
   }
 }
+
+// Makes later loads keep away from a chamber that has filled again.
+pub fn Plan.mark_refilled(edit self, chamber: Size) { @refilled.add(chamber) }
 
 // Chooses a tunnel from the ground as it is now. It leads to the chamber that's being dug, or else
 // to the nearest unfinished one. Leaves `chamber` as none if there's none that can be reached.

@@ -45,3 +45,24 @@ fn will_be_open(tank: Tank, plan: Plan, spot: Spot) -> Bool {
   tank.cells.has(spot)
     and (tank.is_open(spot) or tank.zones.at(spot) == :dug or plan.is_marked(spot))
 }
+
+// The cells from which a grain could end up in a chamber that has had to be dug again. Loose grains
+// count as open, since a slope slumps once its foot is dug away.
+pub fn catchment(tank: Tank, plan: Plan) -> Set<Spot> {
+  var found = Set<Spot>()
+  for chamber in plan.refilled { found.extend(plan.chambers[chamber]) }
+  for y in reverse 0..tank.cells.height {
+    for above in found.filter(spot => spot.y == y).map(spot => spot.toward(:up)) {
+      if not may_open(tank, plan, above) { continue }
+      for dx in -1..2 {
+        if may_open(tank, plan, above.offset(dx, 0)) { found.add(above.offset(dx, 0)) }
+      }
+    }
+  }
+
+  found
+}
+
+fn may_open(tank: Tank, plan: Plan, spot: Spot) -> Bool {
+  will_be_open(tank, plan, spot) or tank.cells.get(spot)?.is_loose == true
+}

@@ -11,4 +11,17 @@ test "a heap's inner slope leads to the burrow, and its outer slope doesn't" {
   expect safe == [Spot { x: 4, y: 2 }, Spot { x: 5, y: 3 }]
 }
 
+test "a refilled chamber catches what's on a loose slope above it, but not what's behind a stone" {
+  drawing = "@~~~~~ ~~.~#~ ~..~#~ ===m=="
+  var rng = random.new(1)
+  var plan = Plan.new(scene_of(drawing), edit rng)
+  tank = tank_of(drawing)
+  expect catchment(tank, plan).is_empty()
+
+  plan.mark_refilled(0)
+  caught = catchment(tank, plan)
+  rows = tank.cells.spots().map(spot => if caught.has(spot) { "x" } else { "-" }).chunks(6)
+  expect rows.map(row => row.join("")).join(" ") == "xxxxx- -xxx-- --xx-- ---x--"
+}
+
 test "nothing is tipped in the top row" { expect not is_tip(tank_of("@~ =="), Spot { x: 1, y: 0 }) }

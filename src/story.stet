@@ -388,7 +388,7 @@ fn Story.replan(edit self) {
   @digger.interrupt()
   chamber = @plan.chamber else return
   if chamber != earlier {
-    if not @plan.tunnel.is_empty() { @note(:planned(chamber, @plan.tunnel.size)) }
+    if not @plan.tunnel.is_empty() { @turn_to(chamber) }
   } else if @plan.tunnel != remaining {
     @note(:replanned(:changed(@plan.tunnel.size)))
   } else if not remaining.is_empty() {
@@ -434,7 +434,14 @@ fn Story.choose_chamber(edit self) {
 
   @plan.choose(@tank)
   @digger.interrupt()
-  if @plan.chamber is some(chamber) { @note(:planned(chamber, @plan.tunnel.size)) }
+  if @plan.chamber is some(chamber) { @turn_to(chamber) }
+}
+
+// Clearing a chamber again may take several trips, which share one entry.
+fn Story.turn_to(edit self, chamber: Size) {
+  if @entries.any(entry => entry.event == :dug_chamber(chamber)) { @plan.mark_refilled(chamber) }
+  event: Event = :planned(chamber, @plan.tunnel.size)
+  if not @plan.tunnel.is_empty() or @entries.last()?.event != event { @note(event) }
 }
 
 fn Story.consider_ending(edit self) {

@@ -82,7 +82,10 @@ fn check_turn(story: Story, earlier: Size?, news: [Entry]) {
   if earlier is some(chamber) { expect events(story).has(:dug_chamber(chamber)) }
   is_repair = earlier is none and story.plan.tunnel.is_empty()
   if story.plan.chamber is some(chamber) and not is_repair {
-    expect news.any(entry => entry.event is :planned(next, _) and next == chamber)
+    earlier_entry = story.entries[..story.entries.size - news.size].last()
+    is_told_already = story.plan.tunnel.is_empty() and earlier_entry?.event == :planned(chamber, 0)
+    expect is_told_already
+      or news.any(entry => entry.event is :planned(next, _) and next == chamber)
   }
 }
 
