@@ -1,6 +1,7 @@
 // Helpers for tests that look at a saved frame as a visitor would. They only have its bytes.
 import shading
-import ./canvas { Canvas }
+import ./animals
+import ./canvas { Canvas, Pose }
 import ./font
 import ./grid { Grid, Spot }
 import ./lookout { Predator }
@@ -96,6 +97,14 @@ pub const lookout_yellow = 0xffd93b
 pub const alarm_red = 0xe02d2d
 
 pub fn Frame.has_alarm_mark(self) -> Bool { not @pixels_of(alarm_red).is_empty() }
+
+// Whether it has as much red as a mark that's drawn alone. A mark is placed to a tenth of a cell, so
+// the scale has to be a multiple of 10.
+pub fn Frame.has_whole_alarm_mark(self) -> Bool {
+  var page = Canvas(2 * @scale, 2 * @scale, F32(@scale))
+  animals.alarm(edit page, Pose { origin: shading.vec2(1.0, 1.0) })
+  @pixels_of(alarm_red).size == Frame.from_ppm(page.to_ppm(), @scale).pixels_of(alarm_red).size
+}
 
 table back_color(predator: Predator) -> Int {
   :shark     => 0x4a6076

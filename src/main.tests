@@ -379,6 +379,65 @@ test "a saved frame has the alarm mark exactly when the warning is on" with scen
   })
 }
 
+const late_shark = "predator shark at 0:50 for 0:20 from left"
+
+const rock = """
+  {late_shark}
+  ~~~~~~~~~~~~~~~~~~~~~~~~~~~~
+  ~~~~~~~~~~~~~~~~###~~~~~~~~~
+  ~~~~~~~~~~~~~~~~###~~~~~~~~~
+  ~~~~~~~~~~~~~~~~###~~~~~~~~~
+  ~~~~~~~~~~~~~~~~###~~~~~~~~~
+  ~~~~~~~~~~~~~@~~###~~~~~~~~~
+  ============================
+  ============================
+  ===========mmmm=============
+  ============================
+  """
+
+// The shrimp starts in the top row, and the drawing is 28 columns wide.
+fn from_the_top(water: Size, ground: Str) -> Text {
+  "{late_shark}\n{mudflat(28, 1, 0)}{"{"~".repeat(28)}\n".repeat(water - 1)}{ground}"
+}
+
+test "beside a rock, or with nothing to dig, a film has the lookout and its whole mark"
+    with scenarios {
+  idle = from_the_top(8, "{"=".repeat(28)}\n".repeat(4))
+  (drawing, rows, end) = if each(true, false) { (rock, 10, "1:33") } else { (idle[..], 12, "1:18") }
+  with_tool(() => {
+    write_file("scene", drawing)
+    expect run_command("scene out --frames 60 --scale 10")
+      == CommandResult { stdout: "{end} The burrow is finished.\n" }
+    for number in 1..=60 {
+      frame = saved_frame(number, 10)
+      is_warned = 30 <= seconds_on_clock(frame, rows) <= 70
+      expect (frame.has_alarm_mark(), frame.has_whole_alarm_mark()) == (is_warned, is_warned)
+      expect not frame.pixels_of(lookout_yellow).is_empty()
+    }
+  })
+}
+
+test "a title labels the lookout at the seabed, though the shrimp starts in the top row"
+    with scenarios {
+  set_time_limit(120s)
+  with_tool(() => {
+    write_file("top", from_the_top(6, rock.lines()[7..].join("\n")))
+    expect run_command("top out --screen 600x300 --frames 1") == CommandResult {
+      stdout: "1:37 The burrow is finished.\n364 frames at scale 21, lasting 0:31.\n",
+    }
+
+    for number in 1..=60 {
+      // The tank's corner is at 6, 27, and its seabed is six rows down.
+      tank = saved_frame(number, 21).part(6, 27, 588, 210)
+      fish = tank.pixels_of(lookout_yellow)
+      expect fish.size > 300 and fish.all(pixel => 3 <= pixel.y / 21 < 6)
+
+      label = tank.find_label("LOOKOUT") else panic("the lookout has no label")
+      expect fish.any(pixel => pixel.distance(label.offset(22, 5)) < 3 * 21)
+    }
+  })
+}
+
 test "a film shows the predators that its script names, each in its own time" with scenarios {
   with_tool(() => {
     var seen = List<Predator>()
