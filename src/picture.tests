@@ -1,7 +1,9 @@
+import random
 import shading { Rgb }
 import ./drawings { scene_of }
 import ./frames { Frame }
 import ./lookout { Predator }
+import ./scene { Scene }
 
 const drawing =
   "~~~~~~~~~~ ~~~~~~~~~~ ~~~~~~~~~~ ~~~~~~~~~~ ~~~~~~~~~~ ~~~@~~~~~~ ========== ===mm====="
@@ -99,6 +101,70 @@ test "the lookout is mirrored in the last three columns, unless they're among th
       }
     }
   }
+}
+
+// Five to eight rows of water over mud, with rocks of any height. The shrimp starts at any depth,
+// above a chamber or with nothing to dig, and is warned twice.
+fn rocky_scene(seed: Int) -> Scene {
+  var rng = random.new(seed)
+  (width, water) = (6 + rng.below(5), 5 + rng.below(4))
+  start = Spot { x: rng.below(width), y: rng.below(water) }
+  var symbols = Grid.filled<Text>(width, water + 2, "~")
+  for x in 0..width {
+    rock = if x != start.x and rng.chance(0.4) { rng.below(water) } else { 0 }
+    for y in water - rock..water + 2 {
+      symbols.set(Spot { x, y }, if y < water { "#" } else { "=" })
+    }
+  }
+
+  symbols.set(start, "@")
+  if rng.chance(0.7) { symbols.set(Spot { x: start.x, y: water + 1 }, "m") }
+  var drawn = scene_of(symbols.items.chunks(width).map(row => row.join("")).join(" "))
+  for arrives in [20 + rng.below(10), 55] {
+    drawn.visits.push(Visit { predator: :shark, arrives, stays: 2, is_from_left: true })
+  }
+
+  drawn
+}
+
+test "in deep water, the lookout is never cut off, and its mark is whole throughout a warning" {
+  set_time_limit(120s)
+  seed = each(0..40)
+  var story = Story.new(rocky_scene(seed), seed), camera = Camera.new(10, story.tank)
+  while story.ending is none {
+    frame = Frame.from_ppm(camera.shoot(story).to_ppm(), 10)
+    is_warned = story.tank.is_warned
+    expect (frame.has_alarm_mark(), frame.has_whole_alarm_mark()) == (is_warned, is_warned)
+
+    // Alone on black, the lookout leaves the top row of pixels untouched.
+    var canvas = Canvas(frame.size().0, frame.size().1, 10.0)
+    paint_lookout(edit canvas, story, camera.beat())
+    expect brightness(canvas) > 100.0
+    expect canvas.pixels[..canvas.width].all(pixel => pixel.r == 0.0)
+    camera.play_until(edit story, story.time + 1)
+  }
+}
+
+// Where the lookout and a shark are in each second, with nothing to dig.
+fn idle_poses(water: Size, shrimp_row: Size) -> List<(Pose, Pose)> {
+  rows = List.filled_by(water, y => if y == shrimp_row { "~~@~~~~~" } else { "~~~~~~~~" })
+  var drawn = scene_of("{rows.join(" ")} ======== ========")
+  shark = Visit { predator: :shark, arrives: 25, stays: 10, is_from_left: true }
+  drawn.visits.push(shark)
+  var story = Story.new(drawn, 1), poses = List<(Pose, Pose)>()
+  for _ in 0..40 {
+    poses.push((lookout_pose(story, 0.0), predator_pose(story, shark)))
+    story.tick()
+  }
+
+  poses
+}
+
+test "with no entrance, the animals go by the seabed in deep water, and by the @ in shallow" {
+  water = each(1..=9)
+  row = each(0..water)
+  usual_water = if water >= 5 { water } else { row + 1 }
+  expect idle_poses(water, row) == idle_poses(usual_water, usual_water - 1)
 }
 
 test "the shrimp is drawn within its reach, whichever way it heads" {
