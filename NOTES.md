@@ -36,6 +36,8 @@
 19. A show's story and diary are the same with `--length` as without it.
 20. No sand is left hanging: whenever the sand is at rest, every grain is held, as README.md says.
 21. The diary never says twice running that the shrimp turns to one chamber.
+22. With five rows of water above the entrance, in a tank of six columns or more, a frame has the
+    whole alarm mark exactly when the warning is on.
 
 ## Other rules
 - The burrow is every cell below the seabed, which is the first solid cell of each column of the
@@ -79,8 +81,13 @@
 - Unless it gives up, the story runs until the last predator has gone. A script's times are under
   24 hours.
 - The lookout and its alarm mark are to the right of the entrance. While that's in one of the last
-  three columns, and not one of the first three, both are mirrored to its left. In shallow water
-  they stay where they are, even if that's above the top of the tank.
+  three columns, and not one of the first three, both are mirrored to its left.
+- The lookout rises with a rock or a heap beside it. With five rows of water or more above the
+  entrance, it stops short of the top and is drawn in front of the ground, and its mark is in front
+  of everything, even the shrimp. In shallower water both may be above the top of the tank.
+- Until there's an entrance, the lookout and the predators go by the seabed that's drawn below the
+  `@`, or by the `@` itself if that seabed is under fewer than five rows of water. A hole that the
+  shrimp digs to hide in isn't an entrance.
 - The film slows down for the first digging, for alarms and for falls of sand, and skips waiting.
 - A film's caption has the entries of the last second that had any, or as many of the latest as fit.
 - Each frame of the film with the same `--frames` counts toward a show's last caption at or before

@@ -110,7 +110,7 @@ are numbered as in the diary, in the order that you meet them as you read the dr
 A predator is a `shark`, a `grouper` or a `barracuda`, and comes from the `left` or the `right`. Its
 times are on the story's clock, where each step takes a second. Leave open seabed on both sides of
 the entrance, since the shrimp stops when every place for spoil would roll it back in. Leave five
-rows of water or more above it, or the top of the picture may cut off the lookout's alarm mark.
+rows of water or more above it, or the top of the picture may cut off the lookout or its mark.
 
 **Water that's drawn under a stone or an overhang counts as burrow, and is painted dark.** The shrimp
 is "inside" there, even if the stone is in mid-water.
@@ -218,8 +218,10 @@ That a label is whole in the frame, and above the strip, is checked each time th
 - A show's captions are as long as a slow model says, and their frames skip every wait.
 - Labels are whole and beside what they name, and neither they nor the ring hide the shrimp. The
   lagoon's don't overlap at 640x360, 1280x720 or 1920x1080, in any second of five seeds' stories.
-- A frame shows the predators that the script names, and has the alarm mark exactly when the warning
-  is on, given enough water above the entrance to hold it.
+- A frame shows the predators that the script names.
+- With five rows of water above the entrance, the top of the picture never cuts off the lookout, and
+  a frame has the whole alarm mark exactly when the warning is on. Forty scenes with rocks of any
+  height are checked in every second.
 - The lookout changes sides at the right edge, so the sides of a tank of six columns or more cut off
   neither it nor its alarm mark.
 - The shrimp gets inside before the lagoon's predators are overhead. In another scene it may be too

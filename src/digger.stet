@@ -145,7 +145,8 @@ fn Digger.choose_tip_column(edit self, plan: Plan) {
   spread = 2 + (2 * @loads * full_load).isqrt()
   @is_hasty = @loads > @wary_until and @rng.chance(0.12)
   distance = if @is_hasty { 1 } else { 3 + @rng.below(spread) }
-  @tip_column = plan.entrance.x + if @loads % 2 == 0 { distance } else { -distance }
+  @tip_column = (plan.entrance else plan.start).x
+    + if @loads % 2 == 0 { distance } else { -distance }
 }
 
 // The shrimp would rather walk than swim, and only digs off its plan to save a very long way.
@@ -208,7 +209,7 @@ fn Digger.route_to_tip(self, tank: Tank, plan: Plan, avoided: Set<Spot>) -> List
     (_, to) => step_cost(tank, plan, to),
     spot => {
       if spot == tank.shrimp or not @would_tip(tank, plan, avoided, spot) { return none }
-      height = max(plan.entrance.y - spot.y, 0)
+      height = max((plan.entrance else plan.start).y - spot.y, 0)
       6 * (spot.x - @tip_column).abs() + 5 * height
     },
   )

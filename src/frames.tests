@@ -98,8 +98,8 @@ pub const alarm_red = 0xe02d2d
 
 pub fn Frame.has_alarm_mark(self) -> Bool { not @pixels_of(alarm_red).is_empty() }
 
-// Whether it has as much red as a mark that's drawn alone. A mark is placed to a tenth of a cell, so
-// the scale has to be a multiple of 10.
+// Whether it has as much red as a mark that's drawn alone. A mark is placed to a tenth of a cell,
+// so the scale has to be a multiple of 10.
 pub fn Frame.has_whole_alarm_mark(self) -> Bool {
   var page = Canvas(2 * @scale, 2 * @scale, F32(@scale))
   animals.alarm(edit page, Pose { origin: shading.vec2(1.0, 1.0) })

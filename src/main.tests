@@ -266,7 +266,7 @@ fn look_of(tank: Tank, spot: Spot) -> Look {
 
 // Whether the shrimp, the lookout or a predator may be drawn in front of a cell.
 fn is_behind_animal(story: Story, spot: Spot) -> Bool {
-  (shrimp, entrance) = (story.tank.shrimp, story.plan.entrance)
+  (shrimp, entrance) = (story.tank.shrimp, story.plan.entrance else story.plan.start)
   max((spot.x - shrimp.x).abs(), (spot.y - shrimp.y).abs()) <= 1
     or (0 <= spot.x - entrance.x <= 3 and spot.y <= entrance.y and story.tank.is_outside(spot))
     or (story.tank.is_warned and spot.y < 5)

@@ -6,6 +6,7 @@ import ./caption
 import ./cell { Cell }
 import ./grid { Direction, Grid, Spot }
 import ./lookout { Visit }
+import ./plan { Plan }
 import ./story { Story }
 import ./tank { Tank }
 import ./terrain
@@ -29,6 +30,9 @@ pub fn largest_scale(cells: Grid<Cell>) -> Int {
 
 const silt = color(0xf4e3b8)
 const dust_seconds = 10
+
+// With this many rows of water above the entrance, the lookout and its mark are always in view.
+const deep_water = 5
 
 // How far the shrimp is drawn from the middle of its cell, in cells.
 pub const shrimp_reach: F32 = 1.8
@@ -94,7 +98,7 @@ pub fn Camera.shoot(edit self, story: Story) -> Canvas {
   canvas
 }
 
-// The tank, with everything but the shrimp.
+// The tank, without what `finish` paints.
 pub fn Camera.scenery(self, story: Story) -> Canvas {
   cells = story.tank.cells
   var canvas = Canvas(cells.width * @scale, cells.height * @scale, F32(@scale))
@@ -112,14 +116,17 @@ pub fn Camera.scenery(self, story: Story) -> Canvas {
   }
 
   paint_lookout(edit canvas, story, beat)
+  if not is_deep(story.plan) { paint_mark(edit canvas, story) }
   canvas
 }
 
-// Paints the shrimp in front of all else, and moves on to the next frame.
+// Paints the shrimp in front of all but a mark that has to be whole, and moves on to the next
+// frame.
 pub fn Camera.finish(edit self, edit canvas: Canvas, story: Story) {
   belly = @heading.perpendicular() * if @is_facing_left { -1.0 } else { 1.0 }
   pose = Pose { origin: middle(story.tank.shrimp), across: @heading * 1.15, down: belly * 1.15 }
   animals.shrimp(edit canvas, pose, story.tank.load, @beat())
+  if is_deep(story.plan) { paint_mark(edit canvas, story) }
 
   @frames += 1
   @trail.clear()
@@ -147,9 +154,17 @@ fn Camera.paint_motion(self, edit canvas: Canvas) {
   }
 }
 
+fn is_deep(plan: Plan) -> Bool { (plan.entrance?.y else plan.seabed) >= deep_water }
+
+// The cell that the lookout and the predators go by.
+fn landmark(plan: Plan) -> Spot {
+  if plan.entrance is some(entrance) { return entrance }
+  if is_deep(plan) { Spot { x: plan.start.x, y: plan.seabed - 1 } } else { plan.start }
+}
+
 // A predator crosses the upper water from edge to edge. In shallow water it's drawn smaller.
 fn predator_pose(story: Story, visit: Visit) -> Pose {
-  water = F32(story.plan.entrance.y + 1)
+  water = F32(landmark(story.plan).y + 1)
   size = min(water / 12.0, 1.5)
   progress = F32(story.time - visit.arrives) / F32(visit.stays)
   way: F32 = if visit.is_from_left { 1.0 } else { -1.0 }
@@ -161,26 +176,30 @@ fn predator_pose(story: Story, visit: Visit) -> Pose {
 
 // The lookout isn't in the grid. It hovers over the entrance, and ducks while it gives its warning.
 pub fn lookout_pose(story: Story, beat: F32) -> Pose {
-  Spot { x, y } = story.plan.entrance
+  Spot { x, y } = landmark(story.plan)
 
   // It takes up three columns. They're on the entrance's right, unless only the left has room.
   is_on_left = x >= story.tank.cells.width - 3 and x >= 3
   side = if is_on_left { -1 } else { 1 }
-  floor = min(y, min(surface(story.tank, x + 2 * side), surface(story.tank, x + 3 * side)))
+  ground = min(y, min(surface(story.tank, x + 2 * side), surface(story.tank, x + 3 * side)))
+
+  // It needs three rows, or four with its mark, so it stays in front of any ground that's higher.
+  rows = if story.tank.is_warned { 4 } else { 3 }
+  floor = if is_deep(story.plan) { max(ground, rows) } else { ground }
   height = if story.tank.is_warned { 0.5 } else { 1.3 + 0.15 * sin(0.2 * beat) }
   origin = vec2(F32(x) + if is_on_left { -0.9 } else { 1.9 }, F32(floor) - height)
   Pose { origin, across: vec2(-0.98 * F32(side), -0.2), down: vec2(-0.2 * F32(side), 0.98) }
 }
 
-// The alarm mark is over its head.
 fn paint_lookout(edit canvas: Canvas, story: Story, beat: F32) {
-  pose = lookout_pose(story, beat)
-  animals.goby(edit canvas, pose, story.tank.is_warned, beat)
-  if story.tank.is_warned {
-    animals.alarm(edit canvas, Pose {
-      origin: pose.origin + vec2(0.9 * pose.across.x.sign(), -1.9),
-    })
-  }
+  animals.goby(edit canvas, lookout_pose(story, beat), story.tank.is_warned, beat)
+}
+
+// The alarm mark is over the lookout's head. It doesn't bob during a warning, so any beat will do.
+fn paint_mark(edit canvas: Canvas, story: Story) {
+  if not story.tank.is_warned { return }
+  pose = lookout_pose(story, 0.0)
+  animals.alarm(edit canvas, Pose { origin: pose.origin + vec2(0.9 * pose.across.x.sign(), -1.9) })
 }
 
 // The row of a column's highest grain. Past the glass, it's the tank's floor.

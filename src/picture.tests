@@ -70,6 +70,7 @@ fn lookout_at(width: Size, entrance: Int, boulder: Int, is_alarmed: Bool) -> Can
   var story = Story.new(drawn, 1), canvas = Canvas(4 * width, 4 * 7, 4.0)
   story.tick()
   paint_lookout(edit canvas, story, 0.0)
+  paint_mark(edit canvas, story)
   canvas
 }
 

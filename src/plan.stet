@@ -10,8 +10,9 @@ pub type Plan {
   pub readonly chambers: List<List<Spot>>,
   pub readonly chamber: Size? = none,    // The one that's being dug.
   pub readonly tunnel: List<Spot> = [],  // The cells on the way there that hadn't been dug.
-  pub readonly entrance: Spot,
+  pub readonly entrance: Spot? = none,
   pub readonly start: Spot,
+  pub readonly seabed: Size,                 // The row where it's drawn, below the start.
   pub readonly refilled: Set<Size> = Set(),  // The dug chambers that it has had to turn back to.
   chamber_at: Grid<Size?>,
   is_tunnel: Grid<Bool>,
@@ -61,10 +62,11 @@ pub fn Plan.new(scene: Scene, edit rng: random.Rng) -> Plan {
   var reluctance = Grid.filled<Size>(width, height, 0)
   for edit extra in reluctance.items { extra = rng.below(24) }
 
+  column = List.filled_by(height, y => scene.cells.at(Spot { x: scene.start.x, y }))
   Plan {
     chambers: scene.chambers,
-    entrance: scene.start,
     start: scene.start,
+    seabed: column.find_where(cell => cell != :water) else height,
     chamber_at,
     is_tunnel: Grid.filled(width, height, false),
     reluctance,

@@ -122,7 +122,7 @@ fn Show.picture(self, edit camera: Camera, story: Story, labels: Labels, ring: R
   if ring is some(shown) { shown.paint(edit frame) }
   labels.paint(edit frame)
 
-  // The shrimp goes on last, so that nothing hides it, and on the tank, whose glass cuts it off.
+  // The shrimp goes on last, so that no label hides it, and on the tank, whose glass cuts it off.
   frame.copy_into(edit tank, @stage.left, @stage.top)
   camera.finish(edit tank, story)
   frame.paste(tank, @stage.left, @stage.top)
