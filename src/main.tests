@@ -353,6 +353,19 @@ test "an alarm says where the shrimp was" with scenarios {
   })
 }
 
+test "an all-clear and a fall in one second share their entry for planning again" with scenarios {
+  with_tool(() => {
+    expect diary_lines(three, "12:14", " 6:21 ") == [
+      "6:21  The lookout gives the all-clear.",
+      "6:21  The shrimp plans again, and keeps to its route.",
+      "6:21  Sand falls into the burrow: 4 grains.",
+    ]
+
+    expect diary_lines(three, "12:14", "plans again").map(line => line.cut(' ').0)
+      == ["0:36", "0:45", "6:21"]
+  })
+}
+
 // The first line of a caption starts with the clock, as in 2:40.
 fn seconds_on_clock(frame: Frame, rows: Size) -> Int {
   (minutes, some(seconds)) =

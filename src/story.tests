@@ -247,6 +247,12 @@ test "the shrimp doesn't keep refilling a chamber from the slope above it" {
   for index in 1..told.size { expect told[index] != told[index - 1] }
 }
 
+test "the shrimp doesn't keep to its route twice in one second" {
+  story = tell(read_scene(lagoon), 50)
+  news = story.entries.filter(entry => entry.time == 20 * 60 + 26).map(entry => entry.event)
+  expect news is [:all_clear, :replanned(:same), :fell_in(_)] and story.time == 52 * 60 + 1
+}
+
 test "a seed decides the story" {
   drawn = read_scene(lagoon)
   expect tell(drawn, 1).entries == tell(drawn, 1).entries
