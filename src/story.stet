@@ -38,6 +38,13 @@ pub type Story {
     @entries[i].event is not :planned(_, 0) or @entries[i].event != @entries[i - 1].event
   }
 
+  // It never says that the shrimp keeps to its route in a second when it has already planned again.
+  claim every j, entry in @entries {
+    entry.event != :replanned(:same) or every i in 0..j {
+      @entries[i].time != entry.time or @entries[i].event is not :replanned(_)
+    }
+  }
+
   // The diary's times never go back.
   claim diary.are_in_order(@entries) and (@entries.last()?.time else 0) <= @time
 
@@ -197,6 +204,9 @@ spec fn Story.bears_out(self, event: Event) -> Bool {
   match event {
     :broke_ground(_) => not @entries.any(entry => entry.event is :broke_ground(_))
     :planned(_, 0) => @entries.last()?.event != event
+    :replanned(:same) => every entry in @entries {
+      entry.time != @time or entry.event is not :replanned(_)
+    }
     :ended(:finished) => @is_finished()
     else => damage.is_told_truly(event, @damage.arrivals)
   }
