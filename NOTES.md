@@ -72,6 +72,7 @@
 - The entry for repairs counts each time that the shrimp lifted a grain from a dug cell, so it
   includes what trickled in, and can differ from the fall's number.
 - After a collapse or an alarm it plans the rest of its tunnel again, away from walls that failed.
+  "Keeps to its route" is left out if its second already has a "plans again" entry.
 - An alarm says "stays inside" if the shrimp is in the burrow as that second begins, and otherwise
   "runs for cover". The all-clear only comes when no predator's warning is left.
 - During a warning it does no work. With no burrow to run to, it digs in. It's never eaten.

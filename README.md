@@ -158,6 +158,8 @@ whole story. Nothing proves that a burrow gets finished, or rules out a crash, a
   the top of the tank. The reasons that it gives for not finishing are only tested.
 - It breaks ground once at most. That it does so at the burrow's first cell is only tested.
 - It never says twice running that the shrimp turns to one chamber, "which needs no new tunnel".
+  Nor does it say that the shrimp "keeps to its route" if that second already has a "plans again".
+  That those sentences are written at other times is only tested.
 - An entry for a fall gives the number of different grains that slid into the cells that the shrimp
   had dug. It says spoil exactly when the first came from outside, and the shrimp had tipped them
   all before they fell. When a fall ends, and that each fall gets an entry, are only tested.

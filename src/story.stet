@@ -401,9 +401,14 @@ fn Story.replan(edit self) {
     if not @plan.tunnel.is_empty() { @turn_to(chamber) }
   } else if @plan.tunnel != remaining {
     @note(:replanned(:changed(@plan.tunnel.size)))
-  } else if not remaining.is_empty() {
+  } else if not remaining.is_empty() and not @has_just_replanned() {
     @note(:replanned(:same))
   }
+}
+
+// An all-clear and a fall can share a second, and each makes the shrimp plan again.
+fn Story.has_just_replanned(self) -> Bool {
+  @entries.any(entry => entry.time == @time and entry.event is :replanned(_))
 }
 
 fn Story.note_digging(edit self, spot: Spot) {
