@@ -255,6 +255,38 @@ test "alarms start at 0:01, and those of one second go in the script's order" wi
   })
 }
 
+const heap = """
+  predator shark at 3:12 for 10:20 from left
+  ~~~~~~~~~~~~~~~
+  ~~~~~~~~~~~~~~~
+  ~~~~~~~~~~~~~~~
+  ~~~~~~~~~~~~~~~
+  ~~~~~~~~~~~~~~~
+  ~~~~~~~~~~~~~~~
+  ~~~~~~~~~~~~~~~
+  ~~~~~~~~~~~@~~~
+  ......sss....~~
+  ======sss====~~
+  ......sss~.....
+  ======s..~.====
+  ..............s
+  ...............
+  s..............
+  """
+
+test "a shrimp that gives up doesn't blame the sand, which may be at rest" with scenarios {
+  with_tool(() => {
+    write_file("heap", heap)
+    ending = "The shrimp gives up, since its digging no longer makes the burrow larger."
+    expect run_command("heap out --frames 1 --scale 1")
+      == CommandResult { stdout: "28:58 {ending}\n" }
+    written = read_file("out/diary.txt") else panic("there's no diary")
+    expect written.contains(
+      "24:13  Repairs are done, with 1 grain carried back out.\n  28:58  {ending}\n"
+    )
+  })
+}
+
 fn look_of(tank: Tank, spot: Spot) -> Look {
   match tank.cells.at(spot) {
     :water => if tank.is_outside(spot) { :sea } else { :hollow }
