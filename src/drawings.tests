@@ -38,6 +38,26 @@ pub const sandbank = """
 
 pub const shallows = "predator shark at 2:00 for 0:30 from left\n\n{sandbank}"
 
+// The shrimp ends up digging into its own heap, and putting the grains back.
+pub const heap = """
+  predator shark at 3:12 for 10:20 from left
+  ~~~~~~~~~~~~~~~
+  ~~~~~~~~~~~~~~~
+  ~~~~~~~~~~~~~~~
+  ~~~~~~~~~~~~~~~
+  ~~~~~~~~~~~~~~~
+  ~~~~~~~~~~~~~~~
+  ~~~~~~~~~~~~~~~
+  ~~~~~~~~~~~@~~~
+  ......sss....~~
+  ======sss====~~
+  ......sss~.....
+  ======s..~.====
+  ..............s
+  ...............
+  s..............
+  """
+
 // A row of 24 chambers that stones wall in, so that the diary's last entry is a long one.
 pub fn walled() -> Text {
   (water, stones) = ("~".repeat(49), "#".repeat(49))

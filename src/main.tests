@@ -2,7 +2,7 @@
 import server/scenarios {
   CommandResult, main_host, read_file, read_file_bytes, run_command, write_file,
 }
-import ./drawings { den, sandbank, shallows, walled }
+import ./drawings { den, heap, sandbank, shallows, walled }
 import ./frames { Frame, Look, alarm_red, label_cream, lookout_yellow, strip_blue }
 import ./grid { Spot }
 import ./lookout { Predator }
@@ -254,25 +254,6 @@ test "alarms start at 0:01, and those of one second go in the script's order" wi
     ]
   })
 }
-
-const heap = """
-  predator shark at 3:12 for 10:20 from left
-  ~~~~~~~~~~~~~~~
-  ~~~~~~~~~~~~~~~
-  ~~~~~~~~~~~~~~~
-  ~~~~~~~~~~~~~~~
-  ~~~~~~~~~~~~~~~
-  ~~~~~~~~~~~~~~~
-  ~~~~~~~~~~~~~~~
-  ~~~~~~~~~~~@~~~
-  ......sss....~~
-  ======sss====~~
-  ......sss~.....
-  ======s..~.====
-  ..............s
-  ...............
-  s..............
-  """
 
 test "a shrimp that gives up doesn't blame the sand, which may be at rest" with scenarios {
   with_tool(() => {

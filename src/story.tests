@@ -1,5 +1,5 @@
 import ./cell { Material }
-import ./drawings { scene_of, shallows }
+import ./drawings { heap, scene_of, shallows }
 import ./grid { Direction }
 import ./lookout { Predator }
 import ./scene
@@ -19,6 +19,7 @@ fn tell(drawn: Scene, seed: Int) -> Story {
 // Runs a scene, and checks the rules from outside the tank after every second.
 fn watch(drawn: Scene, seed: Int) -> Story {
   var story = Story.new(drawn, seed), new_digs = List<Entry>(), hanging = hanging_grains(story.tank)
+  var vain_digs = 0  // Since the burrow last grew.
   while story.ending is none {
     before = story.tank
     (chamber, entry_count) = (story.plan.chamber, story.entries.size)
@@ -31,11 +32,14 @@ fn watch(drawn: Scene, seed: Int) -> Story {
 
     if story.move is :dig(way) | :wriggle(way) {
       spot = before.shrimp.toward(way)
+      vain_digs += 1
       if before.zones.at(spot) == :undug {
+        vain_digs = 0
         new_digs.push(Entry { time: story.time, event: :broke_ground(spot) })
       }
     }
 
+    expect (story.ending == :worn_out) == (vain_digs > drawn.cells.items.size)
     expect after.cells.at(after.shrimp) == :water and after.shrimp.distance(before.shrimp) <= 1
 
     // Packed sand hangs for a second at most, and none hangs once the sand is at rest.
@@ -272,6 +276,10 @@ test "the shrimp gives up if the sand keeps running back in" {
   drawing = "~~~~~~~~ ~@~~~~~~ ~~~~~~~~ ~~~~~~~~ .ss...~. .s.s..~# ......s."
   story = watch(scene_of(drawing), 4753)
   expect story.ending == :worn_out and story.time == 9 * 60 + 31
+}
+
+test "the shrimp gives up if it only digs in its own heap" {
+  expect watch(read_scene(heap), 1).ending == :worn_out
 }
 
 test "with no chambers, there's nothing to do" {
