@@ -78,7 +78,6 @@
 - During a warning it does no work. With no burrow to run to, it digs in. It's never eaten.
 - The shrimp gets 20 seconds' warning however far out it is, so a predator may pass it in the open.
 - The first second ends at 0:01, so no warning is on at 0:00.
-- It gives up after digging more grains than the tank has cells without making the burrow larger.
 - Unless it gives up, the story runs until the last predator has gone. A script's times are under
   24 hours.
 - The lookout and its alarm mark are to the right of the entrance. While that's in one of the last

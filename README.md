@@ -26,6 +26,10 @@ tank that's too large or a show that's too long or too short, and 3 if the outpu
 burrow that can't be finished still makes a film, and exits with 0. The line that's printed and the
 diary say why.
 
+**The shrimp gives up** once it has dug more grains in a row than the tank has cells, without making
+the burrow larger. That counts each grain that it digs or wriggles through outside, or in a cell
+that it had already dug. Sand may be running back in, or it may be digging in its own heap.
+
 ## A show for visitors
 
     tmp/main scenes/lagoon.txt tmp/show --screen 1920x1080
@@ -207,7 +211,7 @@ That a label is whole in the frame, and above the strip, is checked each time th
 - With room elsewhere, nothing that the shrimp tips ends up in a dug chamber that it has already had
   to turn back to. Each grain is followed in a hundred scenes with open pits.
 - The reason that the diary gives when the shrimp can't finish. "No room" is checked against every
-  cell of the tank.
+  cell of the tank, and giving up against a count of its digging.
 - The diary tells of each chamber that the shrimp turns from or tunnels to, and only says "The way
   is blocked" of a shrimp that's shut in.
 - A film's caption ends with the latest entry, and has only whole ones. It's still cut off if one

@@ -96,7 +96,7 @@ pub fn Ending.sentence(self) -> Text {
       "The shrimp has dug all that it can. Stones block every way to {noun} {numbers}."
     }
     :no_room => "The shrimp stops, since there's no room outside for more spoil."
-    :worn_out => "The shrimp gives up, since the sand runs back in as fast as it's carried out."
+    :worn_out => "The shrimp gives up, since its digging no longer makes the burrow larger."
   }
 }
 
