@@ -1,10 +1,11 @@
 # Notes
 
 ## Open questions
-- **May `--length` cut into a caption's reading time?** The ticket takes each frame from the caption
-  that has the most, even if that one needs all it has, which would break rule 16. So a caption
-  that's down to its need is passed over, and a length that's less than all the needs together is
-  refused as one that can't be met. The title isn't a diary entry, but it keeps its need too.
+- **In shallow water, should the lookout go by the seabed until there's an entrance?** The ticket
+  says so, but also that shallower water stays as it is. So if the seabed below the `@` is under
+  fewer than five rows, the lookout and the predators still go by the `@`.
+- **May the alarm mark hide part of the shrimp?** Rule 22 asks for the whole mark, and a shrimp that
+  dives for cover can cross it. So in deep water the mark is in front.
 
 ## Rules that must always hold
 1. No grain appears or vanishes: there's always as much sand, mud and stone as was drawn, counting
@@ -50,8 +51,8 @@
   grains behind it. It comes back to carry out those that it left in the burrow. The diary tells of
   one wriggle until the next repairs are done, and only calls the way blocked if there's no open way
   out.
-- Repairs come before new digging, and the nearest chamber is dug first. The diary numbers chambers,
-  rows and columns from 1, in reading order.
+- Repairs come before new digging. The chamber that's dug first is the easiest to tunnel to, which
+  may not be the nearest. The diary numbers chambers, rows and columns from 1, in reading order.
 - When all else is done, it clears the fewest grains that open its way out, and its way to each
   chamber. A chamber whose sand drains into a cave counts as dug, but still gets a tunnel.
 - Digging packs the sand around it. A packed wall may give way soon after new sand is dug, or as a
@@ -88,6 +89,8 @@
 - Until there's an entrance, the lookout and the predators go by the seabed that's drawn below the
   `@`, or by the `@` itself if that seabed is under fewer than five rows of water. A hole that the
   shrimp digs to hide in isn't an entrance.
+- A predator passes in front of any high ground, and the first tunnel is dotted in from 0:01.
+- A film that's too narrow for its line of counts cuts it off.
 - The film slows down for the first digging, for alarms and for falls of sand, and skips waiting.
 - A film's caption has the entries of the last second that had any, or as many of the latest as fit.
 - Each frame of the film with the same `--frames` counts toward a show's last caption at or before
@@ -95,6 +98,7 @@
 - If `--length` calls for more frames, each caption ends at the frame where it would have, times the
   new total, divided by the old one, rounded down. If it calls for fewer, they come off one at a
   time, each from the longest caption that has more than it needs, or the earliest of equals.
+- `--length` never cuts into the time that the title needs, any more than a caption's.
 - A length of 24 hours or more is malformed, as a predator's time is, so it's refused before the
   scene is read. A length of 0:00 is well formed, but can't be met.
 - A caption's first frame is at its own second, and the rest stop short of the next caption's. If

@@ -10,6 +10,9 @@ collapses and hides when its lookout fish spots a predator.
 That saves `frame-00001.ppm` to `frame-00360.ppm` (480 MB) and `diary.txt` in tmp/film, **in place
 of any frames and diary that were there**. They play well at 12 frames a second.
 
+The old frames are removed before the new ones are saved, so **a run that fails loses them**, as on
+a full disk. **Two runs at once into one folder mix their frames**, so give each its own.
+
 | Option | Default | |
 |-|-|-|
 | `--frames N` | 360 | How many frames to make. `--frames 1` gives just the final picture. |

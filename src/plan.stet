@@ -103,7 +103,8 @@ pub fn Plan.distrust(edit self, weak: Spot) {
 pub fn Plan.mark_refilled(edit self, chamber: Size) { @refilled.add(chamber) }
 
 // Chooses a tunnel from the ground as it is now. It leads to the chamber that's being dug, or else
-// to the nearest unfinished one. Leaves `chamber` as none if there's none that can be reached.
+// to the unfinished one that's easiest to tunnel to. Leaves `chamber` as none if there's none that
+// can be reached.
 pub fn Plan.choose(edit self, tank: Tank) {
   proved require @start == tank.start
   claim @chambers == old @chambers and @start == old @start

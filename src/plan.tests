@@ -13,7 +13,7 @@ test "a tunnel goes around stones" {
   expect plan.entrance == Spot { x: 2, y: 1 } and plan.chamber == 0
 }
 
-test "the nearest chamber comes first" {
+test "the chamber that's easiest to tunnel to comes first" {
   plan = plan_for("~~~~~@ ====== m===== =====m", each(0..5))
   expect plan.chamber == 1
   expect plan.is_next(Spot { x: 5, y: 3 }) and not plan.is_next(Spot { x: 0, y: 2 })
