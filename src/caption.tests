@@ -1,9 +1,7 @@
 import ./diary { Event }
-import ./drawings { scene_of }
+import ./drawings { lagoon, scene_of }
 import ./frames { Frame }
 import ./scene
-
-const lagoon: [u8] = embed "../scenes/lagoon.txt"
 
 expect wrap("a bc def ghijk", 4) == ["a bc", "def", "ghijk"]
 
@@ -21,13 +19,13 @@ fn read_news(story: Story, width: Size) -> Text {
 }
 
 test "a busy second's news doesn't stop in the middle of a sentence" {
-  var story = Story.new(scene.parse(lagoon.utf8_lossy()), 43)
+  var story = Story.new(scene.parse(lagoon), 43)
   while story.time < 33 * 60 + 51 { story.tick() }
   expect read_news(story, 416).ends_with("PASSING GRAINS BEHIND IT.")
 }
 
 test "a caption has whole entries, ends with the latest, and has all if they fit" {
-  var story = Story.new(scene.parse(lagoon.utf8_lossy()), each(41..=50))
+  var story = Story.new(scene.parse(lagoon), each(41..=50))
   while story.ending is none {
     story.tick()
     told = story.entries

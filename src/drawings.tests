@@ -2,6 +2,8 @@
 import ./scene { Scene }
 import ./tank { Tank }
 
+pub const lagoon: Str = embed "../scenes/lagoon.txt"
+
 // A scene with a title, a name, all three materials, two chambers and a predator.
 pub const den = """
   title A shrimp's first home
@@ -36,7 +38,7 @@ pub const sandbank = """
   ============================
   """
 
-pub const shallows = "predator shark at 2:00 for 0:30 from left\n\n{sandbank}"
+pub const shark_bank = "predator shark at 2:00 for 0:30 from left\n\n{sandbank}"
 
 // The shrimp ends up digging into its own heap, and putting the grains back.
 pub const heap = """

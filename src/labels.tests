@@ -1,9 +1,7 @@
-import ./drawings { den, walled }
+import ./drawings { den, lagoon, walled }
 import ./film
 import ./scene
 import ./screen { Screen }
-
-const lagoon: [u8] = embed "../scenes/lagoon.txt"
 
 fn labels_for(drawn: Scene, size: Str, seed: Int = 1) -> Labels {
   display = Screen.read(size) else panic("a bad size")
@@ -41,7 +39,7 @@ test "a chamber's label has its number and any name" {
 }
 
 test "the lagoon's labels are beside their chambers, never overlap and never have to move" {
-  drawn = scene.parse(lagoon.utf8_lossy())
+  drawn = scene.parse(lagoon)
   var labels = labels_for(drawn, each("640x360", "1280x720", "1920x1080"))
   expect labels.texts() == ["1 Pantry", "2 Nursery", "3 Living room"]
   at_first = labels.plates()
@@ -62,7 +60,7 @@ test "the lagoon's labels are beside their chambers, never overlap and never hav
 }
 
 test "with other seeds, the lagoon's labels still never overlap" {
-  (drawn, seed) = (scene.parse(lagoon.utf8_lossy()), each(2..=5))
+  (drawn, seed) = (scene.parse(lagoon), each(2..=5))
   var labels = labels_for(drawn, each("640x360", "1280x720", "1920x1080"), seed)
   var story = Story.new(drawn, seed)
   while story.ending is none {
@@ -99,7 +97,7 @@ fn Labels.pointed_at(self, text: Str) -> Spot {
 }
 
 test "the lagoon's title points out the animals and the materials, and no labels overlap" {
-  drawn = scene.parse(lagoon.utf8_lossy())
+  drawn = scene.parse(lagoon)
   story = Story.new(drawn, 1)
   labels = labels_for(drawn, each("640x360", "1280x720", "1920x1080"), each(1..=5)).with_key(story)
   expect labels.texts()[3..] == ["sand", "mud", "stone", "shrimp", "lookout"]

@@ -2,7 +2,7 @@
 import server/scenarios {
   CommandResult, main_host, read_file, read_file_bytes, run_command, write_file,
 }
-import ./drawings { den, heap, sandbank, shallows, walled }
+import ./drawings { den, heap, lagoon, sandbank, shark_bank, walled }
 import ./frames { Frame, Look, alarm_red, label_cream, lookout_yellow, strip_blue }
 import ./grid { Spot }
 import ./lookout { Predator }
@@ -10,7 +10,6 @@ import ./picture { Camera }
 import ./story { Story }
 
 const pit = "~~~~~~~~\n@~~~~~~~\n=#######\nm#######\n"
-const lagoon: [u8] = embed "../scenes/lagoon.txt"
 
 fn with_tool(steps: fn()) {
   scenarios.run(main, autostart: false, files: [("pit", pit)], steps)
@@ -100,7 +99,7 @@ fn whole_disk() -> (List<Text>, Map<Text, List<u8>>) {
 }
 
 // Checks that a run is refused, and neither changes an earlier film's folder nor makes a new one.
-fn check_too_large(drawing: [u8], scale: Int, advice: Str) {
+fn check_too_large(drawing: Str, scale: Int, advice: Str) {
   write_file("scene", drawing)
   write_file("old/frame-00001.ppm", "an earlier frame")
   write_file("old/diary.txt", "an earlier diary")
@@ -153,7 +152,7 @@ test "a numbered file is only removed if a film could have saved it" {
 }
 
 // Checks when a scene's burrow is finished, and that its diary has these lines.
-fn check_diary(drawing: [u8], seed: Int, end: Str, lines: [Str]) {
+fn check_diary(drawing: Str, seed: Int, end: Str, lines: [Str]) {
   with_tool(() => {
     write_file("scene", drawing)
     expect run_command("scene out --frames 1 --scale 1 --seed {seed}")
@@ -176,12 +175,12 @@ test "a fall with any sand that was never tipped is told as sand" with scenarios
     "18:39  Sand falls into the burrow: 4 grains.",
   ])
   check_diary(lagoon, 4, "57:59", ["20:28  Sand falls into the burrow: 7 grains."])
-  check_diary(shallows, 10, "9:05", ["2:23  Sand falls into the burrow: 1 grain."])
+  check_diary(shark_bank, 10, "9:05", ["2:23  Sand falls into the burrow: 1 grain."])
 }
 
 test "a load that slides back in is told as spoil" with scenarios {
   check_diary(lagoon, 1, "51:49", ["36:28  Spoil slides back down the entrance: 3 grains."])
-  check_diary(shallows, 1, "8:59", ["2:51  Spoil slides back down the entrance: 3 grains."])
+  check_diary(shark_bank, 1, "8:59", ["2:51  Spoil slides back down the entrance: 3 grains."])
 }
 
 test "the way is only called blocked if the shrimp is shut in" with scenarios {
@@ -287,10 +286,10 @@ fn is_behind_animal(story: Story, spot: Spot) -> Bool {
 
 test "each saved frame shows the ground, counts and news of the time on its clock" with scenarios {
   with_tool(() => {
-    write_file("scene", shallows)
+    write_file("scene", shark_bank)
     expect run_command("scene out --frames 12 --scale 12").stdout.starts_with("8:59 ")
 
-    var story = Story.new(scene.parse(shallows), 1), clocks = List<Text>()
+    var story = Story.new(scene.parse(shark_bank), 1), clocks = List<Text>()
     for number in 1..=12 {
       frame = saved_frame(number, 12)
       caption = frame.caption(12)

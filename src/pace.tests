@@ -1,8 +1,6 @@
 import ./caption
-import ./drawings { scene_of }
+import ./drawings { lagoon, scene_of }
 import ./scene
-
-const lagoon: [u8] = embed "../scenes/lagoon.txt"
 
 // Equal seconds get equal shares, and the next caption's second gets none.
 expect spread([0, 1, 2, 3, 4], 1, 4, 6) == [1, 1, 2, 2, 3, 3]
@@ -30,7 +28,8 @@ test "the film's frames count toward the last of the captions that share a secon
   expect counts(captions, [0, 100, 200], 201) == [60, 101, 24, 24, 100]
 }
 
-// The ticket's words, followed one frame at a time.
+// A slow model. Each of the film's frames counts toward the last caption at or before its time, and
+// then any caption that's too brief to read gets more.
 fn slow_counts(captions: [Caption], film_times: [Int]) -> List<Int> {
   var counts = List.filled(captions.size, 0)
   for time in film_times {
@@ -48,7 +47,7 @@ fn slow_counts(captions: [Caption], film_times: [Int]) -> List<Int> {
 
 test "a story's shots have the slow model's lengths, go forward and skip every wait" {
   drawn = each(
-    scene.parse(lagoon.utf8_lossy()),
+    scene.parse(lagoon),
     scene.parse("predator shark at 23:00:00 for 0:05 from left\n~@~\n==="),
     scene_of("@~~ ### m#m"),
     scene_of("@"),
@@ -72,7 +71,7 @@ test "a story's shots have the slow model's lengths, go forward and skip every w
 }
 
 test "the lagoon's show has 1,637 frames on a screen 1,920 wide" {
-  drawn = scene.parse(lagoon.utf8_lossy())
+  drawn = scene.parse(lagoon)
   film.Rehearsal { totals, entries, .. } = film.rehearse(drawn, 1)
   captions = caption.for_show(drawn.title, entries, 1920)
   paced = shots(captions, totals, counts(captions, totals, 360))

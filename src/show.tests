@@ -1,8 +1,7 @@
-import ./drawings { den, scene_of }
+import ./drawings { den, lagoon, scene_of }
 import ./frames { Frame }
 import ./scene
 
-const lagoon: [u8] = embed "../scenes/lagoon.txt"
 const shrimp_red = 0xf2542d
 
 test "in a tank too small to get out of its way, labels and the ring are behind the shrimp" {
@@ -74,7 +73,6 @@ test "the longest length is 2:18:53" {
 
 test "the lagoon's show fits a slot of 3:00" {
   display = Screen { width: 1920, height: 1080 }
-  expect Show.new(scene.parse(lagoon.utf8_lossy()), 1, 360, display, Length { seconds: 180 })
-      .summary()
+  expect Show.new(scene.parse(lagoon), 1, 360, display, Length { seconds: 180 }).summary()
     == "2160 frames at scale 32, lasting 3:00."
 }

@@ -16,7 +16,7 @@ type Few = Int where 0 <= it <= 40
 // Each caption's need, less 1, and its spare frames. The list is short, since every total is tried.
 type Captions = List<(Few, Few)> where 1 <= it.size <= 16
 
-// The ticket's words for a shorter show, which know nothing of needs.
+// A slow model that knows nothing of needs. Each frame comes off the first of the longest captions.
 fn slow_shorten(counts: [Size], total: Size) -> List<Size> {
   var left = copy counts
   while left.sum() > total {
@@ -27,7 +27,7 @@ fn slow_shorten(counts: [Size], total: Size) -> List<Size> {
   left
 }
 
-test "every total is met as the ticket says, unless that would cut into a need" (
+test "a show is stretched evenly, or cut from its longest captions without cutting into a need" (
   captions: Captions,
 ) {
   needs: List<Size> = captions.map(((need, _)) => need + 1)
@@ -43,8 +43,8 @@ test "every total is met as the ticket says, unless that would cut into a need" 
         expect fitted[..done].sum() == counts[..done].sum() * total / old_total
       }
     } else {
-      worded = slow_shorten(counts, total)
-      if every i, need in needs { worded[i] >= need } { expect fitted == worded }
+      modeled = slow_shorten(counts, total)
+      if every i, need in needs { modeled[i] >= need } { expect fitted == modeled }
 
       // Even then, one that lost frames is within a frame of any that could have lost more.
       for cut, kept in fitted {

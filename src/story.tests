@@ -1,13 +1,9 @@
 import ./cell { Material }
-import ./drawings { heap, scene_of, shallows }
+import ./drawings { heap, lagoon, scene_of, shark_bank }
 import ./grid { Direction }
 import ./lookout { Predator }
 import ./scene
 import ./spoil
-
-const lagoon: [u8] = embed "../scenes/lagoon.txt"
-
-fn read_scene(bytes: [u8]) -> Scene { scene.parse(bytes.utf8_lossy()) }
 
 // Runs a scene to its end.
 fn tell(drawn: Scene, seed: Int) -> Story {
@@ -103,27 +99,27 @@ fn has_room(story: Story, spot: Spot) -> Bool {
 fn events(story: Story) -> List<Event> { story.entries.map(entry => entry.event) }
 
 test "the lagoon's burrow is finished, with the shrimp at home" {
-  story = watch(read_scene(lagoon), each(1..4))
+  story = watch(scene.parse(lagoon), each(1..4))
   expect story.ending == :finished
   expect story.plan.chambers[2].has(story.tank.shrimp)
   expect [0, 1, 2].all(chamber => events(story).has(:dug_chamber(chamber)))
 }
 
 test "every collapse is repaired" {
-  told = events(tell(read_scene(lagoon), each(1..4)))
+  told = events(tell(scene.parse(lagoon), each(1..4)))
   last_fall = told.find_last_where(event => event is :fell_in(_)) else panic("nothing fell in")
   expect told[..last_fall].any(event => event is :gave_way(_))
   expect told[last_fall..].any(event => event is :repaired(_))
 }
 
 test "no collapse drains a whole layer into the burrow" {
-  for event in events(tell(read_scene(lagoon), each(1..20))) {
+  for event in events(tell(scene.parse(lagoon), each(1..20))) {
     if event is :repaired(grains) { expect grains < 60 }
   }
 }
 
 test "in the lagoon the shrimp walks its tunnels, and seldom wriggles" {
-  var story = Story.new(read_scene(lagoon), each(1..10)), moves = List<Move>()
+  var story = Story.new(scene.parse(lagoon), each(1..10)), moves = List<Move>()
   while story.ending is none {
     story.tick()
     moves.push(story.move)
@@ -133,11 +129,11 @@ test "in the lagoon the shrimp walks its tunnels, and seldom wriggles" {
 }
 
 test "spoil sometimes slides back down the entrance" {
-  expect events(tell(read_scene(lagoon), each(1..4))).any(event => event is :slid_back(_))
+  expect events(tell(scene.parse(lagoon), each(1..4))).any(event => event is :slid_back(_))
 }
 
 test "the shrimp is inside by the time each of the lagoon's predators is overhead" {
-  passes = events(tell(read_scene(lagoon), each(1..10))).filter(event => event is :passed(_, _))
+  passes = events(tell(scene.parse(lagoon), each(1..10))).filter(event => event is :passed(_, _))
   expect passes == [:passed(:shark, true), :passed(:barracuda, true), :passed(:grouper, true)]
 }
 
@@ -206,9 +202,9 @@ fn hanging_grains(tank: Tank) -> List<Spot> {
 
 test "sand that the shrimp has cut free doesn't hang in the water" {
   (drawn, seed) = if each(true, false) {
-    (read_scene(lagoon), each(14, 46, 63, 141))
+    (scene.parse(lagoon), each(14, 46, 63, 141))
   } else {
-    (read_scene(shallows), each(36, 79, 161))
+    (scene.parse(shark_bank), each(36, 79, 161))
   }
 
   story = tell(drawn, seed)
@@ -252,13 +248,13 @@ test "the shrimp doesn't keep refilling a chamber from the slope above it" {
 }
 
 test "the shrimp doesn't keep to its route twice in one second" {
-  story = tell(read_scene(lagoon), 50)
+  story = tell(scene.parse(lagoon), 50)
   news = story.entries.filter(entry => entry.time == 20 * 60 + 26).map(entry => entry.event)
   expect news is [:all_clear, :replanned(:same), :fell_in(_)] and story.time == 52 * 60 + 1
 }
 
 test "a seed decides the story" {
-  drawn = read_scene(lagoon)
+  drawn = scene.parse(lagoon)
   expect tell(drawn, 1).entries == tell(drawn, 1).entries
   expect tell(drawn, 1).entries != tell(drawn, 2).entries
 }
@@ -279,7 +275,7 @@ test "the shrimp gives up if the sand keeps running back in" {
 }
 
 test "the shrimp gives up if it only digs in its own heap" {
-  expect watch(read_scene(heap), 1).ending == :worn_out
+  expect watch(scene.parse(heap), 1).ending == :worn_out
 }
 
 test "with no chambers, there's nothing to do" {
@@ -488,7 +484,7 @@ fn check_falls(drawn: Scene, seed: Int) {
 }
 
 test "the lagoon's falls are told as they happened" {
-  check_falls(read_scene(lagoon), each(1..=20))
+  check_falls(scene.parse(lagoon), each(1..=20))
 }
 
 test "falls in any ground are told as they happened" (
