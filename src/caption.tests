@@ -15,7 +15,7 @@ test "the caption counts what's carried, and has the latest news" {
 // The news as a visitor would read it. A picture under 800 pixels wide has letters of the least
 // size.
 fn read_news(story: Story, width: Size) -> Text {
-  Frame.from_ppm(strip(story, width).to_ppm(), 1).caption(0)[1..].join(" ").trim()
+  Frame.from_ppm(strip(story, width).to_ppm(), 1).read_strip().text()
 }
 
 test "a busy second's news doesn't stop in the middle of a sentence" {
@@ -70,8 +70,8 @@ test "a show's strips give every word of every entry, in order" (entries: List<E
   story = Story.new(scene_of("@"), 1)
   var shown = List<(Size, Text)>(), told = List<(Size, Text)>()
   for caption in for_show(none, entries, width)[1..] {
-    lines = Frame.from_ppm(strip_with(caption.lines, story, width).to_ppm(), 1).caption(0)[1..]
-    for word in lines.join(" ").words() { shown.push((caption.time, word)) }
+    reading = Frame.from_ppm(strip_with(caption.lines, story, width).to_ppm(), 1).read_strip()
+    for word in reading.text().words() { shown.push((caption.time, word)) }
   }
 
   for entry in entries {

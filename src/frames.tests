@@ -128,11 +128,24 @@ fn dots_of(letter: Char) -> List<Bool> {
   dots_at(Spot { x: 0, y: 0 }, spot => page.pixels[5 * spot.y + spot.x].r > 0.5)
 }
 
-// Reads the caption's three lines, which start below `rows` rows of cells.
-pub fn Frame.caption(self, rows: Size) -> List<Text> {
+// What's written under the picture: a line with the clock and the counts, and two of words.
+pub data Reading { status: Text, lines: List<Text> }
+
+// As in 2:40.
+pub fn Reading.clock(self) -> Text { @status.cut(' ').0 }
+
+pub fn Reading.seconds(self) -> Int {
+  (minutes, some(seconds)) = @clock().cut(':') else panic("it has no clock")
+  60 * (minutes.to_int() else panic("bad minutes")) + (seconds.to_int() else panic("bad seconds"))
+}
+
+pub fn Reading.text(self) -> Text { @lines.join(" ").trim() }
+
+// Reads the strip, which starts below `rows` rows of cells.
+pub fn Frame.read_strip(self, rows: Size = 0) -> Reading {
   alphabet = "ABCDEFGHIJKLMNOPQRSTUVWXYZ0123456789.,:!-' ".char_list()
   letters = Map.of(alphabet, letter => (dots_of(letter), letter))
-  List.filled_by(3, line => {
+  lines: List<Text> = List.filled_by(3, line => {
     var text = ""
     for column in 0..(@pixels.width - 8) / 6 {
       corner = Spot { x: 4 + 6 * column, y: rows * @scale + 4 + 10 * line }
@@ -141,6 +154,8 @@ pub fn Frame.caption(self, rows: Size) -> List<Text> {
 
     text.trim()
   })
+
+  Reading { status: lines[0], lines: lines[1..] }
 }
 
 // The top left corner of a label that has just these words, whole, in letters of the least size.

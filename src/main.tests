@@ -3,7 +3,7 @@ import server/scenarios {
   CommandResult, main_host, read_file, read_file_bytes, run_command, write_file,
 }
 import ./drawings { den, heap, lagoon, sandbank, shark_bank, walled }
-import ./frames { Frame, Look, alarm_red, label_cream, lookout_yellow, strip_blue }
+import ./frames { Frame, Look, Reading, alarm_red, label_cream, lookout_yellow, strip_blue }
 import ./grid { Spot }
 import ./lookout { Predator }
 import ./picture { Camera }
@@ -292,14 +292,15 @@ test "each saved frame shows the ground, counts and news of the time on its cloc
     var story = Story.new(scene.parse(shark_bank), 1), clocks = List<Text>()
     for number in 1..=12 {
       frame = saved_frame(number, 12)
-      caption = frame.caption(12)
-      clock = caption[0].cut(' ').0
+      reading = frame.read_strip(12)
+      clock = reading.clock()
       while diary.clock(story.time) != clock and story.ending is none { story.tick() }
       clocks.push(clock)
 
-      expect caption[0] == "{clock}    SAND 81  MUD 84  STONE 3  CARRYING {story.tank.load.size}"
+      expect reading.status
+        == "{clock}    SAND 81  MUD 84  STONE 3  CARRYING {story.tank.load.size}"
       if story.entries.last() is some(latest) {
-        expect caption[1..].join(" ").contains(latest.event.sentence().upper_ascii())
+        expect reading.text().contains(latest.event.sentence().upper_ascii())
       }
 
       in_view = story.tank.cells.spots().filter(spot => not is_behind_animal(story, spot))
@@ -378,13 +379,6 @@ test "an all-clear and a fall in one second share their entry for planning again
   })
 }
 
-// The first line of a caption starts with the clock, as in 2:40.
-fn seconds_on_clock(frame: Frame, rows: Size) -> Int {
-  (minutes, some(seconds)) =
-    frame.caption(rows)[0].cut(' ').0.cut(':') else panic("it has no clock")
-  60 * (minutes.to_int() else panic("bad minutes")) + (seconds.to_int() else panic("bad seconds"))
-}
-
 // A film of `three`, with the time of each frame.
 fn film_three() -> List<(Int, Frame)> {
   write_file("scene", three)
@@ -392,7 +386,7 @@ fn film_three() -> List<(Int, Frame)> {
     == CommandResult { stdout: "12:14 The burrow is finished.\n" }
   List.filled_by(60, index => {
     frame = saved_frame(index + 1, 6)
-    (seconds_on_clock(frame, 12), frame)
+    (frame.read_strip(12).seconds(), frame)
   })
 }
 
@@ -435,7 +429,7 @@ test "beside a rock, or with nothing to dig, a film has the lookout and its whol
       == CommandResult { stdout: "{end} The burrow is finished.\n" }
     for number in 1..=60 {
       frame = saved_frame(number, 10)
-      is_warned = 30 <= seconds_on_clock(frame, rows) <= 70
+      is_warned = 30 <= frame.read_strip(rows).seconds() <= 70
       expect (frame.has_alarm_mark(), frame.has_whole_alarm_mark()) == (is_warned, is_warned)
       expect not frame.pixels_of(lookout_yellow).is_empty()
     }
@@ -513,8 +507,7 @@ test "a show gives a long entry time for each of its captions" with scenarios {
       == CommandResult { stdout: "0:01 {ending}\n240 frames at scale 14, lasting 0:20.\n" }
 
     strips = List.filled_by(240, index => {
-      strip = saved_frame(index + 1, 14).part(0, 148, 800, 72).halved().caption(0)
-      strip[1..].filter(line => not line.is_empty()).join(" ")
+      saved_frame(index + 1, 14).part(0, 148, 800, 72).halved().read_strip().text()
     })
 
     told = ending.upper_ascii()
@@ -631,13 +624,13 @@ test "a mistake in the scene only comes before a length that can't be met" with 
 }
 
 // The den's show at 400x225 has its tank at scale 14, and its strip 189 pixels down.
-fn each_den_frame(options: Str, frames: Size, look: fn(Frame, List<Text>)) {
+fn each_den_frame(options: Str, frames: Size, look: fn(Frame, Reading)) {
   write_file("den", den)
   expect run_command("den out --screen 400x225 {options}").stdout.contains("\n{frames} frames")
   for number in 1..=frames {
     frame = saved_frame(number, 14)
     expect frame.size() == (400, 225)
-    look(frame.part(0, 0, 400, 189), frame.part(0, 189, 400, 36).caption(0))
+    look(frame.part(0, 0, 400, 189), frame.part(0, 189, 400, 36).read_strip())
   }
 }
 
@@ -645,10 +638,10 @@ fn each_den_frame(options: Str, frames: Size, look: fn(Frame, List<Text>)) {
 // each caption has, and how many it needs.
 fn read_den_captions(options: Str, frames: Size) -> (List<Int>, List<Int>) {
   var shown = List<(Text, Text)>(), counts = List<Int>()
-  each_den_frame(options, frames, (_, strip) => {
-    words = strip[1..].join(" ").trim()
+  each_den_frame(options, frames, (_, reading) => {
+    words = reading.text()
     if shown.last()?.1 != words {
-      shown.push((strip[0].cut(' ').0, words))
+      shown.push((reading.clock(), words))
       counts.push(0)
     }
 
@@ -701,15 +694,16 @@ test "a show's frame is the tank at the time on its clock, under its labels and 
   with_tool(() => {
     var story = Story.new(scene.parse(den), 1), camera = Camera.new(14, story.tank)
     var previous_stage: Frame? = none, rings = 0, loads = Set<Int>()
-    each_den_frame(options, frames, (stage, strip) => {
+    each_den_frame(options, frames, (stage, reading) => {
       // The story only goes forward, so it would end without meeting a clock that went back.
-      clock = strip[0].cut(' ').0
+      clock = reading.clock()
       while diary.clock(story.time) != clock and story.ending is none {
         camera.play_until(edit story, story.time + 1)
       }
 
       load = story.tank.load.size
-      expect strip[0] == "{diary.clock(story.time)}    SAND 14  MUD 123  STONE 3  CARRYING {load}"
+      expect reading.status
+        == "{diary.clock(story.time)}    SAND 14  MUD 123  STONE 3  CARRYING {load}"
       loads.add(load)
 
       // The water sways even while the clock stands still.
@@ -719,13 +713,14 @@ test "a show's frame is the tank at the time on its clock, under its labels and 
       var marked = List<(Spot, Spot)>()
       for text in ["1", "2 NURSERY", "SAND", "MUD", "STONE", "SHRIMP", "LOOKOUT"] {
         found = stage.find_label(text)
-        expect (found is not none) == (text[0].is_digit() or strip[1] == "A SHRIMP'S FIRST HOME")
+        expect (found is not none)
+          == (text[0].is_digit() or reading.lines[0] == "A SHRIMP'S FIRST HOME")
         if found is some(corner) {
           marked.push((corner.offset(-24, -24), corner.offset(6 * text.size + 27, 35)))
         }
       }
 
-      if named_pixel(strip[1..].join(" ").trim()) is some(center) {
+      if named_pixel(reading.text()) is some(center) {
         around = [
           center.offset(-16, 0),
           center.offset(15, 0),
