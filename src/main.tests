@@ -98,30 +98,36 @@ fn whole_disk() -> (List<Text>, Map<Text, List<u8>>) {
   found
 }
 
-// Checks that a run is refused, and neither changes an earlier film's folder nor makes a new one.
-fn check_too_large(drawing: Str, scale: Int, advice: Str) {
+// Returns a refused run's message. It has to print nothing else, and neither change an earlier
+// film's folder nor make a new one.
+fn refusal(drawing: Str, options: Str, exit_code: u8) -> Text {
   write_file("scene", drawing)
   write_file("old/frame-00001.ppm", "an earlier frame")
   write_file("old/diary.txt", "an earlier diary")
   before = whole_disk()
-  for folder in ["old", "new"] {
-    expect run_command("scene {folder} --frames 1 --scale {scale}") == CommandResult {
-      exit_code: 2,
-      stderr: "burrow: the tank would be over 8,192 pixels wide or high: {advice}\n",
-    }
-
+  results = ["old", "new"].map(folder => {
+    result = run_command("scene {folder} {options}")
     expect whole_disk() == before
-  }
+    result
+  })
+
+  message = results[0].stderr
+  expect results.all(result => result == CommandResult { exit_code, stderr: message })
+  message
 }
 
 test "a tank that's over 8,192 pixels wide or high is refused, and costs no film" with scenarios {
+  (drawing, scale, advice) = each(
+    (mudflat(1, 1, 8192), 1, "the drawing is too large for any scale"),
+    (mudflat(8193, 1, 1), 16, "the drawing is too large for any scale"),
+    (mudflat(8192, 1, 1), 2, "the largest scale that fits is 1"),
+    (mudflat(8, 5, 28), 249, "the largest scale that fits is 248"),
+    (copy lagoon, 158, "the largest scale that fits is 157"),
+    (mudflat(240, 45, 90), 256, "the largest scale that fits is 34"),
+  )
   with_tool(() => {
-    check_too_large(mudflat(1, 1, 8192), 1, "the drawing is too large for any scale")
-    check_too_large(mudflat(8193, 1, 1), 16, "the drawing is too large for any scale")
-    check_too_large(mudflat(8192, 1, 1), 2, "the largest scale that fits is 1")
-    check_too_large(mudflat(8, 5, 28), 249, "the largest scale that fits is 248")
-    check_too_large(lagoon, 158, "the largest scale that fits is 157")
-    check_too_large(mudflat(240, 45, 90), 256, "the largest scale that fits is 34")
+    expect refusal(drawing, "--frames 1 --scale {scale}", 2)
+      == "burrow: the tank would be over 8,192 pixels wide or high: {advice}\n"
   })
 }
 
@@ -151,56 +157,52 @@ test "a numbered file is only removed if a film could have saved it" {
   }
 }
 
-// Checks when a scene's burrow is finished, and that its diary has these lines.
-fn check_diary(drawing: Str, seed: Int, end: Str, lines: [Str]) {
+// Runs a scene whose burrow is finished at `end`, and returns its diary's lines that have `words`.
+fn diary_lines(drawing: Str, end: Str, words: Str, seed: Int = 1) -> List<Text> {
+  var written = ""
   with_tool(() => {
     write_file("scene", drawing)
     expect run_command("scene out --frames 1 --scale 1 --seed {seed}")
       == CommandResult { stdout: "{end} The burrow is finished.\n" }
     written = read_file("out/diary.txt") else panic("there's no diary")
-    for line in lines { expect written.contains(" {line}\n") }
   })
+
+  written.lines().filter(line => line.contains(words)).map(line => "{line.trim_start()}")
 }
 
 test "a grain that rolls into the burrow twice is counted once" with scenarios {
-  check_diary(lagoon, 1, "51:49", ["13:30  Sand falls into the burrow: 2 grains."])
-  check_diary(lagoon, 12, "1:03:30", ["16:18  Sand falls into the burrow: 2 grains."])
-  check_diary(lagoon, 7, "57:16", ["20:44  Sand falls into the burrow: 4 grains."])
+  expect diary_lines(lagoon, "51:49", "falls").has("13:30  Sand falls into the burrow: 2 grains.")
+  expect diary_lines(lagoon, "1:03:30", "falls", seed: 12)
+    .has("16:18  Sand falls into the burrow: 2 grains.")
+  expect diary_lines(lagoon, "57:16", "falls", seed: 7)
+    .has("20:44  Sand falls into the burrow: 4 grains.")
 }
 
 test "a fall with any sand that was never tipped is told as sand" with scenarios {
-  check_diary(lagoon, 12, "1:03:30", [
-    "3:09  Sand falls into the burrow: 1 grain.",
-    "15:19  Sand falls into the burrow: 3 grains.",
-    "18:39  Sand falls into the burrow: 4 grains.",
-  ])
-  check_diary(lagoon, 4, "57:59", ["20:28  Sand falls into the burrow: 7 grains."])
-  check_diary(shark_bank, 10, "9:05", ["2:23  Sand falls into the burrow: 1 grain."])
+  falls = diary_lines(lagoon, "1:03:30", "falls", seed: 12)
+  expect falls.has("3:09  Sand falls into the burrow: 1 grain.")
+  expect falls.has("15:19  Sand falls into the burrow: 3 grains.")
+  expect falls.has("18:39  Sand falls into the burrow: 4 grains.")
+  expect diary_lines(lagoon, "57:59", "falls", seed: 4)
+    .has("20:28  Sand falls into the burrow: 7 grains.")
+  expect diary_lines(shark_bank, "9:05", "falls", seed: 10)
+    .has("2:23  Sand falls into the burrow: 1 grain.")
 }
 
 test "a load that slides back in is told as spoil" with scenarios {
-  check_diary(lagoon, 1, "51:49", ["36:28  Spoil slides back down the entrance: 3 grains."])
-  check_diary(shark_bank, 1, "8:59", ["2:51  Spoil slides back down the entrance: 3 grains."])
+  expect diary_lines(lagoon, "51:49", "Spoil")
+    .has("36:28  Spoil slides back down the entrance: 3 grains.")
+  expect diary_lines(shark_bank, "8:59", "Spoil")
+    .has("2:51  Spoil slides back down the entrance: 3 grains.")
 }
 
 test "the way is only called blocked if the shrimp is shut in" with scenarios {
-  check_diary(lagoon, 1, "51:49", [
-    "1:03  The way is blocked, so the shrimp wriggles through, passing grains behind it.",
-  ])
+  expect diary_lines(lagoon, "51:49", "wriggles")
+    .has("1:03  The way is blocked, so the shrimp wriggles through, passing grains behind it.")
 
   // Here the shrimp could have gone around.
-  check_diary(lagoon, 720, "59:34", [
-    "19:52  The shrimp wriggles through the ground, passing grains behind it.",
-  ])
-}
-
-// Runs a scene whose burrow is finished at `end`, and returns its diary's lines that have `words`.
-fn diary_lines(drawing: Str, end: Str, words: Str) -> List<Text> {
-  write_file("scene", drawing)
-  expect run_command("scene out --frames 1 --scale 1")
-    == CommandResult { stdout: "{end} The burrow is finished.\n" }
-  written = read_file("out/diary.txt") else panic("there's no diary")
-  written.lines().filter(line => line.contains(words)).map(line => "{line.trim()}")
+  expect diary_lines(lagoon, "59:34", "wriggles", seed: 720)
+    .has("19:52  The shrimp wriggles through the ground, passing grains behind it.")
 }
 
 const mound = """
@@ -218,10 +220,8 @@ const mound = """
   """
 
 test "ground is broken once, even if the first hole becomes open water" with scenarios {
-  with_tool(() => {
-    expect diary_lines(mound, "1:22", "breaks ground")
-      == ["0:01  It breaks ground at column 14, row 6."]
-  })
+  expect diary_lines(mound, "1:22", "breaks ground")
+    == ["0:01  It breaks ground at column 14, row 6."]
 }
 
 test "a predator that comes during another's warning gets its own alarm" with scenarios {
@@ -229,13 +229,11 @@ test "a predator that comes during another's warning gets its own alarm" with sc
     predator grouper at 2:00 for 0:40 from left
     predator shark at 2:30 for 0:40 from right
     """
-  with_tool(() => {
-    expect diary_lines("{script}\n{sandbank}", "10:20", "lookout") == [
-      "1:40  Alarm! The lookout spots a grouper. The shrimp stays inside.",
-      "2:10  Alarm! The lookout spots a shark. The shrimp stays inside.",
-      "3:11  The lookout gives the all-clear.",
-    ]
-  })
+  expect diary_lines("{script}\n{sandbank}", "10:20", "lookout") == [
+    "1:40  Alarm! The lookout spots a grouper. The shrimp stays inside.",
+    "2:10  Alarm! The lookout spots a shark. The shrimp stays inside.",
+    "3:11  The lookout gives the all-clear.",
+  ]
 }
 
 test "alarms start at 0:01, and those of one second go in the script's order" with scenarios {
@@ -244,14 +242,12 @@ test "alarms start at 0:01, and those of one second go in the script's order" wi
     predator shark at 0:05 for 0:10 from right
     predator grouper at 0:51 for 0:10 from left
     """
-  with_tool(() => {
-    expect diary_lines("{script}\n{sandbank}", "9:46", "lookout") == [
-      "0:01  Alarm! The lookout spots a barracuda. The shrimp runs for cover.",
-      "0:01  Alarm! The lookout spots a shark. The shrimp runs for cover.",
-      "0:31  Alarm! The lookout spots a grouper. The shrimp stays inside.",
-      "1:02  The lookout gives the all-clear.",
-    ]
-  })
+  expect diary_lines("{script}\n{sandbank}", "9:46", "lookout") == [
+    "0:01  Alarm! The lookout spots a barracuda. The shrimp runs for cover.",
+    "0:01  Alarm! The lookout spots a shark. The shrimp runs for cover.",
+    "0:31  Alarm! The lookout spots a grouper. The shrimp stays inside.",
+    "1:02  The lookout gives the all-clear.",
+  ]
 }
 
 test "a shrimp that gives up doesn't blame the sand, which may be at rest" with scenarios {
@@ -357,26 +353,22 @@ const three = """
   """
 
 test "an alarm says where the shrimp was" with scenarios {
-  with_tool(() => {
-    expect diary_lines(three, "12:14", "Alarm!") == [
-      "0:01  Alarm! The lookout spots a shark. The shrimp runs for cover.",
-      "2:40  Alarm! The lookout spots a barracuda. The shrimp stays inside.",
-      "5:40  Alarm! The lookout spots a grouper. The shrimp stays inside.",
-    ]
-  })
+  expect diary_lines(three, "12:14", "Alarm!") == [
+    "0:01  Alarm! The lookout spots a shark. The shrimp runs for cover.",
+    "2:40  Alarm! The lookout spots a barracuda. The shrimp stays inside.",
+    "5:40  Alarm! The lookout spots a grouper. The shrimp stays inside.",
+  ]
 }
 
 test "an all-clear and a fall in one second share their entry for planning again" with scenarios {
-  with_tool(() => {
-    expect diary_lines(three, "12:14", " 6:21 ") == [
-      "6:21  The lookout gives the all-clear.",
-      "6:21  The shrimp plans again, and keeps to its route.",
-      "6:21  Sand falls into the burrow: 4 grains.",
-    ]
+  expect diary_lines(three, "12:14", " 6:21 ") == [
+    "6:21  The lookout gives the all-clear.",
+    "6:21  The shrimp plans again, and keeps to its route.",
+    "6:21  Sand falls into the burrow: 4 grains.",
+  ]
 
-    expect diary_lines(three, "12:14", "plans again").map(line => line.cut(' ').0)
-      == ["0:36", "0:45", "6:21"]
-  })
+  expect diary_lines(three, "12:14", "plans again").map(line => line.cut(' ').0)
+    == ["0:36", "0:45", "6:21"]
 }
 
 // A film of `three`, with the time of each frame.
@@ -518,36 +510,25 @@ test "a show gives a long entry time for each of its captions" with scenarios {
   })
 }
 
-// Checks that a run prints only its message, and neither changes a folder nor makes a new one.
-fn check_refused(drawing: Str, options: Str, exit_code: u8, message: Str) {
-  write_file("scene", drawing)
-  write_file("old/frame-00001.ppm", "an earlier frame")
-  write_file("old/diary.txt", "an earlier diary")
-  before = whole_disk()
-  for folder in ["old", "new"] {
-    result = run_command("scene {folder} {options}")
-    expect (result.exit_code, result.stdout) == (exit_code, "")
-    expect result.stderr.contains(message)
-    expect whole_disk() == before
-  }
-}
-
 test "a show that's refused costs no film" with scenarios {
   with_tool(() => {
-    check_refused(den, "--screen 400", 2, "must be like 1920x1080")
-    check_refused(den, "--screen 399x225", 2, "from 400x200 to 3840x2160")
-    check_refused(den, "--screen 400x225 --scale 16", 2, "--scale can't be given with --screen")
-    check_refused(den, "--screen 3840x200", 2, "on a 3840x200 screen at any scale")
-    check_refused(mudflat(401, 1, 1), "--screen 400x225", 2, "at any scale")
-    check_refused(den, "--screen 400x225 --frames 99999", 2, "frames, and 99,999 is the most")
+    expect refusal(den, "--screen 400", 2).contains("must be like 1920x1080")
+    expect refusal(den, "--screen 399x225", 2).contains("from 400x200 to 3840x2160")
+    expect refusal(den, "--screen 400x225 --scale 16", 2)
+      .contains("--scale can't be given with --screen")
+    expect refusal(den, "--screen 3840x200", 2).contains("on a 3840x200 screen at any scale")
+    expect refusal(mudflat(401, 1, 1), "--screen 400x225", 2).contains("at any scale")
+    expect refusal(den, "--screen 400x225 --frames 99999", 2)
+      .contains("frames, and 99,999 is the most")
   })
 }
 
 test "a bad title or name is a mistake, before any trouble with a show's size" with scenarios {
   options = each("--frames 1", "--screen 400x225 --frames 99999", "--screen 3840x200")
   with_tool(() => {
-    check_refused(den.replace("chamber 2", "chamber 3"), options, 1, "line 2: the drawing has no")
-    check_refused(den.replace("home", "home?"), options, 1, "line 1: a title has")
+    expect refusal(den.replace("chamber 2", "chamber 3"), options, 1)
+      .contains("line 2: the drawing has no")
+    expect refusal(den.replace("home", "home?"), options, 1).contains("line 1: a title has")
   })
 }
 
@@ -591,7 +572,7 @@ test "the limit on frames is on the show that's saved" with scenarios {
   set_time_limit(120s)
   with_tool(() => {
     nook = mudflat(16, 6, 1) + "=======mm=======\n================\n"
-    check_refused(nook, "--screen 400x200 --frames 99999", 2, "99,999 is the most")
+    expect refusal(nook, "--screen 400x200 --frames 99999", 2).contains("99,999 is the most")
     expect run_command("scene out --screen 400x200 --frames 99999 --length 0:00:45")
       == CommandResult {
         stdout: "0:21 The burrow is finished.\n540 frames at scale 18, lasting 0:45.\n",
@@ -601,25 +582,28 @@ test "the limit on frames is on the show that's saved" with scenarios {
 
 test "a length that's refused costs no film" with scenarios {
   with_tool(() => {
-    check_refused(den, "--length 1:00", 2, "--length can only be given with --screen")
+    expect refusal(den, "--length 1:00", 2).contains("--length can only be given with --screen")
     for malformed in ["90", "1:60", "1:5", "3m", "24:00:00"] {
-      check_refused(den, "--screen 400x225 --length {malformed}", 2, "must be like 3:00")
+      expect refusal(den, "--screen 400x225 --length {malformed}", 2).contains("must be like 3:00")
     }
 
-    check_refused(den, "--screen 400x225 --length 2:18:54", 2, "100,008 frames, and 99,999 is")
-    check_refused(den, "--screen 400x225 --length 23:59:59", 2, "1,036,788 frames")
-    check_refused(den, "--screen 400x225 --length 0:46", 2, "needs at least 0:47 for its captions")
-    check_refused(den, "--screen 400x225 --length 0:00", 2, "needs at least 0:47 for its captions")
+    expect refusal(den, "--screen 400x225 --length 2:18:54", 2)
+      .contains("100,008 frames, and 99,999 is")
+    expect refusal(den, "--screen 400x225 --length 23:59:59", 2).contains("1,036,788 frames")
+    expect refusal(den, "--screen 400x225 --length 0:46", 2)
+      .contains("needs at least 0:47 for its captions")
+    expect refusal(den, "--screen 400x225 --length 0:00", 2)
+      .contains("needs at least 0:47 for its captions")
   })
 }
 
 test "a mistake in the scene only comes before a length that can't be met" with scenarios {
   attic = den.replace("chamber 2 Nursery", "chamber 3 Attic")
   with_tool(() => {
-    check_refused(attic, "--screen 400x225 --length 2:18:54", 1, "line 2")
-    check_refused(attic, "--screen 400x225 --length 0:00", 1, "line 2")
-    check_refused(attic, "--screen 400x225 --length 90", 2, "must be like 3:00")
-    check_refused(attic, "--length 1:00", 2, "only be given with --screen")
+    expect refusal(attic, "--screen 400x225 --length 2:18:54", 1).contains("line 2")
+    expect refusal(attic, "--screen 400x225 --length 0:00", 1).contains("line 2")
+    expect refusal(attic, "--screen 400x225 --length 90", 2).contains("must be like 3:00")
+    expect refusal(attic, "--length 1:00", 2).contains("only be given with --screen")
   })
 }
 
