@@ -60,6 +60,40 @@ pub const heap = """
   s..............
   """
 
+pub const three_predators = """
+  predator shark at 0:15 for 0:20 from left
+  predator barracuda at 3:00 for 0:20 from right
+  predator grouper at 6:00 for 0:20 from left
+  {sandbank}
+  """
+
+// Water down to the shrimp's row, and mud below it.
+pub fn mudflat(width: Size, water: Size, mud: Size) -> Text {
+  shrimp_row = "~".repeat((width - 1) / 2) + "@" + "~".repeat(width / 2)
+  "{"~".repeat(width)}\n".repeat(water - 1) + "{shrimp_row}\n" + "{"=".repeat(width)}\n".repeat(mud)
+}
+
+const late_shark = "predator shark at 0:50 for 0:20 from left"
+
+pub const rock = """
+  {late_shark}
+  ~~~~~~~~~~~~~~~~~~~~~~~~~~~~
+  ~~~~~~~~~~~~~~~~###~~~~~~~~~
+  ~~~~~~~~~~~~~~~~###~~~~~~~~~
+  ~~~~~~~~~~~~~~~~###~~~~~~~~~
+  ~~~~~~~~~~~~~~~~###~~~~~~~~~
+  ~~~~~~~~~~~~~@~~###~~~~~~~~~
+  ============================
+  ============================
+  ===========mmmm=============
+  ============================
+  """
+
+// The shrimp starts in the top row, and the drawing is 28 columns wide.
+pub fn from_the_top(water: Size, ground: Str) -> Text {
+  "{late_shark}\n{mudflat(28, 1, 0)}{"{"~".repeat(28)}\n".repeat(water - 1)}{ground}"
+}
+
 // A row of 24 chambers that stones wall in, so that the diary's last entry is a long one.
 pub fn walled() -> Text {
   (water, stones) = ("~".repeat(49), "#".repeat(49))
