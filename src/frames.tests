@@ -106,6 +106,24 @@ pub fn Frame.has_whole_alarm_mark(self) -> Bool {
   @pixels_of(alarm_red).size == Frame.from_ppm(page.to_ppm(), @scale).pixels_of(alarm_red).size
 }
 
+const carried_mud = 0x9c6f4e
+
+// How many grains of mud are drawn in the shrimp's claws. Each has a dark rim, which parts it from
+// the others.
+pub fn Frame.count_carried_mud(self) -> Int {
+  var unseen = Set.of(@pixels_of(carried_mud)), patches = 0
+  while unseen.keys().first() is some(first) {
+    patches += 1
+    var pending: List<Spot> = [first]
+    while pending.pop() is some(spot) {
+      if not unseen.swap_remove(spot) { continue }
+      for near in 0..9 { pending.push(spot.offset(near % 3 - 1, near / 3 - 1)) }
+    }
+  }
+
+  patches
+}
+
 table back_color(predator: Predator) -> Int {
   :shark     => 0x4a6076
   :grouper   => 0x8c3f3a
@@ -137,6 +155,11 @@ pub fn Reading.clock(self) -> Text { @status.cut(' ').0 }
 pub fn Reading.seconds(self) -> Int {
   (minutes, some(seconds)) = @clock().cut(':') else panic("it has no clock")
   60 * (minutes.to_int() else panic("bad minutes")) + (seconds.to_int() else panic("bad seconds"))
+}
+
+// The last of the counts.
+pub fn Reading.carrying(self) -> Int {
+  @status.cut_text("CARRYING ").1?.to_int() else panic("it has no load")
 }
 
 pub fn Reading.text(self) -> Text { @lines.join(" ").trim() }

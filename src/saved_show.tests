@@ -2,7 +2,7 @@
 import server/scenarios { CommandResult, read_file, read_file_bytes, run_command, write_file }
 import ./canvas { Canvas }
 import ./diary
-import ./drawings { den, from_the_top, rock, walled }
+import ./drawings { den, from_the_top, mudflat, rock, walled }
 import ./frames { Frame, Reading, label_cream, lookout_yellow, strip_blue }
 import ./grid { Spot }
 import ./main { saved_frame, with_tool }
@@ -205,6 +205,31 @@ test "a show's frame is the tank at the time on its clock, under its labels and 
     })
 
     expect story.ending is not none and rings >= 24 and loads.size == 4
+  })
+}
+
+// The test above gets its picture from the camera too, so it can't tell what the camera leaves out.
+test "each frame draws as many grains in the shrimp's claws as its strip says" with scenarios {
+  set_time_limit(120s)
+  shaft = "{"=".repeat(13)}m{"=".repeat(14)}\n"
+  with_tool(() => {
+    write_file("load", mudflat(28, 6, 0) + shaft.repeat(3) + "=".repeat(28))
+    expect run_command("load out --screen 448x200 --frames 1") == CommandResult {
+      stdout: "0:21 The burrow is finished.\n276 frames at scale 16, lasting 0:23.\n",
+    }
+
+    for number in 1..=276 {
+      grains = match number {
+        105..=148 | 192..=194 => 1
+        149..=160 | 185..=191 => 2
+        161..=184 => 3
+        else => 0
+      }
+
+      frame = saved_frame(number, 16)
+      said = frame.part(0, 164, 448, 36).read_strip().carrying()
+      expect (number, frame.count_carried_mud(), said) == (number, grains, grains)
+    }
   })
 }
 
