@@ -1,6 +1,7 @@
 // These tests run the real main on a simulated machine, and look at its files and exit codes. So do
 // refusals.tests, saved_diary.tests, saved_film.tests and saved_show.tests, each for one subject.
 import server/scenarios { CommandResult, read_file, read_file_bytes, run_command, write_file }
+import ./drawings { den }
 import ./frames { Frame }
 
 const pit = "~~~~~~~~\n@~~~~~~~\n=#######\nm#######\n"
@@ -51,6 +52,16 @@ test "each failure has its exit code" with scenarios {
     expect run_command("pit out --scale 0").exit_code == 2
     expect run_command("pit").exit_code == 2
     expect run_command("pit uneven").exit_code == 3
+  })
+}
+
+test "a file that has the folder's name is left as it was" with scenarios {
+  with_tool(() => {
+    write_file("den", den)
+    write_file("taken", "hi\n")
+    result = run_command("den taken --frames 1")
+    expect (result.exit_code, result.stdout) == (3, "") and result.stderr.contains("folder")
+    expect read_file("taken") == "hi\n"
   })
 }
 

@@ -93,6 +93,13 @@ test "the limit on frames is on the show that's saved" with scenarios {
   })
 }
 
+test "a mistake's line counts comments and blank lines, with CR LF endings" with scenarios {
+  slip = "// A slip in the last row.\r\n\r\n~~~@~~~~\r\n========\r\n===mm==\r\n"
+  with_tool(() => {
+    expect refusal(slip, "", 1) == "burrow: line 5: this row isn't as wide as the first one\n"
+  })
+}
+
 test "a mistake in the scene comes before its size" with scenarios {
   with_tool(() => {
     write_file("scene", mudflat(8193, 1, 1) + "==")

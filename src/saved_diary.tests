@@ -35,6 +35,14 @@ test "ground is broken once, even if the first hole becomes open water" with sce
     == ["0:01  It breaks ground at column 14, row 6."]
 }
 
+test "a chamber whose sand drains away is called dug, and then cut off" with scenarios {
+  cave = "~~~~~~~~\n~~~~~~~~\n~~~~@~~~\n========\n========\n====s===\n====~===\n"
+  expect diary_lines(cave, "0:21", "Chamber 1") == [
+    "0:01  Chamber 1 is dug.",
+    "0:10  Chamber 1 is cut off, so the shrimp plans a tunnel of 1 cell.",
+  ]
+}
+
 test "the way is only called blocked if the shrimp is shut in" with scenarios {
   expect diary_lines(lagoon, "51:49", "wriggles")
     .has("1:03  The way is blocked, so the shrimp wriggles through, passing grains behind it.")
@@ -125,5 +133,16 @@ test "a shrimp that gives up doesn't blame the sand, which may be at rest" with 
     expect written.contains(
       "24:13  Repairs are done, with 1 grain carried back out.\n  28:58  {ending}\n"
     )
+  })
+}
+
+test "a load that there's no room for is still counted at the end" with scenarios {
+  with_tool(() => {
+    write_file("well", "@\n=\nm\nm\nm\n")
+    expect run_command("well out --frames 1") == CommandResult {
+      stdout: "0:06 The shrimp stops, since there's no room outside for more spoil.\n",
+    }
+
+    expect read_file("out/diary.txt")?.contains("\nmud          4           4\n") == true
   })
 }

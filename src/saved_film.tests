@@ -1,7 +1,7 @@
 // What a film's saved frames show.
 import server/scenarios { CommandResult, run_command, write_file }
 import ./diary
-import ./drawings { from_the_top, rock, shark_bank, three_predators }
+import ./drawings { from_the_top, mudflat, rock, shark_bank, three_predators }
 import ./frames { Frame, Look, alarm_red, lookout_yellow }
 import ./grid { Spot }
 import ./lookout { Predator }
@@ -142,6 +142,25 @@ test "beside a rock, or with nothing to dig, a film has the lookout and its whol
       is_warned = 30 <= frame.read_strip(rows).seconds() <= 70
       expect (frame.has_alarm_mark(), frame.has_whole_alarm_mark()) == (is_warned, is_warned)
       expect not frame.pixels_of(lookout_yellow).is_empty()
+    }
+  })
+}
+
+test "under four rows of water the lookout goes by the @, so its mark is above the picture"
+    with scenarios {
+  (water, mud) = ("{"~".repeat(28)}\n", "{"=".repeat(28)}\n")
+  low =
+    "predator shark at 0:30 for 0:10 from left\n{mudflat(28, 2, 0)}{water.repeat(2)}{mud.repeat(3)}"
+  with_tool(() => {
+    write_file("low", low)
+    expect run_command("low out --frames 12")
+      == CommandResult { stdout: "0:48 The burrow is finished.\n" }
+    saved = List.filled_by(12, index => saved_frame(index + 1, 16))
+    expect saved.any(frame => 10 <= frame.read_strip(7).seconds() <= 40)
+    for frame in saved {
+      fish = frame.pixels_of(lookout_yellow)
+      expect fish.all(pixel => pixel.y < 16) and not frame.has_alarm_mark()
+      if frame.read_strip(7).seconds() is 10..=40 { expect not fish.is_empty() }
     }
   })
 }

@@ -242,7 +242,7 @@ const slope = "{"~~~~~~~~~~~~~~~~~~~~~ ".repeat(7)}~~~~~~~~~~~~~~~~@~~~~ "
 
 test "the shrimp doesn't keep refilling a chamber from the slope above it" {
   story = watch(scene_of(slope), 1)
-  expect story.ending == :finished and story.time <= 10 * 60
+  expect story.ending == :finished and story.time == 7 * 60 + 7
   told = events(story)
   for index in 1..told.size { expect told[index] != told[index - 1] }
 }
