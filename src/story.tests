@@ -1,9 +1,7 @@
-import ./cell { Material }
 import ./drawings { heap, lagoon, scene_of, shark_bank }
-import ./grid { Direction }
 import ./lookout { Predator }
 import ./scene
-import ./spoil
+import ./watch { events, flood, hanging_grains, open_to_the_sea, watch }
 
 // Runs a scene to its end.
 fn tell(drawn: Scene, seed: Int) -> Story {
@@ -11,92 +9,6 @@ fn tell(drawn: Scene, seed: Int) -> Story {
   while story.ending is none { story.tick() }
   story
 }
-
-// Runs a scene, and checks the rules from outside the tank after every second.
-fn watch(drawn: Scene, seed: Int) -> Story {
-  var story = Story.new(drawn, seed), new_digs = List<Entry>(), hanging = hanging_grains(story.tank)
-  var vain_digs = 0  // Since the burrow last grew.
-  while story.ending is none {
-    before = story.tank
-    (chamber, entry_count) = (story.plan.chamber, story.entries.size)
-    story.tick()
-    after = story.tank
-    if story.plan.chamber != chamber { check_turn(story, chamber, story.entries[entry_count..]) }
-    if story.entries[entry_count..].any(entry => entry.event == :shut_in) {
-      expect not open_to_the_sea(before).has(before.shrimp)
-    }
-
-    if story.move is :dig(way) | :wriggle(way) {
-      spot = before.shrimp.toward(way)
-      vain_digs += 1
-      if before.zones.at(spot) == :undug {
-        vain_digs = 0
-        new_digs.push(Entry { time: story.time, event: :broke_ground(spot) })
-      }
-    }
-
-    expect (story.ending == :worn_out) == (vain_digs > drawn.cells.items.size)
-    expect after.cells.at(after.shrimp) == :water and after.shrimp.distance(before.shrimp) <= 1
-
-    // Packed sand hangs for a second at most, and none hangs once the sand is at rest.
-    hung_packed = hanging.filter(spot => before.cells.at(spot) == :packed_sand)
-    if after.cells != before.cells { hanging = hanging_grains(after) }
-    expect hung_packed.all(spot => not hanging.has(spot) or after.cells.at(spot) != :packed_sand)
-    if story.slides.is_empty() {
-      expect hanging == [] and not after.cells.spots().any(spot => after.can_slide(spot))
-    }
-
-    is_passing = drawn.visits.any(visit => 0 <= story.time - visit.arrives <= visit.stays)
-    if is_passing { expect after.is_warned }
-    if after.is_warned and before.is_hidden() { expect after.is_hidden() }
-  }
-
-  expect story.entries.filter(entry => entry.event is :broke_ground(_)) == new_digs.first_items(1)
-
-  last = story.tank
-  for material in Material.all {
-    expect drawn.cells.items.count(cell => cell.material == material)
-      == (last.cells.items + last.load).count(cell => cell.material == material)
-  }
-
-  if story.ending == :finished {
-    expect last.load.is_empty()
-    expect drawn.chambers.all(chamber => chamber.all(spot => last.is_open(spot)))
-    expect last.cells.spots().all(spot => last.zones.at(spot) != :dug or last.is_open(spot))
-    joined = open_to_the_sea(last)
-    expect joined.has(last.shrimp)
-      and drawn.chambers.all(chamber => joined.has_all(Set.of(chamber)))
-  }
-
-  if story.ending == :no_room {
-    expect not last.load.is_empty()
-    expect last.cells.spots().filter(spot => has_room(story, spot)) == []
-  }
-
-  story
-}
-
-// When the shrimp turns from one chamber to another, the diary has to tell of both. Once all are
-// dug, going back to one without a new tunnel is only a repair.
-fn check_turn(story: Story, earlier: Size?, news: [Entry]) {
-  if earlier is some(chamber) { expect events(story).has(:dug_chamber(chamber)) }
-  is_repair = earlier is none and story.plan.tunnel.is_empty()
-  if story.plan.chamber is some(chamber) and not is_repair {
-    earlier_entry = story.entries[..story.entries.size - news.size].last()
-    is_told_already = story.plan.tunnel.is_empty() and earlier_entry?.event == :planned(chamber, 0)
-    expect is_told_already
-      or news.any(entry => entry.event is :planned(next, _) and next == chamber)
-  }
-}
-
-// Whether a grain could be put here from an open cell, and would stay outside.
-fn has_room(story: Story, spot: Spot) -> Bool {
-  spoil.is_tip(story.tank, spot)
-    and not spoil.could_roll_in(story.tank, story.plan, spot)
-    and Direction.all.any(way => story.tank.is_open(spot.toward(way)))
-}
-
-fn events(story: Story) -> List<Event> { story.entries.map(entry => entry.event) }
 
 test "the lagoon's burrow is finished, with the shrimp at home" {
   story = watch(scene.parse(lagoon), each(1..4))
@@ -155,49 +67,6 @@ test "a shrimp that digs in from the open water isn't called blocked" {
 test "the story waits for the last predator" {
   story = tell(with_shark(scene_of("~~~~~~ @~~~~~ m====="), 86_399), 1)
   expect events(story).has(:passed(:shark, true)) and story.ending == :finished
-}
-
-// The open cells that water joins to the top of the tank.
-fn open_to_the_sea(tank: Tank) -> Set<Spot> {
-  tops = tank.cells.spots().filter(spot => spot.y == 0 and tank.is_open(spot))
-  flood(tops, spot => tank.is_open(spot))
-}
-
-fn flood(starts: [Spot], can_enter: fn(Spot) -> Bool) -> Set<Spot> {
-  var found = Set.of(starts), pending = copy starts
-  while pending.pop() is some(spot) {
-    for next in [spot.offset(0, 1), spot.offset(0, -1), spot.offset(1, 0), spot.offset(-1, 0)] {
-      if can_enter(next) and not found.has(next) {
-        found.add(next)
-        pending.push(next)
-      }
-    }
-  }
-
-  found
-}
-
-// The grains that touch no firm mud, stone, floor or side, even through others or at a corner.
-fn hanging_grains(tank: Tank) -> List<Spot> {
-  cells = tank.cells
-  grains = cells.spots().filter(spot => cells.at(spot) != :water)
-  var pending = grains.filter(spot => {
-    is_at_glass = spot.x == 0 or spot.x == cells.width - 1 or spot.y == cells.height - 1
-    is_at_glass or cells.at(spot) is :mud | :stone
-  })
-
-  var held = Set.of(pending)
-  while pending.pop() is some(spot) {
-    for corner in 0..9 {
-      next = spot.offset(corner % 3 - 1, corner / 3 - 1)
-      if cells.has(next) and cells.at(next) != :water and not held.has(next) {
-        held.add(next)
-        pending.push(next)
-      }
-    }
-  }
-
-  grains.filter(spot => not held.has(spot))
 }
 
 test "sand that the shrimp has cut free doesn't hang in the water" {
