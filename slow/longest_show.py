@@ -6,8 +6,11 @@ it has been counted.
 """
 import os
 import subprocess
-import time
+import sys
 from pathlib import Path
+
+sys.path.append(str(Path(__file__).resolve().parent.parent / "test"))
+from saved_frames import consume_show
 
 # So many visits make over 2,000 captions, and the film's pace makes a show that has to be cut.
 script = "".join(f"predator shark at {minute}:00 for 0:20 from left\n" for minute in range(1, 701))
@@ -16,20 +19,5 @@ command = [os.environ["PROGRAM"], "scene", "out", "--screen=400x200", "--frames=
 refused = subprocess.run(command, capture_output=True, text=True)
 assert refused.returncode == 2 and "99,999 is the most" in refused.stderr, refused
 
-count = 0
-with subprocess.Popen(command + ["--length=2:18:53"], stdout=subprocess.PIPE, text=True) as program:
-    while True:
-        has_ended = program.poll() is not None
-        path = Path(f"out/frame-{count + 1:05}.ppm")
-        if path.exists():
-            assert path.stat().st_size == len("P6\n400 200\n255\n") + 3 * 400 * 200
-            path.unlink()
-            count += 1
-        elif has_ended:
-            break
-        else:
-            time.sleep(0.01)
-    lines = program.stdout.read().splitlines()
-
-assert program.returncode == 0 and os.listdir("out") == ["diary.txt"]
-assert count == 99_996 and lines[1] == "99996 frames at scale 36, lasting 2:18:53.", (count, lines)
+lines, _ = consume_show(["--frames=99999", "--length=2:18:53"], 400, 200)
+assert lines[1] == "99996 frames at scale 36, lasting 2:18:53.", lines
