@@ -11,6 +11,7 @@ import ./ring { Ring }
 import ./scene { Scene }
 import ./screen { Stage }
 import ./story { Story }
+import ./palette
 
 pub type Labels {
   stage: Stage,
@@ -123,12 +124,12 @@ pub fn Labels.paint(self, edit canvas: Canvas) {
   for label in @layout.labels {
     Rect { left, top, right, bottom } = label.place.plate
     canvas.paste(
-      caption.blank((right - left) * zoom, (bottom - top) * zoom),
+      palette.blank((right - left) * zoom, (bottom - top) * zoom),
       left * zoom,
       top * zoom,
     )
     (x, y) = (left + layout.padding, (top + bottom - font.letter_height) / 2)
-    font.write(edit canvas, label.text, x * zoom, y * zoom, zoom, caption.calm)
+    font.write(edit canvas, label.text, x * zoom, y * zoom, zoom, palette.calm)
   }
 }
 
@@ -139,7 +140,7 @@ fn paint_line(edit canvas: Canvas, place: Place, zoom: F32) {
   // It runs through the middles of dots, or it would be blurred.
   pose = Pose { origin: vec2(zoom, zoom) / 2.0, across: vec2(zoom, 0.0), down: vec2(0.0, zoom) }
   (from, to) = (vec2(F32(end.x), F32(end.y)), vec2(F32(place.tip.x), F32(place.tip.y)))
-  for (radius, ink) in [(F32(1.2), caption.paper), (F32(0.6), caption.calm)] {
+  for (radius, ink) in [(F32(1.2), palette.paper), (F32(0.6), palette.calm)] {
     canvas.stroke(pose, from, to, radius, ink.opaque())
     canvas.dot(pose, to, radius + 0.7, ink.opaque())
   }

@@ -10,6 +10,7 @@ import ./plan { Plan }
 import ./story { Story }
 import ./tank { Tank }
 import ./terrain
+import ./strip
 
 // Pixels to a cell.
 pub type Scale = Int where 1 <= it <= 256, "must be from 1 to 256"
@@ -94,7 +95,7 @@ fn Camera.turn(edit self, direction: Direction) {
 pub fn Camera.shoot(edit self, story: Story) -> Canvas {
   var canvas = @scenery(story)
   @finish(edit canvas, story)
-  canvas.append(caption.strip(story, canvas.width))
+  canvas.append(strip.with_news(story, canvas.width))
   canvas
 }
 

@@ -4,6 +4,7 @@ import ./canvas { Canvas, Pose }
 import ./caption
 import ./grid { Spot }
 import ./screen { Stage }
+import ./palette
 
 // In pixels. The radius reaches the ring's outer edge.
 pub data Ring { center: Vec2, radius: F32, thickness: F32 }
@@ -23,6 +24,6 @@ pub fn Ring.around(spot: Spot, stage: Stage) -> Ring {
 // It's light with dark edges, so that it shows on any ground.
 pub fn Ring.paint(self, edit canvas: Canvas) {
   (pose, middle) = (Pose { origin: @center }, @radius - @thickness / 2.0)
-  canvas.circle(pose, middle, @thickness, caption.paper.opaque())
-  canvas.circle(pose, middle, @thickness / 2.0, caption.calm.opaque())
+  canvas.circle(pose, middle, @thickness, palette.paper.opaque())
+  canvas.circle(pose, middle, @thickness / 2.0, palette.calm.opaque())
 }

@@ -4,6 +4,7 @@ import ./caption
 import ./cell { Cell }
 import ./grid { Grid }
 import ./picture
+import ./strip
 
 type Width = Int where 400 <= it <= 3840
 type Height = Int where 200 <= it <= 2160
@@ -27,7 +28,7 @@ pub Screen is FromText {
 }
 
 // The height above the strip. It's negative if the strip is higher than the screen.
-fn Screen.room(self) -> Int { @height - caption.strip_height(@width) }
+fn Screen.room(self) -> Int { @height - strip.height_for(@width) }
 
 // The largest scale at which the tank fits above the strip, if there's one.
 pub fn Screen.scale_for(self, cells: Grid<Cell>) -> picture.Scale? {
@@ -61,7 +62,7 @@ pub fn Screen.stage(self, cells: Grid<Cell>, scale: picture.Scale) -> Stage {
     left: (@width - cells.width * scale) / 2,
     top: (@room() - cells.height * scale) / 2,
     scale,
-    zoom: (@room() / least_dots).clamp(1, caption.zoom_for(@width)),
+    zoom: (@room() / least_dots).clamp(1, strip.zoom_for(@width)),
   }
 }
 

@@ -13,6 +13,8 @@ import ./scene { Scene }
 import ./screen { Screen, Stage }
 import ./slot
 import ./story { Story }
+import ./palette
+import ./strip
 
 const frames_per_second = 12
 
@@ -106,7 +108,7 @@ pub fn Show.shoot<E>(self, save: fn(Int, Canvas) fails E) -> Story uses nothing 
       if index == 0 { labels = usual_labels.with_key(story) }
       labels.make_way(story, ring)
       var frame = @picture(edit camera, story, labels, ring)
-      frame.append(caption.strip_with(shot.caption.lines, story, @stage.width))
+      frame.append(strip.with_lines(shot.caption.lines, story, @stage.width))
       number += 1
       save(number, frame)
     }
@@ -117,7 +119,7 @@ pub fn Show.shoot<E>(self, save: fn(Int, Canvas) fails E) -> Story uses nothing 
 
 // All that's above the strip.
 fn Show.picture(self, edit camera: Camera, story: Story, labels: Labels, ring: Ring?) -> Canvas {
-  var frame = caption.blank(@stage.width, @stage.height), tank = camera.scenery(story)
+  var frame = palette.blank(@stage.width, @stage.height), tank = camera.scenery(story)
   frame.paste(tank, @stage.left, @stage.top)
   if ring is some(shown) { shown.paint(edit frame) }
   labels.paint(edit frame)
