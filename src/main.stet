@@ -10,7 +10,8 @@ import ./film
 import ./picture
 import ./scene { Scene }
 import ./screen { Screen }
-import ./show { Length, Show }
+import ./show { Show }
+import ./slot { Length }
 import ./tank { Tank }
 
 // Makes a cutaway time-lapse of a shrimp digging the burrow that's drawn in SCENE. It saves PPM

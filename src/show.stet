@@ -5,31 +5,15 @@ import ./diary
 import ./film
 import ./grid { Spot }
 import ./labels { Labels }
-import ./lookout { Seconds }
 import ./pace { Shot }
 import ./picture { Camera }
 import ./ring { Ring }
 import ./scene { Scene }
 import ./screen { Screen, Stage }
-import ./slot
+import ./slot { Length }
 import ./story { Story }
 import ./palette
 import ./strip
-
-const frames_per_second = 12
-
-// How long a show has to last. It's written like a predator's times.
-pub data Length { seconds: Seconds }
-
-pub Length is Shown {
-  fn text(self) -> Text { diary.clock(@seconds) }
-}
-
-pub Length is FromText {
-  misfit = "must be like 3:00 or 1:08:00, and under 24 hours"
-
-  fn read(text: Str) -> Length? { Length { seconds: try scene.read_time(text) } }
-}
 
 pub type Show { scene: Scene, seed: Int, stage: Stage, shots: List<Shot>, visited: Set<Spot> }
   // A show that's too long or too large can't be made, so it can't be saved.
@@ -56,34 +40,22 @@ pub fn Show.new(
   rehearsal = film.rehearse(scene, seed)
   captions = caption.for_show(scene.title, rehearsal.entries, screen.width)
   var counts = pace.counts(captions, rehearsal.totals, film_frames)
-  if length is some(wanted) { counts = fit_length(counts, pace.needs(captions), wanted) }
+  if length is some(wanted) {
+    counts = slot.fit_length(counts, pace.needs(captions), wanted) catch e {
+      fail Refusal.too_short(e.least_seconds)
+    }
+  }
+
   shots = pace.shots(captions, rehearsal.totals, counts)
   count = shots.sum(shot => shot.times.size)
   if film.FrameCount.of(count) is none { fail Refusal.too_long(count) }
   Show { scene, seed, stage: screen.stage(scene.cells, scale), shots, visited: rehearsal.visited }
 }
 
-fn fit_length(counts: [Size], needs: [Size], length: Length) -> List<Size> {
-  proved require slot.covers(counts, needs) and needs.sum() > 0
-
-  // A length is only too short if the captions couldn't all be read in it.
-  claim fails == (12 * length.seconds < needs.sum())
-  claim if succeeds {
-    result.sum() == 12 * length.seconds and slot.covers(result, needs)
-  }
-
-  total = frames_per_second * length.seconds
-  if total < needs.sum() {
-    fail Refusal.too_short(needs.sum().ceil_div(frames_per_second))
-  }
-
-  slot.fit(counts, needs, total)
-}
-
 fn Show.frame_count(self) -> Int { @shots.sum(shot => shot.times.size) }
 
 pub fn Show.summary(self) -> Text {
-  length = diary.clock(@frame_count().ceil_div(frames_per_second))
+  length = diary.clock(slot.seconds_for(@frame_count()))
   "{@frame_count()} frames at scale {@stage.scale}, lasting {length}."
 }
 

@@ -1,5 +1,6 @@
 import ./drawings { den, lagoon, scene_of }
 import ./frames { Frame }
+import ./lookout { Seconds }
 import ./scene
 
 const shrimp_red = 0xf2542d
@@ -46,9 +47,6 @@ test "a show's length is rounded up to a second" {
   expect Show.new(drawn, 1, 43_141, display).summary()
     == "43200 frames at scale 164, lasting 1:00:00."
 }
-
-expect Length.read(each("3:00", "03:00", "0:03:00")) == Length { seconds: 180 }
-expect Length.read(each("", "180", "-3:00", "3:00 ", "3:00.5")) is none
 
 fn den_show(film_frames: film.FrameCount, seconds: Seconds) -> Show {
   Show.new(scene.parse(den), 1, film_frames, Screen { width: 400, height: 225 }, Length { seconds })

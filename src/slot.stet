@@ -1,11 +1,48 @@
-// Fits the numbers of frames that a show's captions get to a fixed total.
+// How long a show lasts, and how its captions' frames are fitted to a --length.
+import ./diary
+import ./lookout { Seconds }
+import ./scene
+
+const frames_per_second = 12
+
+// How long a show has to last. It's written like a predator's times.
+pub data Length { seconds: Seconds }
+
+pub Length is Shown {
+  fn text(self) -> Text { diary.clock(@seconds) }
+}
+
+pub Length is FromText {
+  misfit = "must be like 3:00 or 1:08:00, and under 24 hours"
+
+  fn read(text: Str) -> Length? { Length { seconds: try scene.read_time(text) } }
+}
+
+// How long this many frames last, rounded up.
+pub fn seconds_for(frames: Size) -> Size { frames.ceil_div(frames_per_second) }
+
+pub data TooShort { least_seconds: Size }
 
 pub spec fn covers(counts: [Size], needs: [Size]) -> Bool {
   counts.size == needs.size and every i, need in needs { counts[i] >= need }
 }
 
-// `needs` has the least that each caption may be left with.
-pub fn fit(counts: [Size], needs: [Size], total: Size) -> List<Size> {
+// `counts` has the frames of each caption, and `needs` the least that each may be left with.
+pub fn fit_length(counts: [Size], needs: [Size], length: Length) -> List<Size> {
+  proved require covers(counts, needs) and needs.sum() > 0
+
+  // A length is only too short if the captions couldn't all be read in it.
+  claim fails == (12 * length.seconds < needs.sum())
+  claim if succeeds {
+    result.sum() == 12 * length.seconds and covers(result, needs)
+  }
+
+  total = frames_per_second * length.seconds
+  if total < needs.sum() { fail TooShort { least_seconds: seconds_for(needs.sum()) } }
+  fit(counts, needs, total)
+}
+
+fn fit(counts: [Size], needs: [Size], total: Size) -> List<Size> {
   proved require covers(counts, needs) and 0 < needs.sum() <= total
 
   // The total is met exactly, and no caption is too brief to read.

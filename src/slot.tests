@@ -1,3 +1,6 @@
+expect Length.read(each("3:00", "03:00", "0:03:00")) == Length { seconds: 180 }
+expect Length.read(each("", "180", "-3:00", "3:00 ", "3:00.5")) is none
+
 // The captions end at 3, 4 and 7, and then at 30 / 7, 40 / 7 and 70 / 7.
 expect fit([3, 1, 3], [1, 1, 1], 10) == [4, 1, 5]
 expect fit([3, 1, 3], [1, 1, 1], 7) == [3, 1, 3]
