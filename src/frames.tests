@@ -196,3 +196,6 @@ pub fn Frame.find_label(self, text: Str) -> Spot? {
     .map(lit => lit.offset(-dots[0].x, -dots[0].y))
     .first_where(corner => dots.all(dot => @has_color(corner.offset(dot.x, dot.y), wanted.at(dot))))
 }
+
+// How much has been painted on a black canvas.
+pub fn brightness(canvas: Canvas) -> F32 { canvas.pixels.sum(pixel => pixel.r) }

@@ -6,6 +6,7 @@ import ./cell { Material }
 import ./font
 import ./grid { Direction, Spot }
 import ./layout { Layout, Place, Rect, Tally }
+import ./perch { Perch }
 import ./picture
 import ./ring { Ring }
 import ./scene { Scene }
@@ -63,8 +64,7 @@ pub fn Labels.with_key(self, story: Story) -> Labels {
 
   // In shallow water or a narrow tank, the lookout may be beyond the glass.
   size = vec2(F32(story.tank.cells.width), F32(story.tank.cells.height))
-  lookout = picture.lookout_pose(story, 0.0).origin
-  (low, high) = (lookout - vec2(1.2, 0.5), lookout + vec2(1.2, 0.5))
+  (low, high) = Perch.of(story).body()
   seen = tank_rect(@stage, low.max(Vec2.zero()).min(size), high.max(Vec2.zero()).min(size))
   placed.add("lookout", [seen], actors, @landmarks)
   Labels { ..self, layout: placed }
@@ -84,12 +84,8 @@ fn sample_of(material: Material, story: Story, stage: Stage, placed: Layout) -> 
 }
 
 fn animal_rects(stage: Stage, story: Story) -> List<Rect> {
-  lookout = picture.lookout_pose(story, 0.0).origin
-  above: F32 = if story.tank.is_warned { 2.7 } else { 1.1 }
-  [
-    shrimp_rect(stage, story.tank.shrimp),
-    tank_rect(stage, lookout - vec2(1.9, above), lookout + vec2(1.9, 0.8)),
-  ]
+  (low, high) = Perch.of(story).reach()
+  [shrimp_rect(stage, story.tank.shrimp), tank_rect(stage, low, high)]
 }
 
 fn shrimp_rect(stage: Stage, spot: Spot) -> Rect {

@@ -6,7 +6,7 @@ import ./caption
 import ./cell { Cell }
 import ./grid { Direction, Grid, Spot }
 import ./lookout { Visit }
-import ./plan { Plan }
+import ./perch { Perch }
 import ./story { Story }
 import ./tank { Tank }
 import ./terrain
@@ -32,9 +32,6 @@ pub fn largest_scale(cells: Grid<Cell>) -> Int {
 const silt = color(0xf4e3b8)
 const dust_seconds = 10
 
-// With this many rows of water above the entrance, the lookout and its mark are always in view.
-const deep_water = 5
-
 // How far the shrimp is drawn from the middle of its cell, in cells.
 pub const shrimp_reach: F32 = 1.8
 
@@ -53,7 +50,7 @@ pub type Camera {
 pub fn Camera.new(scale: Scale, tank: Tank) -> Camera {
   proved require fits(tank.cells, scale)
 
-  tops = List.filled_by(tank.cells.width, x => Spot { x, y: surface(tank, x) })
+  tops = List.filled_by(tank.cells.width, x => Spot { x, y: tank.surface(x) })
   Camera { scale, weed_roots: tops.filter(spot => tank.cells.get(spot) == :stone) }
 }
 
@@ -99,7 +96,7 @@ pub fn Camera.shoot(edit self, story: Story) -> Canvas {
   canvas
 }
 
-// The tank, without what `finish` paints.
+// All that's behind the shrimp.
 pub fn Camera.scenery(self, story: Story) -> Canvas {
   cells = story.tank.cells
   var canvas = Canvas(cells.width * @scale, cells.height * @scale, F32(@scale))
@@ -116,18 +113,16 @@ pub fn Camera.scenery(self, story: Story) -> Canvas {
     animals.predator(edit canvas, predator_pose(story, visit), visit.predator, beat)
   }
 
-  paint_lookout(edit canvas, story, beat)
-  if not is_deep(story.plan) { paint_mark(edit canvas, story) }
+  Perch.of(story).paint(edit canvas, :behind_shrimp, beat)
   canvas
 }
 
-// Paints the shrimp in front of all but a mark that has to be whole, and moves on to the next
-// frame.
+// Paints the shrimp and all that's in front of it, and moves on to the next frame.
 pub fn Camera.finish(edit self, edit canvas: Canvas, story: Story) {
   belly = @heading.perpendicular() * if @is_facing_left { -1.0 } else { 1.0 }
   pose = Pose { origin: middle(story.tank.shrimp), across: @heading * 1.15, down: belly * 1.15 }
   animals.shrimp(edit canvas, pose, story.tank.load, @beat())
-  if is_deep(story.plan) { paint_mark(edit canvas, story) }
+  Perch.of(story).paint(edit canvas, :over_shrimp, @beat())
 
   @frames += 1
   @trail.clear()
@@ -155,17 +150,9 @@ fn Camera.paint_motion(self, edit canvas: Canvas) {
   }
 }
 
-fn is_deep(plan: Plan) -> Bool { (plan.entrance?.y else plan.seabed) >= deep_water }
-
-// The cell that the lookout and the predators go by.
-fn landmark(plan: Plan) -> Spot {
-  if plan.entrance is some(entrance) { return entrance }
-  if is_deep(plan) { Spot { x: plan.start.x, y: plan.seabed - 1 } } else { plan.start }
-}
-
 // A predator crosses the upper water from edge to edge. In shallow water it's drawn smaller.
 fn predator_pose(story: Story, visit: Visit) -> Pose {
-  water = F32(landmark(story.plan).y + 1)
+  water = F32(perch.landmark(story.plan).y + 1)
   size = min(water / 12.0, 1.5)
   progress = F32(story.time - visit.arrives) / F32(visit.stays)
   way: F32 = if visit.is_from_left { 1.0 } else { -1.0 }
@@ -173,43 +160,6 @@ fn predator_pose(story: Story, visit: Visit) -> Pose {
   x = half_width + way * (2.0 * progress - 1.0) * (half_width + size * animals.predator_reach)
   y = water * (0.28 + 0.08 * sin(progress * 3.14))
   Pose { origin: vec2(x, y), across: vec2(way * size, 0.0), down: vec2(0.0, size) }
-}
-
-// The lookout isn't in the grid. It hovers over the entrance, and ducks while it gives its warning.
-pub fn lookout_pose(story: Story, beat: F32) -> Pose {
-  Spot { x, y } = landmark(story.plan)
-
-  // It takes up three columns. They're on the entrance's right, unless only the left has room.
-  is_on_left = x >= story.tank.cells.width - 3 and x >= 3
-  side = if is_on_left { -1 } else { 1 }
-  ground = min(y, min(surface(story.tank, x + 2 * side), surface(story.tank, x + 3 * side)))
-
-  // It needs three rows, or four with its mark, so it stays in front of any ground that's higher.
-  rows = if story.tank.is_warned { 4 } else { 3 }
-  floor = if is_deep(story.plan) { max(ground, rows) } else { ground }
-  height = if story.tank.is_warned { 0.5 } else { 1.3 + 0.15 * sin(0.2 * beat) }
-  origin = vec2(F32(x) + if is_on_left { -0.9 } else { 1.9 }, F32(floor) - height)
-  Pose { origin, across: vec2(-0.98 * F32(side), -0.2), down: vec2(-0.2 * F32(side), 0.98) }
-}
-
-fn paint_lookout(edit canvas: Canvas, story: Story, beat: F32) {
-  animals.goby(edit canvas, lookout_pose(story, beat), story.tank.is_warned, beat)
-}
-
-// The alarm mark is over the lookout's head. It doesn't bob during a warning, so any beat will do.
-fn paint_mark(edit canvas: Canvas, story: Story) {
-  if not story.tank.is_warned { return }
-  pose = lookout_pose(story, 0.0)
-  animals.alarm(edit canvas, Pose { origin: pose.origin + vec2(0.9 * pose.across.x.sign(), -1.9) })
-}
-
-// The row of a column's highest grain. Past the glass, it's the tank's floor.
-fn surface(tank: Tank, x: Int) -> Int {
-  for y in 0..tank.cells.height {
-    if tank.cells.get(Spot { x, y }) is some(cell) and cell != :water { return y }
-  }
-
-  tank.cells.height
 }
 
 pub fn middle(spot: Spot) -> Vec2 { vec2(F32(spot.x) + 0.5, F32(spot.y) + 0.5) }

@@ -1,7 +1,7 @@
 import random
 import shading { Rgb }
 import ./drawings { scene_of }
-import ./frames { Frame }
+import ./frames { Frame, brightness }
 import ./lookout { Predator }
 import ./scene { Scene }
 
@@ -58,52 +58,6 @@ test "the alarm mark comes and goes in the same second as the warning" {
   }
 }
 
-// The lookout alone, on black. The seabed is stone, and a boulder may lie on it at `boulder`.
-fn lookout_at(width: Size, entrance: Int, boulder: Int, is_alarmed: Bool) -> Canvas {
-  symbols =
-    List.filled_by(width, x => if x == entrance { "@" } else if x == boulder { "#" } else { "~" })
-  var drawn = scene_of("{"~".repeat(width)} ".repeat(5) + "{symbols.join("")} {"#".repeat(width)}")
-  if is_alarmed {
-    drawn.visits.push(Visit { predator: :shark, arrives: 10, stays: 10, is_from_left: true })
-  }
-
-  var story = Story.new(drawn, 1), canvas = Canvas(4 * width, 4 * 7, 4.0)
-  story.tick()
-  paint_lookout(edit canvas, story, 0.0)
-  paint_mark(edit canvas, story)
-  canvas
-}
-
-fn brightness(canvas: Canvas) -> F32 { canvas.pixels.sum(pixel => pixel.r) }
-
-test "in a tank of six columns or more, the glass cuts off none of the lookout or its mark" {
-  (width, is_alarmed) = (each(6..=9), each(false, true))
-  whole = brightness(lookout_at(20, 10, -1, is_alarmed))
-  expect whole > 10.0
-  for entrance in 0..width {
-    expect (brightness(lookout_at(width, entrance, -1, is_alarmed)) - whole).abs() < 0.01
-  }
-}
-
-test "the lookout is mirrored in the last three columns, unless they're among the first three" {
-  (width, is_alarmed) = (each(1..=8), each(false, true))
-  for entrance in 0..width {
-    is_mirrored = [1, 2, 3].has(width - entrance) and not [0, 1, 2].has(entrance)
-    for boulder in 0..width {
-      shown = lookout_at(width, entrance, boulder, is_alarmed)
-
-      // The same ground, or its mirror image, in the middle of a wide tank.
-      offset = if is_mirrored { entrance - boulder } else { boulder - entrance }
-      usual = lookout_at(20, 10, 10 + offset, is_alarmed)
-      for index, pixel in shown.pixels {
-        (x, y) = (index % shown.width - 4 * entrance, index / shown.width)
-        expected = usual.pixels[y * usual.width + 40 + if is_mirrored { 3 - x } else { x }]
-        expect (pixel.r - expected.r).abs() < 0.001 and (pixel.b - expected.b).abs() < 0.001
-      }
-    }
-  }
-}
-
 // Five to eight rows of water over mud, with rocks of any height. The shrimp starts at any depth,
 // above a chamber or with nothing to dig, and is warned twice.
 fn rocky_scene(seed: Int) -> Scene {
@@ -139,7 +93,7 @@ test "in deep water, the lookout is never cut off, and its mark is whole through
 
     // Alone on black, the lookout leaves the top row of pixels untouched.
     var canvas = Canvas(frame.size().0, frame.size().1, 10.0)
-    paint_lookout(edit canvas, story, camera.beat())
+    Perch.of(story).paint(edit canvas, :behind_shrimp, camera.beat())
     expect brightness(canvas) > 100.0
     expect canvas.pixels[..canvas.width].all(pixel => pixel.r == 0.0)
     camera.play_until(edit story, story.time + 1)
@@ -154,7 +108,7 @@ fn idle_poses(water: Size, shrimp_row: Size) -> List<(Pose, Pose)> {
   drawn.visits.push(shark)
   var story = Story.new(drawn, 1), poses = List<(Pose, Pose)>()
   for _ in 0..40 {
-    poses.push((lookout_pose(story, 0.0), predator_pose(story, shark)))
+    poses.push((Perch.of(story).pose(), predator_pose(story, shark)))
     story.tick()
   }
 

@@ -96,7 +96,8 @@ fn Show.picture(self, edit camera: Camera, story: Story, labels: Labels, ring: R
   if ring is some(shown) { shown.paint(edit frame) }
   labels.paint(edit frame)
 
-  // The shrimp goes on last, so that no label hides it, and on the tank, whose glass cuts it off.
+  // The shrimp goes on after the labels, so that none hides it, and so does an alarm mark in deep
+  // water. They're painted on the tank, whose glass cuts them off.
   frame.copy_into(edit tank, @stage.left, @stage.top)
   camera.finish(edit tank, story)
   frame.paste(tank, @stage.left, @stage.top)

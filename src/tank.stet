@@ -279,6 +279,15 @@ pub fn Tank.depth(self, spot: Spot, limit: Size) -> Size {
   limit
 }
 
+// The row of a column's highest grain. Past the glass, it's the tank's floor.
+pub fn Tank.surface(self, x: Int) -> Int {
+  for y in 0..@cells.height {
+    if @cells.get(Spot { x, y }) is some(cell) and cell != :water { return y }
+  }
+
+  @cells.height
+}
+
 // Whether a grain lies in a cell that the shrimp had dug.
 pub fn Tank.is_debris(self, spot: Spot) -> Bool { @zones.get(spot) == :dug and not @is_open(spot) }
 
