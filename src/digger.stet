@@ -118,11 +118,7 @@ fn Digger.set_out(edit self, tank: Tank, plan: Plan) {
     @follow(tank, :dig, spots)
   } else if not tank.load.is_empty() {
     if not is_unloading { @choose_tip_column(plan) }
-
-    // It only risks filling a chamber yet again if there's no other room.
-    found = @route_to_tip(tank, plan, avoided: spoil.catchment(tank, plan))
-      else @route_to_tip(tank, plan, avoided: Set())
-    @follow(tank, :haul, found else [])
+    @follow(tank, :haul, @route_to_unload(tank, plan) else [])
   } else {
     @follow(tank, :go_home, route_home(tank, plan) else [])
   }
@@ -193,38 +189,37 @@ fn work_cost(tank: Tank, plan: Plan, needs_repair: Bool, spot: Spot) -> Size? {
   if is_work(tank, plan, spot) and tank.is_debris(spot) == needs_repair { 0 } else { none }
 }
 
-// The route's last spot is where the grain goes. Low spots are better, to keep the heaps from
-// growing up into the predators' path.
-fn Digger.route_to_tip(self, tank: Tank, plan: Plan, avoided: Set<Spot>) -> List<Spot>? {
-  claim if result is some(spots) {
-    is_passable(tank, spots)
-      and spots.last() is some(goal)
-      and tank.is_open(goal)
-      and tank.is_outside(goal)
+// The route's last spot is where the grain goes.
+fn Digger.route_to_unload(self, tank: Tank, plan: Plan) -> List<Spot>? {
+  claim if result is some(spots) { leads_to_open_water(tank, spots) }
+
+  for care in spoil.cares_to_try(tank, plan, @is_hasty) {
+    if @route_to_tip(tank, plan, care) is some(spots) { return spots }
   }
+
+  none
+}
+
+// Low spots are better, to keep the heaps from growing up into the predators' path.
+fn Digger.route_to_tip(self, tank: Tank, plan: Plan, care: spoil.Care) -> List<Spot>? {
+  claim if result is some(spots) { leads_to_open_water(tank, spots) }
 
   found = route.cheapest(
     tank.cells,
     tank.shrimp,
     (_, to) => step_cost(tank, plan, to),
     spot => {
-      if spot == tank.shrimp or not @would_tip(tank, plan, avoided, spot) { return none }
+      if spot == tank.shrimp or not care.allows(tank, plan, spot) { return none }
       height = max((plan.entrance else plan.start).y - spot.y, 0)
       6 * (spot.x - @tip_column).abs() + 5 * height
     },
   )
 
-  if found is not none or not @would_tip(tank, plan, avoided, tank.shrimp) { return found }
+  if found is not none or not care.allows(tank, plan, tank.shrimp) { return found }
 
   // It's standing in the last place that's left, so it steps aside.
   way = try Direction.all.first_where(way => tank.is_open(tank.shrimp.toward(way)))
   [tank.shrimp.toward(way), tank.shrimp]
-}
-
-fn Digger.would_tip(self, tank: Tank, plan: Plan, avoided: Set<Spot>, spot: Spot) -> Bool {
-  spoil.is_tip(tank, spot)
-    and not avoided.has(spot)
-    and (@is_hasty or not spoil.could_roll_in(tank, plan, spot))
 }
 
 // If there's no burrow yet, or its entrance is blocked, this digs in.

@@ -1,7 +1,30 @@
-// Decides where a load may be tipped.
+// Decides where a load may be tipped. Two rules ask where a grain could end up, and they give
+// different answers:
+// - `could_roll_into_burrow` is the everyday one. It follows a grain over the slopes as they stand,
+//   so it leaves room on the far side of each heap. A hasty shrimp skips it.
+// - `slump_zone` only guards a dug chamber that the shrimp has had to turn back to. Digging it out
+//   again takes away the foot of the slope above it, so this rule trusts no loose slope to stand.
+//   That may leave no room at all, and then the rule is dropped.
 import ./grid { Spot }
 import ./plan { Plan }
 import ./tank { Tank }
+
+// What the two rules ask of one load.
+pub type Care { may_roll_in: Bool, slump_zone: Set<Spot> }
+
+// The shrimp takes the first of these that leaves it any room.
+pub fn cares_to_try(tank: Tank, plan: Plan, is_hasty: Bool) -> [Care; 2] {
+  [
+    Care { may_roll_in: is_hasty, slump_zone: slump_zone(tank, plan) },
+    Care { may_roll_in: is_hasty, slump_zone: Set() },
+  ]
+}
+
+pub fn Care.allows(self, tank: Tank, plan: Plan, spot: Spot) -> Bool {
+  is_tip(tank, spot)
+    and not @slump_zone.has(spot)
+    and (@may_roll_in or not could_roll_into_burrow(tank, plan, spot))
+}
 
 // An open spot on the seabed or on a heap. The top row is kept clear, so that no heap can wall the
 // shrimp off from the rest of the tank.
@@ -14,7 +37,7 @@ pub fn is_tip(tank: Tank, spot: Spot) -> Bool {
 
 // Whether a grain that's put here might roll into the burrow, whichever way it goes. Cells that the
 // shrimp has still to clear count as open, or it would pile its spoil on a blocked entrance.
-pub fn could_roll_in(tank: Tank, plan: Plan, tip: Spot) -> Bool {
+pub fn could_roll_into_burrow(tank: Tank, plan: Plan, tip: Spot) -> Bool {
   var row: List<Spot> = [tip]
   spec var y = tip.y
   while not row.is_empty() {
@@ -37,25 +60,25 @@ pub fn could_roll_in(tank: Tank, plan: Plan, tip: Spot) -> Bool {
 }
 
 fn could_slide(tank: Tank, plan: Plan, from: Spot, dx: Int) -> Bool {
-  if will_be_open(tank, plan, from.toward(:down)) { return dx == 0 }
-  will_be_open(tank, plan, from.offset(dx, 0)) and will_be_open(tank, plan, from.offset(dx, 1))
+  if is_open_once_dug(tank, plan, from.toward(:down)) { return dx == 0 }
+  is_open_once_dug(tank, plan, from.offset(dx, 0))
+    and is_open_once_dug(tank, plan, from.offset(dx, 1))
 }
 
-fn will_be_open(tank: Tank, plan: Plan, spot: Spot) -> Bool {
+fn is_open_once_dug(tank: Tank, plan: Plan, spot: Spot) -> Bool {
   tank.cells.has(spot)
     and (tank.is_open(spot) or tank.zones.at(spot) == :dug or plan.is_marked(spot))
 }
 
-// The cells from which a grain could end up in a chamber that has had to be dug again. Loose grains
-// count as open, since a slope slumps once its foot is dug away.
-pub fn catchment(tank: Tank, plan: Plan) -> Set<Spot> {
+// The cells from which a grain could slide or slump into a chamber that has filled again.
+fn slump_zone(tank: Tank, plan: Plan) -> Set<Spot> {
   var found = Set<Spot>()
   for chamber in plan.refilled { found.extend(plan.chambers[chamber]) }
   for y in reverse 0..tank.cells.height {
     for above in found.filter(spot => spot.y == y).map(spot => spot.toward(:up)) {
-      if not may_open(tank, plan, above) { continue }
+      if not is_open_once_slumped(tank, plan, above) { continue }
       for dx in -1..2 {
-        if may_open(tank, plan, above.offset(dx, 0)) { found.add(above.offset(dx, 0)) }
+        if is_open_once_slumped(tank, plan, above.offset(dx, 0)) { found.add(above.offset(dx, 0)) }
       }
     }
   }
@@ -63,6 +86,6 @@ pub fn catchment(tank: Tank, plan: Plan) -> Set<Spot> {
   found
 }
 
-fn may_open(tank: Tank, plan: Plan, spot: Spot) -> Bool {
-  will_be_open(tank, plan, spot) or tank.cells.get(spot)?.is_loose == true
+fn is_open_once_slumped(tank: Tank, plan: Plan, spot: Spot) -> Bool {
+  is_open_once_dug(tank, plan, spot) or tank.cells.get(spot)?.is_loose == true
 }

@@ -123,7 +123,7 @@ fn check_no_room(story: Story) {
 // Whether a grain could be put here from an open cell, and would stay outside.
 fn has_room(story: Story, spot: Spot) -> Bool {
   spoil.is_tip(story.tank, spot)
-    and not spoil.could_roll_in(story.tank, story.plan, spot)
+    and not spoil.could_roll_into_burrow(story.tank, story.plan, spot)
     and Direction.all.any(way => story.tank.is_open(spot.toward(way)))
 }
 

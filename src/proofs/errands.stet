@@ -40,6 +40,13 @@ spec fn is_passable(tank: Tank, spots: [Spot]) -> Bool {
   }
 }
 
+spec fn leads_to_open_water(tank: Tank, spots: [Spot]) -> Bool {
+  is_passable(tank, spots)
+    and spots.last() is some(goal)
+    and tank.is_open(goal)
+    and tank.is_outside(goal)
+}
+
 spec fn are_legs_of(legs: [Leg], tank: Tank, spots: [Spot]) -> Bool {
   legs.size == spots.size and every i, leg in legs {
     leg.spot == spots[i] and leg.is_open == tank.is_open(leg.spot)
