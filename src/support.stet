@@ -1,8 +1,14 @@
-// Lets go of the packed sand that nothing holds up. Loose sand needs no such help, since it can
-// only come to rest on something that's held.
+// Decides when packed sand comes loose for lack of support. Loose sand needs no such help, since it
+// can only come to rest on something that's held. There are two rules, and each finds grains that
+// the other doesn't:
+// - `is_lone` is for one grain with water on all four sides. It may be held by a corner, but it
+//   would look as if it floated. That's quick to see, so the tank's sweep asks as it comes to each
+//   grain, and the grain falls at once.
+// - `unheld_grains` is for a piece of any size that has been cut free. Corners hold it, so that a
+//   stepped roof stays up. That takes a search of the whole tank, so it's done between sweeps.
 import random
 import ./cell { Cell }
-import ./grid { Grid, Spot }
+import ./grid { Direction, Grid, Spot }
 import ./tank { Slide, Tank }
 
 // One second of sliding. If nothing slides, every grain is held. The loose sand goes first, since
@@ -19,6 +25,10 @@ pub fn loosen_unheld(edit tank: Tank) -> Bool {
   unheld = unheld_grains(tank.cells)
   for spot in unheld { tank.unpack(spot) }
   not unheld.is_empty()
+}
+
+pub fn is_lone(cells: Grid<Cell>, spot: Spot) -> Bool {
+  Direction.all.all(direction => cells.get(spot.toward(direction)) == :water)
 }
 
 // A grain is held if it touches firm mud, stone, or the tank's floor or side, directly or through

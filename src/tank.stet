@@ -6,6 +6,7 @@ import random
 import ./cell { Cell, Material }
 import ./grid { Direction, Grid, Spot }
 import ./reach { are_linked, can_enter }
+import ./support
 
 pub const full_load = 3
 
@@ -600,7 +601,7 @@ fn Tank.slide_cell(edit self, from: Spot, side: Direction) -> Spot? {
   claim if result is none { @ids == old @ids } else { @lift() < (old self).lift() }
 
   if @is_laid_bare(from) { @zones.set(from, :outside) }
-  if @cells.at(from) == :packed_sand and @is_adrift(from) { @unpack(from) }
+  if @cells.at(from) == :packed_sand and support.is_lone(@cells, from) { @unpack(from) }
   if not @cells.at(from).is_loose { return none }
   to = try @slide_target(from, side)
   @move_grain(from, to)
@@ -617,10 +618,6 @@ fn Tank.is_laid_bare(self, spot: Spot) -> Bool {
 }
 
 fn Tank.is_open_water(self, spot: Spot) -> Bool { @is_outside(spot) and @is_open(spot) }
-
-fn Tank.is_adrift(self, spot: Spot) -> Bool {
-  Direction.all.all(direction => @is_open(spot.toward(direction)))
-}
 
 fn Tank.move_grain(edit self, from: Spot, to: Spot) {
   proved require @cells.get(from) is some(grain) and grain.is_loose and @is_free(to)
