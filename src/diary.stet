@@ -35,6 +35,23 @@ pub spec fn are_in_order(entries: [Entry]) -> Bool {
   every i in 1..entries.size { entries[i - 1].time <= entries[i].time }
 }
 
+// Whether a new entry would only repeat what the diary has said, so that it's left out.
+pub fn is_repeat(entries: [Entry], new: Entry) -> Bool {
+  match new.event {
+    :broke_ground(_) => entries.any(entry => entry.event is :broke_ground(_))
+    :first_load_out | :reached_chamber(_) | :dug_chamber(_) =>
+      entries.any(entry => entry.event == new.event)
+
+    // Clearing a chamber again may take several trips, which share one entry.
+    :planned(_, 0) => entries.last()?.event == new.event
+
+    // An all-clear and a fall can share a second, and each makes the shrimp plan again.
+    :replanned(:same) =>
+      entries.any(entry => entry.time == new.time and entry.event is :replanned(_))
+    else => false
+  }
+}
+
 // Seconds as 4:05, or 1:04:05.
 pub fn clock(time: Size) -> Text {
   (hours, minutes, seconds) = (time / 3600, time / 60 % 60, (time % 60).zero_pad(2))

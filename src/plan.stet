@@ -13,7 +13,8 @@ pub type Plan {
   pub readonly entrance: Spot? = none,
   pub readonly start: Spot,
   pub readonly seabed: Size,                 // The row where it's drawn, below the start.
-  pub readonly refilled: Set<Size> = Set(),  // The dug chambers that it has had to turn back to.
+  pub readonly finished: Set<Size> = Set(),  // The chambers that have been called dug.
+  pub readonly refilled: Set<Size> = Set(),  // Those of them that it has had to turn back to.
   chamber_at: Grid<Size?>,
   is_tunnel: Grid<Bool>,
   reluctance: Grid<Size>,  // An extra cost for each cell. It's uneven, so that tunnels wander.
@@ -98,6 +99,8 @@ pub fn Plan.distrust(edit self, weak: Spot) {
     if spot.distance(weak) <= 4 { @reluctance.set(spot, @reluctance.at(spot) + 40) }
   }
 }
+
+pub fn Plan.mark_finished(edit self, chamber: Size) { @finished.add(chamber) }
 
 // Makes later loads keep away from a chamber that has filled again.
 pub fn Plan.mark_refilled(edit self, chamber: Size) { @refilled.add(chamber) }

@@ -49,9 +49,7 @@ pub type Story {
   claim diary.are_in_order(@entries) and (@entries.last()?.time else 0) <= @time
 
   // Only the lookout gives alarms.
-  claim every method except [tick, keep_lookout, note, note_once] {
-    alarms(@entries) == alarms(old @entries)
-  }
+  claim every method except [tick, keep_lookout, note] { alarms(@entries) == alarms(old @entries) }
 
 pub fn Story.new(scene: Scene, seed: Int) -> Story {
   claim result.tank.cells == scene.cells and result.tank.load.is_empty()
@@ -193,29 +191,20 @@ spec fn keeps_ground(before: Tank, after: Tank) -> Bool {
     and every material: Material { after.grains(material) == before.grains(material) }
 }
 
-// Every entry is written here, so every caller has to prove that what it says is so.
+// Every entry is written here, unless it's a repeat. So every caller has to prove that what it says
+// is so.
 fn Story.note(edit self, take event: Event) {
   proved require @bears_out(event)
 
-  @entries.push(Entry { time: @time, event })
+  entry = Entry { time: @time, event }
+  if not diary.is_repeat(@entries, entry) { @entries.push(entry) }
 }
 
 spec fn Story.bears_out(self, event: Event) -> Bool {
   match event {
-    :broke_ground(_) => not @entries.any(entry => entry.event is :broke_ground(_))
-    :planned(_, 0) => @entries.last()?.event != event
-    :replanned(:same) => every entry in @entries {
-      entry.time != @time or entry.event is not :replanned(_)
-    }
     :ended(:finished) => @is_finished()
     else => damage.is_told_truly(event, @damage.arrivals)
   }
-}
-
-fn Story.note_once(edit self, take event: Event) {
-  proved require @bears_out(event)
-
-  if not @entries.any(entry => entry.event == event) { @note(event) }
 }
 
 fn Story.keep_lookout(edit self) {
@@ -263,7 +252,7 @@ fn Story.move_shrimp(edit self) {
   @move = @digger.next_move(@tank, @plan)
   match @move {
     :dig(direction) | :wriggle(direction) => @note_digging(@tank.shrimp.toward(direction))
-    :drop(_) => @note_once(:first_load_out)
+    :drop(_) => @note(:first_load_out)
     :rest | :walk(_) => {}
   }
 
@@ -401,14 +390,9 @@ fn Story.replan(edit self) {
     if not @plan.tunnel.is_empty() { @turn_to(chamber) }
   } else if @plan.tunnel != remaining {
     @note(:replanned(:changed(@plan.tunnel.size)))
-  } else if not remaining.is_empty() and not @has_just_replanned() {
+  } else if not remaining.is_empty() {
     @note(:replanned(:same))
   }
-}
-
-// An all-clear and a fall can share a second, and each makes the shrimp plan again.
-fn Story.has_just_replanned(self) -> Bool {
-  @entries.any(entry => entry.time == @time and entry.event is :replanned(_))
 }
 
 fn Story.note_digging(edit self, spot: Spot) {
@@ -424,9 +408,9 @@ fn Story.note_digging(edit self, spot: Spot) {
 
   @fruitless_digs = 0
   if @tank.cells.at(spot).material == :sand { @walls.strain(@time) }
-  if not @entries.any(entry => entry.event is :broke_ground(_)) { @note(:broke_ground(spot)) }
+  @note(:broke_ground(spot))
   if @plan.chamber is some(chamber) and @plan.chambers[chamber].has(spot) {
-    @note_once(:reached_chamber(chamber))
+    @note(:reached_chamber(chamber))
   }
 }
 
@@ -440,7 +424,8 @@ fn Story.review_chamber(edit self) {
 fn Story.finish_chamber(edit self, chamber: Size) {
   proved require @plan.start == @tank.start
 
-  @note_once(:dug_chamber(chamber))
+  @plan.mark_finished(chamber)
+  @note(:dug_chamber(chamber))
   @choose_chamber()
 }
 
@@ -452,11 +437,10 @@ fn Story.choose_chamber(edit self) {
   if @plan.chamber is some(chamber) { @turn_to(chamber) }
 }
 
-// Clearing a chamber again may take several trips, which share one entry.
+// If the shrimp is turning back to a chamber that it had finished, later loads keep away from it.
 fn Story.turn_to(edit self, chamber: Size) {
-  if @entries.any(entry => entry.event == :dug_chamber(chamber)) { @plan.mark_refilled(chamber) }
-  event: Event = :planned(chamber, @plan.tunnel.size)
-  if not @plan.tunnel.is_empty() or @entries.last()?.event != event { @note(event) }
+  if @plan.finished.has(chamber) { @plan.mark_refilled(chamber) }
+  @note(:planned(chamber, @plan.tunnel.size))
 }
 
 fn Story.consider_ending(edit self) {
