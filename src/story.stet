@@ -250,8 +250,18 @@ fn Story.move_shrimp(edit self) {
   claim before Tank.act(given, move) { given.allows(move) }
 
   @move = @digger.next_move(@tank, @plan)
+
+  // This has to see the ground as it is before the move.
   match @move {
-    :dig(direction) | :wriggle(direction) => @note_digging(@tank.shrimp.toward(direction))
+    :dig(direction) | :wriggle(direction) => {
+      spot = @tank.shrimp.toward(direction)
+      @tally_for_repairs(spot)
+      @count_toward_giving_up(spot)
+      if @is_new_ground(spot) {
+        if @tank.cells.at(spot).material == :sand { @walls.strain(@time) }
+        @note_progress(spot)
+      }
+    }
     :drop(_) => @note(:first_load_out)
     :rest | :walk(_) => {}
   }
@@ -261,6 +271,28 @@ fn Story.move_shrimp(edit self) {
   proof ground_wears_down(old @tank.zones, @tank.zones)
   proof if @move is :rest | :walk(_) {
     digger.same_errands(@plan, @digger, old @tank, @digger, @tank, @tank.shrimp)
+  }
+}
+
+// Whether digging a cell makes the burrow larger.
+fn Story.is_new_ground(self, spot: Spot) -> Bool { @tank.zones.at(spot) == :undug }
+
+fn Story.tally_for_repairs(edit self, spot: Spot) {
+  if @move is :dig(_) and @tank.is_debris(spot) { @damage.add_cleared() }
+  if @move is :wriggle(_) {
+    @damage.add_wriggle(is_shut_in: not blockage.way_out(@tank).is_empty())
+  }
+}
+
+fn Story.count_toward_giving_up(edit self, spot: Spot) {
+  @fruitless_digs = if @is_new_ground(spot) { 0 } else { @fruitless_digs + 1 }
+}
+
+// The diary only keeps the first of each of these.
+fn Story.note_progress(edit self, spot: Spot) {
+  @note(:broke_ground(spot))
+  if @plan.chamber is some(chamber) and @plan.chambers[chamber].has(spot) {
+    @note(:reached_chamber(chamber))
   }
 }
 
@@ -280,23 +312,13 @@ fn Story.move_sand(edit self) {
   claim every slide in @slides { @tank.grain_at(slide.to) == (old @tank).grain_at(slide.from) }
   claim every id: GrainId { @tank.tipped.has(id) == (old @tank).tipped.has(id) }
 
-  breach = @walls.give_way(edit @tank, @time)
-  if breach is some(spot) {
-    @note(:gave_way(spot))
-    @damage.expect_fall()
-    @plan.distrust(spot)
-  }
-
+  has_collapsed = @collapse_if_due()
   prove alarms(@entries) == alarms(old @entries)  // Stated early, for a steadier proof.
 
   // In most seconds the sand is at rest, and a large tank is slow to sweep.
-  if breach is not none or @could_sand_move() { @slides = support.slide(edit @tank, edit @rng) }
-  if not @slides.is_empty() and @digger.is_idle { @digger.interrupt() }
+  if has_collapsed or @could_sand_move() { @slide_sand() }
   fallen = @slides.filter(slide => enters_burrow(@tank, slide))
-  @walls.jam(edit @tank, fallen)
-
-  // A slide can take away a hold, and a jam can pack a grain in mid-fall.
-  if not @slides.is_empty() { _ = support.loosen_unheld(edit @tank) }
+  @jam_and_loosen(fallen)
   proof digger.still_fits(@digger, old @tank, :rest, @tank)
   proof ground_wears_down(old @tank.zones, @tank.zones)
 
@@ -308,6 +330,29 @@ fn Story.move_sand(edit self) {
   @count_fallen(fallen)
 }
 
+// Returns whether a wall gave way.
+fn Story.collapse_if_due(edit self) -> Bool {
+  spot = @walls.give_way(edit @tank, @time) else return false
+  @note(:gave_way(spot))
+  @damage.expect_fall()
+  @plan.distrust(spot)
+  true
+}
+
+// Any slide may give an idle shrimp something to do.
+fn Story.slide_sand(edit self) {
+  @slides = support.slide(edit @tank, edit @rng)
+  if not @slides.is_empty() and @digger.is_idle { @digger.interrupt() }
+}
+
+// Packs the sand that jams a breach, and then loosens any that isn't held. A slide can take away a
+// hold, and a jam can pack a grain in mid-fall.
+fn Story.jam_and_loosen(edit self, fallen: [Slide]) {
+  @walls.jam(edit @tank, fallen)
+  if not @slides.is_empty() { _ = support.loosen_unheld(edit @tank) }
+}
+
+// Adds the grains to the fall that the diary will tell of. One from outside makes the shrimp wary.
 fn Story.count_fallen(edit self, fallen: [Slide]) {
   claim @digger.has_same_route(old @digger)
   claim if fallen.is_empty() { identical(@damage, old @damage) }
@@ -354,6 +399,10 @@ fn Story.could_sand_move(self) -> Bool {
   claim result or @slides.is_empty()
 
   if @time == 1 or not @slides.is_empty() or @move is not :rest | :walk(_) { return true }
+
+  // At most the shrimp has taken a step, and left open a cell that's next to it. That can only free
+  // a grain that's within a column of that cell, and level with it or a row above, since sand never
+  // slides up. So the window reaches two rows above the shrimp, but only one below.
   for dy in -2..=1 {
     for dx in -2..=2 {
       if @tank.can_slide(@tank.shrimp.offset(dx, dy)) { return true }
@@ -392,25 +441,6 @@ fn Story.replan(edit self) {
     @note(:replanned(:changed(@plan.tunnel.size)))
   } else if not remaining.is_empty() {
     @note(:replanned(:same))
-  }
-}
-
-fn Story.note_digging(edit self, spot: Spot) {
-  if @move is :dig(_) and @tank.is_debris(spot) { @damage.add_cleared() }
-  if @move is :wriggle(_) {
-    @damage.add_wriggle(is_shut_in: not blockage.way_out(@tank).is_empty())
-  }
-
-  if @tank.zones.at(spot) != :undug {
-    @fruitless_digs += 1
-    return
-  }
-
-  @fruitless_digs = 0
-  if @tank.cells.at(spot).material == :sand { @walls.strain(@time) }
-  @note(:broke_ground(spot))
-  if @plan.chamber is some(chamber) and @plan.chambers[chamber].has(spot) {
-    @note(:reached_chamber(chamber))
   }
 }
 
