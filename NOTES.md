@@ -78,7 +78,8 @@ There are none.
   three columns, and not one of the first three, both are mirrored to its left.
 - The lookout rises with a rock or a heap beside it. With five rows of water or more above the
   entrance, it stops short of the top and is drawn in front of the ground, and its mark is in front
-  of everything, so it may hide part of the shrimp. In shallower water the mark is behind the shrimp.
+  of everything, so it may hide part of the shrimp. In shallower water the mark is behind the
+  shrimp.
 - Until there's an entrance, the lookout and the predators go by the seabed that's drawn below the
   `@`, or by the `@` itself if that seabed is under fewer than five rows of water. A hole that the
   shrimp digs to hide in isn't an entrance.
@@ -86,7 +87,6 @@ There are none.
 - The first tunnel is dotted in from 0:01.
 - A film slows down for the first digging, for alarms and for falls of sand, and skips waiting.
 - A film's caption has the entries of the last second that had any, or as many of the latest as fit.
-- A film that's too narrow for its line of counts cuts it off.
 
 ### A show
 - Each frame of the film with the same `--frames` counts toward a show's last caption at or before
@@ -104,7 +104,6 @@ There are none.
   of the frame it's made smaller, or moved in, so that it stays whole.
 
 ### Scenes and options
-- A script's times are under 24 hours. A length of 24 hours or more is malformed too, so it's refused
-  before the scene is read. A length of 0:00 is well formed, but can't be met.
+- A script's times are under 24 hours. A length of 24 hours or more is malformed too, so it's
+  refused before the scene is read. A length of 0:00 is well formed, but can't be met.
 - Spaces around a title or a name don't count toward its length.
-- There are 1 to 99,999 frames, and a cell is 1 to 256 pixels wide.

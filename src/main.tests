@@ -38,6 +38,22 @@ test "the diary is saved" with scenarios {
   })
 }
 
+const readme: Str = embed "../README.md"
+const readme_scene: Str = embed "../scenes/sandbank.txt"
+
+fn is_in_readme(block: Str) -> Bool {
+  readme.contains(block.lines().map(line => "{"    {line}".trim_end()}\n").join(""))
+}
+
+test "README.md's first example runs as shown" with scenarios {
+  with_tool(() => {
+    write_file("sandbank", readme_scene)
+    printed = run_command("sandbank out --frames 1").stdout
+    expect is_in_readme(readme_scene) and readme.contains("It prints `{printed.trim()}`")
+    expect is_in_readme(read_file("out/diary.txt") else panic("there's no diary"))
+  })
+}
+
 test "each failure has its exit code" with scenarios {
   with_tool(() => {
     write_file("uneven", "@~\n.")
