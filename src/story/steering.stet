@@ -4,6 +4,7 @@ part of story
 // The diary only mentions it if some of the tunnel was still to be dug.
 fn Story.replan(edit self) {
   proved require @plan.start == @tank.start
+  claim @is_sound()
 
   earlier = @plan.chamber
   if earlier is some(chamber) and @plan.is_dug(@tank, chamber) { return @finish_chamber(chamber) }
@@ -29,6 +30,7 @@ fn Story.review_chamber(edit self) {
 
 fn Story.finish_chamber(edit self, chamber: Size) {
   proved require @plan.start == @tank.start
+  claim @is_sound()
 
   @plan.mark_finished(chamber)
   @note(:dug_chamber(chamber))
