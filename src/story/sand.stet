@@ -19,9 +19,7 @@ fn Story.move_sand(edit self) {
 
   has_collapsed = @collapse_if_due()
   prove alarms(@entries) == alarms(old @entries)  // Stated early, for a steadier proof.
-
-  // In most seconds the sand is at rest, and a large tank is slow to sweep.
-  if has_collapsed or @could_sand_move() { @slide_sand() }
+  @slide_sand(has_collapsed)
   fallen = @slides.filter(slide => enters_burrow(@tank, slide))
   @jam_and_loosen(fallen)
   proof digger.still_fits(@digger, old @tank, :rest, @tank)
@@ -44,6 +42,15 @@ fn Story.collapse_if_due(edit self) -> Bool {
   true
 }
 
+// Any slide may give an idle shrimp something to do.
+fn Story.slide_sand(edit self, has_collapsed: Bool) {
+  claim if @slides.is_empty() { @tank.has_same_water(old @tank) } else { not @digger.is_idle }
+
+  // In most seconds the sand is at rest, and a large tank is slow to sweep.
+  if has_collapsed or @could_sand_move() { @slides = support.slide(edit @tank, edit @rng) }
+  if not @slides.is_empty() and @digger.is_idle { @digger.interrupt() }
+}
+
 // Sand that was at rest can only be set off by what the shrimp has just done.
 fn Story.could_sand_move(self) -> Bool {
   claim result or @slides.is_empty()
@@ -60,12 +67,6 @@ fn Story.could_sand_move(self) -> Bool {
   }
 
   false
-}
-
-// Any slide may give an idle shrimp something to do.
-fn Story.slide_sand(edit self) {
-  @slides = support.slide(edit @tank, edit @rng)
-  if not @slides.is_empty() and @digger.is_idle { @digger.interrupt() }
 }
 
 // Packs the sand that jams a breach, and then loosens any that isn't held. A slide can take away a
